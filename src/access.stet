@@ -1,8 +1,9 @@
 // Who is calling, and which tables they may reach. A statement takes each table from one of these
 // functions, which asks for the caller who may use it, so a handler can't forget the check.
 
+import json { Json }
 import keys
-import sql
+import sql { Row }
 import server/auth
 import server/http { Staff }
 import server/row_ids { Id }
@@ -12,17 +13,43 @@ import server/tables
 
 // The library knows a role by its number, and only lets the last one through as `Staff`.
 pub type Role = cashier | cook | buyer | owner
+pub Role is Json
+pub Role is Row
 
 pub type Owner = Staff<Text>
 
+// The migration that makes the table adds this account, which is an owner.
 const first_owner_id: Str = "1"
 
+data TokenOwner is Row { id: Int, role: Role }
+
+// The first owner's token is a setting. Every other is stored, as its hash.
 pub fn sign_in(request: http.SignInRequest, owner_token: keys.Key) -> auth.SignIn<Text> {
   proof = auth.verify_key("OWNER_TOKEN", request.bearer(), owner_token) catch e {
     return auth.key_unavailable(e)
   }
 
-  auth.by_proof_lookup(proof, _ => :found(copy first_owner_id, Int(Role.owner)))
+  if proof is not none {
+    return auth.by_proof_lookup(proof, _ => :found(copy first_owner_id, Int(Role.owner)))
+  }
+
+  auth.by_hash(request.bearer(), hash => {
+    found = Accounts.whole().find_by_token<TokenOwner>("token_hash", hash) else return :unknown
+    :found("{found.id}", Int(found.role))
+  })
+}
+
+// ## Accounts
+
+pub type Accounts {}
+
+Accounts is tables.OfMember {
+  name = "account"
+  member_column = "id"
+}
+
+pub fn accounts(owner: Owner) -> sql.Writable<Accounts, sql.Everyone> {
+  Accounts.whole().for_staff(owner)
 }
 
 // ## The menu

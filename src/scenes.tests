@@ -1,0 +1,31 @@
+// Helpers for the tests that run the real server beside an empty database, on a simulated network
+// and clock. The clock starts on 2027-03-01, just after 06:00 in Buenos Aires.
+import json
+import keys { FakeKeys }
+import server/db { Schema }
+import server/scenarios { TestClient, as_user }
+import server/test_db
+import ./database
+import ./main
+
+const owner_token: Str = "the owner's token for tests"
+
+// The test database accepts any client, so its password is empty.
+pub fn test_keys() -> FakeKeys {
+  FakeKeys.with_keys([("DATABASE_URL", "".bytes), ("OWNER_TOKEN", owner_token.bytes)])
+}
+
+pub fn with_server(scene: fn()) { test_db.run(main.main, database.Migrations.steps, scene) }
+
+fn with_token(name: Str, token: Str) -> TestClient {
+  as_user(name).with_header("authorization", "Bearer {token}")
+}
+
+pub fn owner() -> TestClient { with_token("owner", owner_token) }
+
+// Returns a new member of the staff, who is signed in.
+pub fn hire(role: Str) -> TestClient {
+  body = json.object().text("name", "A {role}").text("role", role).finish()
+  id = owner().post("/accounts", body).int_at("id")
+  with_token(role, owner().post("/accounts/{id}/token", "").text_at("token"))
+}
