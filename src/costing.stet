@@ -1,0 +1,131 @@
+// What a plate cost on a given night.
+import json { Json }
+import time { Date }
+import ./amounts { Amount, Pesos, PlateQuantity, Quantity }
+import ./history { Dated, in_force }
+
+// All of one day's purchases of an ingredient.
+pub data Bought { quantity: Quantity, paid: Pesos } where quantity > 0 and paid > 0
+
+// All of one day's butchering of a cut.
+pub data Butchered { raw: Quantity, usable: Quantity } where 0 < usable <= raw
+
+// A cut can't be costed without a yield. Anything else is used whole, unless it has one.
+pub data Ingredient {
+  is_cut: Bool,
+  purchases: List<Dated<Bought>> = [],
+  yields: List<Dated<Butchered>> = [],
+}
+
+// One line of a recipe. The quantity is of usable product, after butchering.
+pub data Use { ingredient_id: Int, quantity: PlateQuantity }
+
+// Ingredients and recipes, by the ids of the ingredients and of the dishes.
+pub data Book { ingredients: Map<Int, Ingredient>, recipes: Map<Int, List<Dated<List<Use>>>> }
+
+// `too_large` is a cost that only a slip of the keyboard could give.
+pub type Reason = no_recipe | no_price | no_yield | too_large
+pub Reason is Json
+
+pub data Gap is Json { reason: Reason, night: Date, ingredient_id: Int? = none }
+
+// An unknown cost has no number, so nothing can add it up as if it were zero.
+pub type Cost = known(Pesos) | unknown(Gap)
+
+const whole = Butchered { raw: 1, usable: 1 }
+
+pub fn Ingredient.yield_on(self, night: Date) -> Butchered? {
+  claim if in_force(@yields, night) is some(entry) { result == some(entry.value) }
+  claim if in_force(@yields, night) is none and result is some(assumed) {
+    not @is_cut and assumed.usable == assumed.raw
+  }
+
+  if in_force(@yields, night) is some(entry) { return entry.value }
+  if @is_cut { none } else { whole }
+}
+
+// Returns the cost of `quantity` of usable product, rounded up to a centavo, or none if that's
+// more than any Amount.
+fn usable_cost(quantity: PlateQuantity, bought: Bought, butchered: Butchered) -> Amount? {
+  spec paid = quantity.units * bought.paid.units * butchered.raw.units
+  spec got = bought.quantity.units * butchered.usable.units
+  claim (result is none) == (paid > 100_000_000_000 * got)
+  claim if result is some(cost) { (cost.units - 1) * got < paid <= cost.units * got }
+
+  // Waste never makes meat cheaper than it was bought for, and nothing is free.
+  claim if result is some(cost) {
+    cost > 0 and cost.units * bought.quantity.units >= quantity.units * bought.paid.units
+  }
+
+  numerator = i128(quantity.units) * bought.paid.units * butchered.raw.units
+  denominator = i128(bought.quantity.units) * butchered.usable.units
+  Amount.of(Pesos.units(try Int.of((numerator + denominator - 1) / denominator)))
+}
+
+spec fn Book.has_facts(self, ingredient_id: Int, night: Date) -> Bool {
+  @ingredients.get(ingredient_id) is some(ingredient)
+    and ingredient.purchases.any(purchase => purchase.since <= night)
+    and (not ingredient.is_cut or ingredient.yields.any(yield => yield.since <= night))
+}
+
+pub fn Book.use_cost(self, use: Use, night: Date) -> Cost {
+  claim @has_facts(use.ingredient_id, night)
+    == (result is :known(_) or result is :unknown(Gap { reason: :too_large, .. }))
+  claim if result is :known(cost) {
+    cost > 0
+      and @ingredients.get(use.ingredient_id) is some(ingredient)
+      and in_force(ingredient.purchases, night) is some(bought)
+      and ingredient.yield_on(night) is some(butchered)
+      and usable_cost(use.quantity, bought.value, butchered) == some(cost)
+  }
+
+  gap = Gap { reason: :no_price, night, ingredient_id: use.ingredient_id }
+  ingredient = @ingredients.get(use.ingredient_id) else return :unknown(gap)
+  bought = in_force(ingredient.purchases, night) else return :unknown(gap)
+  butchered = ingredient.yield_on(night) else return :unknown(Gap { ..gap, reason: :no_yield })
+  cost = usable_cost(use.quantity, bought.value, butchered)
+    else return :unknown(Gap { ..gap, reason: :too_large })
+  :known(cost)
+}
+
+// It's empty if the dish had no recipe yet.
+pub fn Book.recipe_on(self, dish_id: Int, night: Date) -> List<Use> {
+  claim if @recipes.get(dish_id) is some(versions) and in_force(versions, night) is some(entry) {
+    result == entry.value
+  } else {
+    result.is_empty()
+  }
+
+  versions = @recipes.get(dish_id) else return []
+  in_force(versions, night)?.value else []
+}
+
+// For claims that have already said that the cost is known.
+pub spec fn centavos(cost: Cost) -> Int {
+  if cost is :known(pesos) { pesos.units } else { 0 }
+}
+
+// If several ingredients are uncosted, the gap is the first one's.
+pub fn Book.plate_cost(self, dish_id: Int, night: Date) -> Cost {
+  claim (result is :known(_))
+    == (not @recipe_on(dish_id, night).is_empty()
+      and @recipe_on(dish_id, night).all(use => @use_cost(use, night) is :known(_)))
+
+  claim if result is :known(cost) {
+    cost > 0
+      and cost.units == @recipe_on(dish_id, night).sum(use => centavos(@use_cost(use, night)))
+  }
+
+  recipe = @recipe_on(dish_id, night)
+  if recipe.is_empty() { return :unknown(Gap { reason: :no_recipe, night }) }
+
+  var total: Pesos = 0
+  for use in recipe {
+    match @use_cost(use, night) {
+      :known(cost) => total += cost
+      :unknown(gap) => return :unknown(gap)
+    }
+  }
+
+  :known(total)
+}
