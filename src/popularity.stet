@@ -1,0 +1,97 @@
+// How popular a dish was, judged only by the services when it could be ordered.
+import json { Json }
+import sql { Row }
+import time { Date }
+import ./amounts { Pesos, Portions, Price }
+import ./history { Dated }
+
+pub type Shift = lunch | dinner
+pub Shift is Json
+pub Shift is Row
+
+// A dinner that runs past midnight still has the date on which it began.
+pub data Service is Row { night: Date, shift: Shift }
+
+// A time when a dish couldn't be ordered. With no last night it hasn't ended, and with no shift
+// it's for both.
+pub data Absence { first_night: Date, last_night: Date? = none, shift: Shift? = none }
+
+// All that a dish sold in one service.
+pub data Sold { service: Service, portions: Portions, revenue: Pesos }
+  where portions > 0 and revenue >= 0
+
+// A dish is on the menu from its first price. Its sales are those of the month being judged.
+pub data Dish {
+  id: Int,
+  prices: List<Dated<Price>>,
+  absences: List<Absence> = [],
+  sales: List<Sold> = [],
+}
+
+fn Absence.covers(self, service: Service) -> Bool {
+  if @shift is some(shift) and shift != service.shift { return false }
+  if @last_night is some(last) and last < service.night { return false }
+  @first_night <= service.night
+}
+
+pub fn Dish.was_available(self, service: Service) -> Bool {
+  claim result
+    == (@prices.any(price => price.since <= service.night)
+      and not @absences.any(
+        absence => absence.first_night <= service.night <= (absence.last_night else service.night)
+          and (absence.shift else service.shift) == service.shift
+      ))
+
+  history.in_force(@prices, service.night) is not none
+    and not @absences.any(absence => absence.covers(service))
+}
+
+// In hundredths of a portion.
+fn Dish.sold_in(self, service: Service) -> Int {
+  @sales.sum(sold => if sold.service == service { sold.portions.units } else { 0 })
+}
+
+// How many of a section's dishes were available in one service, and what those sold between them.
+pub data Turnout { service: Service, dishes: Int, sold: Int }
+
+pub fn turnout(section: [Dish], service: Service) -> Turnout {
+  spec offered = section.filter(dish => dish.was_available(service))
+  claim result.service == service and result.dishes == offered.size
+  claim result.sold == offered.sum(dish => dish.sold_in(service))
+
+  Turnout {
+    service,
+    dishes: section.count(dish => dish.was_available(service)),
+    sold: section.sum(dish => if dish.was_available(service) { dish.sold_in(service) } else { 0 }),
+  }
+}
+
+// `own / even` is the dish's sales as a multiple of an even share. An even share of a service is
+// its sales over its number of dishes, so multiplying the dish's own sales by that number keeps
+// this in whole numbers, and gives a busy service more weight than a quiet one.
+pub data Demand { services: Int, own: i128, even: i128 }
+
+pub fn demand(dish: Dish, turnouts: [Turnout]) -> Demand {
+  spec counted = turnouts.filter(each => dish.was_available(each.service))
+  claim result.services == counted.size
+  claim result.own == counted.sum(each => dish.sold_in(each.service) * each.dishes)
+  claim result.even == counted.sum(each => each.sold)
+
+  offered = turnouts.filter(each => dish.was_available(each.service))
+  Demand {
+    services: offered.size,
+    own: offered.sum(each => i128(dish.sold_in(each.service)) * each.dishes),
+    even: offered.sum(each => i128(each.sold)),
+  }
+}
+
+// Whatever happened while a dish was unavailable makes no difference to it.
+pub proof fn absence_is_not_blamed(dish: Dish, a: [Turnout], b: [Turnout]) {
+  require a.filter(each => dish.was_available(each.service))
+    == b.filter(each => dish.was_available(each.service))
+
+  claim demand(dish, a) == demand(dish, b)
+}
+
+// The usual line in menu engineering is 70% of an even share.
+pub fn Demand.is_high(self) -> Bool { @own * 100 >= @even * 70 }
