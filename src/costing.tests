@@ -1,6 +1,5 @@
 import ./amounts { LotQuantity, Price }
-
-fn january(day: Int) -> Date { Date.of(2027, 1, day) else panic("January has that day") }
+import ./samples { january }
 
 fn bought(day: Int, quantity: LotQuantity, paid: Price) -> Dated<Bought> {
   Dated { since: january(day), value: Bought { quantity, paid } }

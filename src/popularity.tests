@@ -1,5 +1,4 @@
-fn january(day: Int) -> Date { Date.of(2027, 1, day) else panic("January has that day") }
-fn dinner(day: Int) -> Service { Service { night: january(day), shift: :dinner } }
+import ./samples { dinner, january }
 
 // The dish is on the menu from the 1st, and sells `nightly[0]` that night, and so on.
 fn selling(nightly: [Int], take absences: List<Absence> = []) -> Dish {
