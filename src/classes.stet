@@ -1,0 +1,128 @@
+// Classes the dishes of one section for one month, by popularity and margin.
+import json { Json }
+import time { Date }
+import ./costing { Book }
+import ./earnings { Earnings, Margin }
+import ./popularity { Demand, Dish, Service, Turnout }
+
+pub type Advice = keep | reprice | promote | drop
+pub Advice is Json
+
+pub table Class | advice: Advice | is_popular: Bool | earns_well: Bool {
+  star          | :keep          | true             | true
+  plowhorse     | :reprice       | true             | false
+  puzzle        | :promote       | false            | true
+  dog           | :drop          | false            | false
+}
+
+pub Class is Json
+
+pub type Obstacle = uncosted | never_available | nothing_to_compare
+pub Obstacle is Json
+
+pub type Verdict = classed(Class) | unclassified(Obstacle)
+
+// What's known of a dish before it's compared with the others.
+pub data Figures { dish: Dish, last_night: Date, demand: Demand, earnings: Earnings }
+
+// It's none for a dish that was neither available nor sold in any of the services.
+fn measure(book: Book, dish: Dish, turnouts: [Turnout]) -> Figures? {
+  claim (result is none)
+    == (dish.sales.is_empty() and not turnouts.any(each => dish.was_available(each.service)))
+  claim if result is some(figures) {
+    figures.dish == dish
+      and figures.demand == popularity.demand(dish, turnouts)
+      and figures.earnings == earnings.earnings(book, dish, figures.last_night)
+  }
+
+  offered = turnouts.filter(each => dish.was_available(each.service))
+  nights = offered.map(each => each.service.night) + dish.sales.map(sold => sold.service.night)
+  last_night = try nights.max()
+  Figures {
+    dish,
+    last_night,
+    demand: popularity.demand(dish, turnouts),
+    earnings: earnings.earnings(book, dish, last_night),
+  }
+}
+
+// The margin of all that a section's costed dishes sold, in centavos and hundredths of a portion.
+pub data Average { margin: i128, portions: i128 }
+
+// An uncosted dish is left out altogether. Counting its revenue would raise the bar for the rest.
+fn Figures.real_margin(self) -> Margin? {
+  claim (result is not none) == (@earnings is :costed(_) and not @dish.sales.is_empty())
+  claim if result is some(margin) { @earnings == :costed(margin) }
+
+  if @earnings is :costed(margin) and not @dish.sales.is_empty() { margin } else { none }
+}
+
+fn average_of(section: [Figures]) -> Average {
+  spec margins = section.filter_map(figures => figures.real_margin())
+  claim result.margin == margins.sum(margin => margin.pesos.units)
+  claim result.portions == margins.sum(margin => margin.portions.units)
+
+  real = section.filter_map(figures => figures.real_margin())
+  Average {
+    margin: real.sum(margin => i128(margin.pesos.units)),
+    portions: real.sum(margin => i128(margin.portions.units)),
+  }
+}
+
+pub fn judge(figures: Figures, average: Average) -> Verdict {
+  claim (result is :classed(_))
+    == (figures.earnings is :costed(_)
+      and figures.demand.services > 0
+      and figures.demand.even > 0
+      and average.portions > 0)
+
+  claim if result is :classed(class) and figures.earnings is :costed(margin) {
+    class.is_popular == (figures.demand.own * 10 >= figures.demand.even * 7)
+      and class.earns_well
+        == (margin.pesos > 0
+          and margin.pesos.units * average.portions >= average.margin * margin.portions.units)
+  }
+
+  :costed(margin) = figures.earnings else return :unclassified(:uncosted)
+  if figures.demand.services <= 0 { return :unclassified(:never_available) }
+  if figures.demand.even <= 0 or average.portions <= 0 { return :unclassified(:nothing_to_compare) }
+
+  // Beating the average isn't enough in a section that loses money.
+  earns_well = margin.pesos > 0
+    and average.portions * margin.pesos.units >= average.margin * margin.portions.units
+  :classed(match (figures.demand.is_high(), earns_well) {
+    (true, true) => :star
+    (true, false) => :plowhorse
+    (false, true) => :puzzle
+    (false, false) => :dog
+  })
+}
+
+pub data Judged { figures: Figures, verdict: Verdict }
+pub data Standings { average: Average, dishes: List<Judged> }
+
+// `services` are those in which the restaurant had any check.
+pub fn rank(book: Book, section: [Dish], services: [Service]) -> Standings {
+  // A dish only has a class if everything that it sold was costed.
+  claim every each in result.dishes {
+    if each.verdict is :classed(_) { earnings.is_every_sale_costed(book, each.figures.dish) }
+  }
+
+  // The owner is never told to keep or promote a dish whose sales didn't cover their cost.
+  claim every each in result.dishes {
+    if each.verdict is :classed(class)
+        and (class.advice is :keep | :promote)
+        and not each.figures.dish.sales.is_empty() {
+      earnings.cost_of_sales(book, each.figures.dish) is :known(cost)
+        and cost < earnings.revenue(each.figures.dish)
+    }
+  }
+
+  turnouts = services.map(service => popularity.turnout(section, service))
+  measured = section.filter_map(dish => measure(book, dish, turnouts))
+  average = average_of(measured)
+  Standings {
+    average,
+    dishes: measured.map(figures => Judged { figures, verdict: judge(figures, average) }),
+  }
+}
