@@ -1,13 +1,15 @@
 // Who is calling, and which tables they may reach. A statement takes each table from one of these
 // functions, which asks for the caller who may use it, so a handler can't forget the check.
 
+import error
 import json { Json }
 import keys
 import sql { Row }
 import server/auth
-import server/http { Staff }
+import server/http { SignedIn, Staff }
 import server/row_ids { Id }
 import server/tables
+import server/verbs
 
 // ## Callers
 
@@ -16,7 +18,30 @@ pub type Role = cashier | cook | buyer | owner
 pub Role is Json
 pub Role is Row
 
+pub type Employee = SignedIn<Text>
 pub type Owner = Staff<Text>
+pub type Kitchen = OnDuty<Stocking>
+
+// A job that some roles may do. The owner may do them all.
+pub trait Duty { const roles: List<Role> }
+
+pub type Stocking {}
+pub Stocking is Duty { roles = [:buyer, :cook] }
+
+// A caller who may do the duty `D`.
+pub check OnDuty<D> {}
+
+pub OnDuty<D: Duty> is verbs.Caller<Text> {
+  // These are the roles that it refuses.
+  checks = Role.all.filter(role => not may_do(role, D.roles)).map(role => role.name)
+
+  fn admit(take by: SignedIn<Text>, _given: (), edit _tx: verbs.NoDatabase) -> OnDuty<D> {
+    if not may_do(Role.all[by.role], D.roles) { fail error.forbidden() }
+    OnDuty {}
+  }
+}
+
+fn may_do(role: Role, roles: [Role]) -> Bool { role == :owner or roles.has(role) }
 
 // The migration that makes the table adds this account, which is an owner.
 const first_owner_id: Str = "1"
@@ -39,6 +64,8 @@ pub fn sign_in(request: http.SignInRequest, owner_token: keys.Key) -> auth.SignI
   })
 }
 
+type Editable<T> = sql.Writable<T, sql.Everyone>
+
 // ## Accounts
 
 pub type Accounts {}
@@ -48,9 +75,7 @@ Accounts is tables.OfMember {
   member_column = "id"
 }
 
-pub fn accounts(owner: Owner) -> sql.Writable<Accounts, sql.Everyone> {
-  Accounts.whole().for_staff(owner)
-}
+pub fn accounts(owner: Owner) -> Editable<Accounts> { Accounts.whole().for_staff(owner) }
 
 // ## The menu
 
@@ -62,4 +87,17 @@ pub Sections is row_ids.Table {
   fn column() -> row_ids.Column { Sections.whole().ids_in("id") }
 }
 
-pub fn edit_sections(_: Owner) -> sql.Writable<Sections, sql.Everyone> { Sections.rows() }
+pub fn edit_sections(_: Owner) -> Editable<Sections> { Sections.rows() }
+
+// ## The kitchen
+
+pub type Ingredients {}
+Ingredients is tables.Shared { name = "ingredient" }
+
+pub Ingredients is row_ids.Table {
+  Key = Int
+  fn column() -> row_ids.Column { Ingredients.whole().ids_in("id") }
+}
+
+pub fn ingredients() -> sql.Rows<Ingredients> { Ingredients.rows().read_only() }
+pub fn edit_ingredients(_: Kitchen) -> Editable<Ingredients> { Ingredients.rows() }

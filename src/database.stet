@@ -32,5 +32,16 @@ pub Migrations is db.Schema {
         insert into account (name, role) values ('Owner', 'owner')
         """,
     ),
+    db.step(
+      "create_ingredient",
+      """
+        create table ingredient (
+          id bigserial primary key,
+          name text not null,
+          name_key text not null unique,
+          unit text not null,
+          is_cut boolean not null)
+        """,
+    ),
   ]
 }

@@ -12,11 +12,13 @@ import server/http
 import ./access { Role }
 import ./accounts
 import ./database
+import ./ingredients
 import ./sections
 
 fn add_routes(edit router: http.Router<Text>) {
   sections.add_routes(edit router)
   accounts.add_routes(edit router)
+  ingredients.add_routes(edit router)
   router.health("/healthz", () => true)
 }
 
