@@ -20,10 +20,14 @@ pub Role is Row
 
 pub type Employee = SignedIn<Text>
 pub type Owner = Staff<Text>
+pub type Buyer = OnDuty<Buying>
 pub type Kitchen = OnDuty<Stocking>
 
 // A job that some roles may do. The owner may do them all.
 pub trait Duty { const roles: List<Role> }
+
+pub type Buying {}
+pub Buying is Duty { roles = [:buyer] }
 
 pub type Stocking {}
 pub Stocking is Duty { roles = [:buyer, :cook] }
@@ -101,3 +105,8 @@ pub Ingredients is row_ids.Table {
 
 pub fn ingredients() -> sql.Rows<Ingredients> { Ingredients.rows().read_only() }
 pub fn edit_ingredients(_: Kitchen) -> Editable<Ingredients> { Ingredients.rows() }
+
+pub type Purchases {}
+Purchases is tables.Shared { name = "purchase" }
+
+pub fn purchases(_: Buyer) -> Editable<Purchases> { Purchases.rows() }

@@ -43,5 +43,18 @@ pub Migrations is db.Schema {
           is_cut boolean not null)
         """,
     ),
+    db.step(
+      "create_purchase",
+      """
+        create table purchase (
+          id bigserial primary key,
+          ingredient_id bigint not null references ingredient,
+          day date not null,
+          quantity numeric(9, 3) not null check (quantity > 0),
+          paid numeric(12, 2) not null check (paid > 0));
+        create index purchase_by_ingredient on purchase (ingredient_id, day);
+        create index purchase_by_day on purchase (day, id)
+        """,
+    ),
   ]
 }

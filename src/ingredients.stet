@@ -48,3 +48,8 @@ fn correct_ingredient(caller: Kitchen, edit tx: Tx, id: Int, new: Correction) ->
     where id = {id} returning *
     """))
 }
+
+// Fails with 400 unless the id that was sent in `field` is an ingredient's.
+pub fn must_exist(edit tx: Tx, field: Str, id: Int) {
+  _ = error.check_field(field, tx.find<Ingredient>(access.ingredients(), id), "isn't an ingredient")
+}

@@ -13,12 +13,14 @@ import ./access { Role }
 import ./accounts
 import ./database
 import ./ingredients
+import ./purchases
 import ./sections
 
 fn add_routes(edit router: http.Router<Text>) {
   sections.add_routes(edit router)
   accounts.add_routes(edit router)
   ingredients.add_routes(edit router)
+  purchases.add_routes(edit router)
   router.health("/healthz", () => true)
 }
 

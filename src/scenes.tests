@@ -3,8 +3,9 @@
 import json
 import keys { FakeKeys }
 import server/db { Schema }
-import server/scenarios { TestClient, as_user }
+import server/scenarios { Reply, TestClient, as_user }
 import server/test_db
+import ./amounts { Pesos, Quantity }
 import ./database
 import ./main
 
@@ -28,4 +29,20 @@ pub fn hire(role: Str) -> TestClient {
   body = json.object().text("name", "A {role}").text("role", role).finish()
   id = owner().post("/accounts", body).int_at("id")
   with_token(role, owner().post("/accounts/{id}/token", "").text_at("token"))
+}
+
+pub fn add_ingredient(name: Str, is_cut: Bool = false) -> Int {
+  body = json.object().put("name", name).put("unit", "kg").put("is_cut", is_cut).finish()
+  owner().post("/ingredients", body).int_at("id")
+}
+
+pub fn buy(
+  who: TestClient,
+  ingredient_id: Int,
+  day: Str,
+  quantity: Quantity,
+  paid: Pesos,
+) -> Reply {
+  body = json.object().put("ingredient_id", ingredient_id).put("day", day)
+  who.post("/purchases", body.put("quantity", quantity).put("paid", paid).finish())
 }
