@@ -21,6 +21,7 @@ pub Role is Row
 pub type Employee = SignedIn<Text>
 pub type Owner = Staff<Text>
 pub type Buyer = OnDuty<Buying>
+pub type Cook = OnDuty<Cooking>
 pub type Kitchen = OnDuty<Stocking>
 
 // A job that some roles may do. The owner may do them all.
@@ -28,6 +29,9 @@ pub trait Duty { const roles: List<Role> }
 
 pub type Buying {}
 pub Buying is Duty { roles = [:buyer] }
+
+pub type Cooking {}
+pub Cooking is Duty { roles = [:cook] }
 
 pub type Stocking {}
 pub Stocking is Duty { roles = [:buyer, :cook] }
@@ -110,3 +114,8 @@ pub type Purchases {}
 Purchases is tables.Shared { name = "purchase" }
 
 pub fn purchases(_: Buyer) -> Editable<Purchases> { Purchases.rows() }
+
+pub type Yields {}
+Yields is tables.Shared { name = "yield" }
+
+pub fn yields(_: Cook) -> Editable<Yields> { Yields.rows() }

@@ -56,5 +56,18 @@ pub Migrations is db.Schema {
         create index purchase_by_day on purchase (day, id)
         """,
     ),
+    db.step(
+      "create_yield",
+      """
+        create table yield (
+          id bigserial primary key,
+          ingredient_id bigint not null references ingredient,
+          day date not null,
+          raw numeric(9, 3) not null,
+          usable numeric(9, 3) not null check (usable > 0 and usable <= raw));
+        create index yield_by_ingredient on yield (ingredient_id, day);
+        create index yield_by_day on yield (day, id)
+        """,
+    ),
   ]
 }

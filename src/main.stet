@@ -15,12 +15,14 @@ import ./database
 import ./ingredients
 import ./purchases
 import ./sections
+import ./yields
 
 fn add_routes(edit router: http.Router<Text>) {
   sections.add_routes(edit router)
   accounts.add_routes(edit router)
   ingredients.add_routes(edit router)
   purchases.add_routes(edit router)
+  yields.add_routes(edit router)
   router.health("/healthz", () => true)
 }
 

@@ -46,3 +46,8 @@ pub fn buy(
   body = json.object().put("ingredient_id", ingredient_id).put("day", day)
   who.post("/purchases", body.put("quantity", quantity).put("paid", paid).finish())
 }
+
+pub fn butcher(who: TestClient, id: Int, day: Str, raw: Quantity, usable: Quantity) -> Reply {
+  body = json.object().put("ingredient_id", id).put("day", day)
+  who.post("/yields", body.put("raw", raw).put("usable", usable).finish())
+}
