@@ -95,7 +95,25 @@ pub Sections is row_ids.Table {
   fn column() -> row_ids.Column { Sections.whole().ids_in("id") }
 }
 
+pub fn sections() -> sql.Rows<Sections> { Sections.rows().read_only() }
 pub fn edit_sections(_: Owner) -> Editable<Sections> { Sections.rows() }
+
+pub type Dishes {}
+Dishes is tables.Shared { name = "dish" }
+
+pub Dishes is row_ids.Table {
+  Key = Int
+  fn column() -> row_ids.Column { Dishes.whole().ids_in("id") }
+}
+
+pub fn dishes() -> sql.Rows<Dishes> { Dishes.rows().read_only() }
+pub fn edit_dishes(_: Owner) -> Editable<Dishes> { Dishes.rows() }
+
+pub type MenuPrices {}
+MenuPrices is tables.Shared { name = "menu_price" }
+
+pub fn menu_prices() -> sql.Rows<MenuPrices> { MenuPrices.rows().read_only() }
+pub fn edit_menu_prices(_: Owner) -> Editable<MenuPrices> { MenuPrices.rows() }
 
 // ## The kitchen
 

@@ -69,5 +69,21 @@ pub Migrations is db.Schema {
         create index yield_by_day on yield (day, id)
         """,
     ),
+    db.step(
+      "create_dish",
+      """
+        create table dish (
+          id bigserial primary key,
+          section_id bigint not null references section,
+          name text not null,
+          name_key text not null,
+          unique (section_id, name_key));
+        create table menu_price (
+          dish_id bigint not null references dish,
+          since date not null,
+          price numeric(12, 2) not null check (price > 0),
+          primary key (dish_id, since))
+        """,
+    ),
   ]
 }

@@ -12,6 +12,7 @@ import server/http
 import ./access { Role }
 import ./accounts
 import ./database
+import ./dishes
 import ./ingredients
 import ./purchases
 import ./sections
@@ -23,6 +24,7 @@ fn add_routes(edit router: http.Router<Text>) {
   ingredients.add_routes(edit router)
   purchases.add_routes(edit router)
   yields.add_routes(edit router)
+  dishes.add_routes(edit router)
   router.health("/healthz", () => true)
 }
 

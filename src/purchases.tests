@@ -1,12 +1,12 @@
 import keys
 import server/scenarios { wait }
-import ./scenes { add_ingredient, buy, hire, with_server }
+import ./scenes { new_ingredient, buy, hire, with_server }
 
 with scenarios, Keys, keys.KeyChecks = scenes.test_keys()
 
 test "the buyer enters, lists and deletes purchases" {
   with_server(() => {
-    (buyer, beef, salt) = (hire("buyer"), add_ingredient("Vacío"), add_ingredient("Sal"))
+    (buyer, beef, salt) = (hire("buyer"), new_ingredient("Vacío"), new_ingredient("Sal"))
     expect buy(buyer, beef, "2027-02-10", 12.5, 150_000.50).status() == 201
     expect buy(buyer, salt, "2027-02-11", 1, 900).status() == 201
     expect buy(buyer, beef, "2027-02-09", 1, 11_000).status() == 201
@@ -20,7 +20,7 @@ test "the buyer enters, lists and deletes purchases" {
 
 test "a purchase needs a known ingredient, a quantity and a price" {
   with_server(() => {
-    (buyer, beef) = (hire("buyer"), add_ingredient("Vacío"))
+    (buyer, beef) = (hire("buyer"), new_ingredient("Vacío"))
     expect buy(buyer, 9, "2027-02-10", 1, 1).text_at("field") == "ingredient_id"
     expect buy(buyer, beef, "2027-02-10", 0, 1).text_at("field") == "quantity"
     expect buy(buyer, beef, "2027-02-10", 1, 0).text_at("field") == "paid"
@@ -29,7 +29,7 @@ test "a purchase needs a known ingredient, a quantity and a price" {
 
 test "a day is in the future until it begins in Buenos Aires" {
   with_server(() => {
-    (buyer, beef) = (hire("buyer"), add_ingredient("Vacío"))
+    (buyer, beef) = (hire("buyer"), new_ingredient("Vacío"))
     wait(17h + 50m)
     expect buy(buyer, beef, "2027-03-02", 1, 1).text_at("code") == "future_date"
     wait(20m)

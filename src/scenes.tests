@@ -31,7 +31,7 @@ pub fn hire(role: Str) -> TestClient {
   with_token(role, owner().post("/accounts/{id}/token", "").text_at("token"))
 }
 
-pub fn add_ingredient(name: Str, is_cut: Bool = false) -> Int {
+pub fn new_ingredient(name: Str, is_cut: Bool = false) -> Int {
   body = json.object().put("name", name).put("unit", "kg").put("is_cut", is_cut).finish()
   owner().post("/ingredients", body).int_at("id")
 }
@@ -50,4 +50,21 @@ pub fn buy(
 pub fn butcher(who: TestClient, id: Int, day: Str, raw: Quantity, usable: Quantity) -> Reply {
   body = json.object().put("ingredient_id", id).put("day", day)
   who.post("/yields", body.put("raw", raw).put("usable", usable).finish())
+}
+
+pub fn new_section(name: Str) -> Int {
+  owner().post("/sections", json.object().put("name", name).finish()).int_at("id")
+}
+
+pub fn set_price(dish_id: Int, since: Str, price: Pesos) {
+  body = json.object().put("price", price).finish()
+  expect owner().put("/dishes/{dish_id}/prices/{since}", body).status() == 204
+}
+
+// The dish is on the menu from the start of 2027.
+pub fn new_dish(section_id: Int, name: Str, price: Pesos) -> Int {
+  body = json.object().put("section_id", section_id).put("name", name).finish()
+  id = owner().post("/dishes", body).int_at("id")
+  set_price(id, "2027-01-01", price)
+  id
 }

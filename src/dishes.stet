@@ -1,0 +1,78 @@
+// The dishes on the menu, and their prices over time.
+import error
+import json { Json }
+import sql { Row }
+import time { Date }
+import server/db { Page, Tx }
+import server/http { Created }
+import server/owned
+import server/row
+import server/row_ids { Id }
+import server/verbs { Verbs }
+import ./access { Dishes, Employee, Owner }
+import ./amounts { Price }
+import ./names { Name }
+import ./sections
+
+pub fn add_routes(edit router: http.Router<Text>) {
+  router.read("GET /dishes", list_dishes)
+  router.change("POST /dishes", add_dish)
+  router.change("PUT /dishes/:id", correct_dish)
+  router.query("GET /dishes/:id/prices", list_prices)
+  router.change("PUT /dishes/:id/prices/:since", set_price)
+  router.change("DELETE /dishes/:id/prices/:since", delete_price)
+}
+
+pub data Dish is Json, Row { id: Id<Dishes>, section_id: Int, name: Text }
+
+fn list_dishes(_: Employee, paging: owned.Wanted<500>) -> Page<Dish> {
+  db.page<Dish>(access.dishes(), "id", paging.page())
+}
+
+data NewDish is Json { section_id: Int, name: Name }
+
+fn add_dish(owner: Owner, edit tx: Tx, new: NewDish) -> Created<Dish> {
+  sections.must_exist(edit tx, "section_id", new.section_id)
+  Created(row.required(tx.execute_one<Dish>("""
+    insert into {access.edit_dishes(owner)} (section_id, name, name_key)
+    values ({new.section_id}, {new.name}, {names.key(new.name)}) returning *
+    """)))
+}
+
+fn correct_dish(owner: Owner, edit tx: Tx, id: Int, new: NewDish) -> Dish {
+  sections.must_exist(edit tx, "section_id", new.section_id)
+  error.found(tx.execute_one<Dish>("""
+    update {access.edit_dishes(owner)}
+    set section_id = {new.section_id}, name = {new.name}, name_key = {names.key(new.name)}
+    where id = {id} returning *
+    """))
+}
+
+pub fn find(edit tx: Tx, id: Int) -> Dish? { tx.find<Dish>(access.dishes(), id) }
+
+// ## Menu prices
+// Each holds from its day until the next one's.
+
+data MenuPrice is Json, Row { since: Date, price: Price }
+
+fn list_prices(_: Employee, edit tx: Tx, id: Int, paging: owned.Wanted<500>) -> Page<MenuPrice> {
+  _ = error.found(find(edit tx, id))
+  tx.page<MenuPrice>(access.menu_prices().where("dish_id = {id}"), "since desc", paging.page())
+}
+
+data NewPrice is Json { price: Price }
+
+fn set_price(owner: Owner, edit tx: Tx, id: Int, since: Date, new: NewPrice) {
+  _ = error.found(find(edit tx, id))
+  tx.execute("""
+    insert into {access.edit_menu_prices(owner)} (dish_id, since, price)
+    values ({id}, {since}, {new.price})
+    on conflict (dish_id, since) do update set price = excluded.price
+    """)
+}
+
+fn delete_price(owner: Owner, edit tx: Tx, id: Int, since: Date) {
+  tx.must_change(
+    "delete from {access.edit_menu_prices(owner)} where dish_id = {id} and since = {since}"
+  )
+}
