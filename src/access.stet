@@ -137,3 +137,8 @@ pub type Yields {}
 Yields is tables.Shared { name = "yield" }
 
 pub fn yields(_: Cook) -> Editable<Yields> { Yields.rows() }
+
+pub type RecipeLines {}
+RecipeLines is tables.Shared { name = "recipe_line" }
+
+pub fn recipe_lines(_: Cook) -> Editable<RecipeLines> { RecipeLines.rows() }

@@ -85,5 +85,16 @@ pub Migrations is db.Schema {
           primary key (dish_id, since))
         """,
     ),
+    db.step(
+      "create_recipe_line",
+      """
+        create table recipe_line (
+          dish_id bigint not null references dish,
+          since date not null,
+          ingredient_id bigint not null references ingredient,
+          quantity numeric(7, 3) not null check (quantity > 0),
+          primary key (dish_id, since, ingredient_id))
+        """,
+    ),
   ]
 }

@@ -15,6 +15,7 @@ import ./database
 import ./dishes
 import ./ingredients
 import ./purchases
+import ./recipes
 import ./sections
 import ./yields
 
@@ -25,6 +26,7 @@ fn add_routes(edit router: http.Router<Text>) {
   purchases.add_routes(edit router)
   yields.add_routes(edit router)
   dishes.add_routes(edit router)
+  recipes.add_routes(edit router)
   router.health("/healthz", () => true)
 }
 

@@ -68,3 +68,10 @@ pub fn new_dish(section_id: Int, name: Str, price: Pesos) -> Int {
   set_price(id, "2027-01-01", price)
   id
 }
+
+pub fn put_recipe(who: TestClient, dish_id: Int, since: Str, uses: [(Int, Quantity)]) -> Reply {
+  items = uses.map(
+    ((id, quantity)) => json.object().put("ingredient_id", id).put("quantity", quantity).finish()
+  )
+  who.put("/dishes/{dish_id}/recipes/{since}", "\{\"ingredients\":[{items.join(",")}]}")
+}
