@@ -132,13 +132,16 @@ pub type Purchases {}
 Purchases is tables.Shared { name = "purchase" }
 
 pub fn purchases(_: Buyer) -> Editable<Purchases> { Purchases.rows() }
+pub fn all_purchases(_: Owner) -> sql.Rows<Purchases> { Purchases.rows().read_only() }
 
 pub type Yields {}
 Yields is tables.Shared { name = "yield" }
 
 pub fn yields(_: Cook) -> Editable<Yields> { Yields.rows() }
+pub fn all_yields(_: Owner) -> sql.Rows<Yields> { Yields.rows().read_only() }
 
 pub type RecipeLines {}
 RecipeLines is tables.Shared { name = "recipe_line" }
 
 pub fn recipe_lines(_: Cook) -> Editable<RecipeLines> { RecipeLines.rows() }
+pub fn all_recipe_lines(_: Owner) -> sql.Rows<RecipeLines> { RecipeLines.rows().read_only() }

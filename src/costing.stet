@@ -32,6 +32,14 @@ pub data Gap is Json { reason: Reason, night: Date, ingredient_id: Int? = none }
 // An unknown cost has no number, so nothing can add it up as if it were zero.
 pub type Cost = known(Pesos) | unknown(Gap)
 
+pub fn Cost.pesos(self) -> Pesos? {
+  if self is :known(pesos) { pesos } else { none }
+}
+
+pub fn Cost.gap(self) -> Gap? {
+  if self is :unknown(gap) { gap } else { none }
+}
+
 const whole = Butchered { raw: 1, usable: 1 }
 
 pub fn Ingredient.yield_on(self, night: Date) -> Butchered? {

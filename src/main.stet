@@ -14,6 +14,7 @@ import ./accounts
 import ./database
 import ./dishes
 import ./ingredients
+import ./plates
 import ./purchases
 import ./recipes
 import ./sections
@@ -27,6 +28,7 @@ fn add_routes(edit router: http.Router<Text>) {
   yields.add_routes(edit router)
   dishes.add_routes(edit router)
   recipes.add_routes(edit router)
+  plates.add_routes(edit router)
   router.health("/healthz", () => true)
 }
 
