@@ -145,3 +145,9 @@ RecipeLines is tables.Shared { name = "recipe_line" }
 
 pub fn recipe_lines(_: Cook) -> Editable<RecipeLines> { RecipeLines.rows() }
 pub fn all_recipe_lines(_: Owner) -> sql.Rows<RecipeLines> { RecipeLines.rows().read_only() }
+
+pub type Absences {}
+Absences is tables.Shared { name = "absence" }
+
+pub fn absences() -> sql.Rows<Absences> { Absences.rows().read_only() }
+pub fn edit_absences(_: Cook) -> Editable<Absences> { Absences.rows() }

@@ -96,5 +96,17 @@ pub Migrations is db.Schema {
           primary key (dish_id, since, ingredient_id))
         """,
     ),
+    db.step(
+      "create_absence",
+      """
+        create table absence (
+          id bigserial primary key,
+          dish_id bigint not null references dish,
+          first_night date not null,
+          last_night date check (last_night >= first_night),
+          shift text);
+        create index absence_by_dish on absence (dish_id, id)
+        """,
+    ),
   ]
 }

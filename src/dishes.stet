@@ -50,6 +50,11 @@ fn correct_dish(owner: Owner, edit tx: Tx, id: Int, new: NewDish) -> Dish {
 
 pub fn find(edit tx: Tx, id: Int) -> Dish? { tx.find<Dish>(access.dishes(), id) }
 
+// Fails with 400 unless the id that was sent in `field` is a dish's.
+pub fn must_exist(edit tx: Tx, field: Str, id: Int) {
+  _ = error.check_field(field, find(edit tx, id), "isn't a dish")
+}
+
 // ## Menu prices
 // Each holds from its day until the next one's.
 

@@ -9,6 +9,7 @@ import system
 import server/config
 import server/db { Db, Tx }
 import server/http
+import ./absences
 import ./access { Role }
 import ./accounts
 import ./database
@@ -29,6 +30,7 @@ fn add_routes(edit router: http.Router<Text>) {
   dishes.add_routes(edit router)
   recipes.add_routes(edit router)
   plates.add_routes(edit router)
+  absences.add_routes(edit router)
   router.health("/healthz", () => true)
 }
 
