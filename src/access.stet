@@ -115,6 +115,23 @@ MenuPrices is tables.Shared { name = "menu_price" }
 pub fn menu_prices() -> sql.Rows<MenuPrices> { MenuPrices.rows().read_only() }
 pub fn edit_menu_prices(_: Owner) -> Editable<MenuPrices> { MenuPrices.rows() }
 
+pub type Platters {}
+Platters is tables.Shared { name = "platter" }
+
+pub Platters is row_ids.Table {
+  Key = Int
+  fn column() -> row_ids.Column { Platters.whole().ids_in("id") }
+}
+
+pub fn platters() -> sql.Rows<Platters> { Platters.rows().read_only() }
+pub fn edit_platters(_: Owner) -> Editable<Platters> { Platters.rows() }
+
+pub type PlatterParts {}
+PlatterParts is tables.Shared { name = "platter_part" }
+
+pub fn platter_parts() -> sql.Rows<PlatterParts> { PlatterParts.rows().read_only() }
+pub fn edit_platter_parts(_: Owner) -> Editable<PlatterParts> { PlatterParts.rows() }
+
 // ## The kitchen
 
 pub type Ingredients {}

@@ -108,5 +108,16 @@ pub Migrations is db.Schema {
         create index absence_by_dish on absence (dish_id, id)
         """,
     ),
+    db.step(
+      "create_platter",
+      """
+        create table platter (id bigserial primary key, name text not null);
+        create table platter_part (
+          platter_id bigint not null references platter,
+          dish_id bigint not null references dish,
+          portions numeric(5, 2) not null check (portions > 0),
+          primary key (platter_id, dish_id))
+        """,
+    ),
   ]
 }

@@ -16,6 +16,7 @@ import ./database
 import ./dishes
 import ./ingredients
 import ./plates
+import ./platters
 import ./purchases
 import ./recipes
 import ./sections
@@ -31,6 +32,7 @@ fn add_routes(edit router: http.Router<Text>) {
   recipes.add_routes(edit router)
   plates.add_routes(edit router)
   absences.add_routes(edit router)
+  platters.add_routes(edit router)
   router.health("/healthz", () => true)
 }
 

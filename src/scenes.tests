@@ -5,7 +5,7 @@ import keys { FakeKeys }
 import server/db { Schema }
 import server/scenarios { Reply, TestClient, as_user }
 import server/test_db
-import ./amounts { Pesos, Quantity }
+import ./amounts { Pesos, Portions, Quantity }
 import ./database
 import ./main
 
@@ -74,4 +74,11 @@ pub fn put_recipe(who: TestClient, dish_id: Int, since: Str, uses: [(Int, Quanti
     ((id, quantity)) => json.object().put("ingredient_id", id).put("quantity", quantity).finish()
   )
   who.put("/dishes/{dish_id}/recipes/{since}", "\{\"ingredients\":[{items.join(",")}]}")
+}
+
+pub fn post_platter(parts: [(Int, Portions)]) -> Reply {
+  items = parts.map(
+    ((id, portions)) => json.object().put("dish_id", id).put("portions", portions).finish()
+  )
+  owner().post("/platters", "\{\"name\":\"Parrillada\",\"parts\":[{items.join(",")}]}")
 }
