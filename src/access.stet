@@ -22,6 +22,7 @@ pub type Employee = SignedIn<Text>
 pub type Owner = Staff<Text>
 pub type Buyer = OnDuty<Buying>
 pub type Cook = OnDuty<Cooking>
+pub type Cashier = OnDuty<Cashing>
 pub type Kitchen = OnDuty<Stocking>
 
 // A job that some roles may do. The owner may do them all.
@@ -32,6 +33,9 @@ pub Buying is Duty { roles = [:buyer] }
 
 pub type Cooking {}
 pub Cooking is Duty { roles = [:cook] }
+
+pub type Cashing {}
+pub Cashing is Duty { roles = [:cashier] }
 
 pub type Stocking {}
 pub Stocking is Duty { roles = [:buyer, :cook] }
@@ -168,3 +172,15 @@ Absences is tables.Shared { name = "absence" }
 
 pub fn absences() -> sql.Rows<Absences> { Absences.rows().read_only() }
 pub fn edit_absences(_: Cook) -> Editable<Absences> { Absences.rows() }
+
+// ## The till
+
+pub type Checks {}
+Checks is tables.Shared { name = "guest_check" }
+
+pub fn checks(_: Cashier) -> Editable<Checks> { Checks.rows() }
+
+pub type Sales {}
+Sales is tables.Shared { name = "sale" }
+
+pub fn sales(_: Cashier) -> Editable<Sales> { Sales.rows() }

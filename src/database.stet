@@ -1,5 +1,6 @@
 // The tables. Every statement in the program is checked against them when it's tested.
 import server/db
+import server/db_rules
 import server/idempotency_sql
 
 pub type Migrations {}
@@ -118,6 +119,31 @@ pub Migrations is db.Schema {
           portions numeric(5, 2) not null check (portions > 0),
           primary key (platter_id, dish_id))
         """,
+    ),
+    db.step(
+      "create_check",
+      """
+        create table guest_check (
+          number text primary key,
+          night date not null,
+          shift text not null,
+          lines jsonb not null,
+          discount numeric(12, 2) not null check (discount >= 0),
+          total numeric(12, 2) not null);
+        create index check_by_night on guest_check (night, number);
+        create table sale (
+          check_number text not null references guest_check on delete cascade,
+          line integer not null,
+          dish_id bigint not null references dish,
+          portions numeric(8, 2) not null check (portions > 0),
+          revenue numeric(12, 2) not null check (revenue >= 0),
+          primary key (check_number, line, dish_id))
+        """,
+    ),
+    db_rules.always(
+      "parts_equal_check",
+      "guest_check",
+      "total = (select sum(revenue) from sale where check_number = guest_check.number)",
     ),
   ]
 }

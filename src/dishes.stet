@@ -11,6 +11,7 @@ import server/row_ids { Id }
 import server/verbs { Verbs }
 import ./access { Dishes, Employee, Owner }
 import ./amounts { Price }
+import ./history { Dated }
 import ./names { Name }
 import ./sections
 
@@ -80,4 +81,24 @@ fn delete_price(owner: Owner, edit tx: Tx, id: Int, since: Date) {
   tx.must_change(
     "delete from {access.edit_menu_prices(owner)} where dish_id = {id} and since = {since}"
   )
+}
+
+data PriceRow is Row { dish_id: Int, since: Date, price: Price }
+
+// Returns the prices that were in force on any night from `first` to `last`, by dish.
+pub fn load_prices(edit tx: Tx, first: Date, last: Date) -> Map<Int, List<Dated<Price>>> {
+  prices = access.menu_prices()
+  rows = tx.all<PriceRow>("""
+    select p.* from {prices} p
+    where p.since <= {last} and p.since >= coalesce(
+      (select max(e.since) from {prices} e where e.dish_id = p.dish_id and e.since <= {first}),
+      {first})
+    """)
+
+  var found = Map<Int, List<Dated<Price>>>()
+  for each in rows {
+    found.get_or_insert(each.dish_id, []).push(Dated { since: each.since, value: each.price })
+  }
+
+  found
 }

@@ -12,6 +12,7 @@ import server/http
 import ./absences
 import ./access { Role }
 import ./accounts
+import ./checks
 import ./database
 import ./dishes
 import ./ingredients
@@ -33,6 +34,7 @@ fn add_routes(edit router: http.Router<Text>) {
   plates.add_routes(edit router)
   absences.add_routes(edit router)
   platters.add_routes(edit router)
+  checks.add_routes(edit router)
   router.health("/healthz", () => true)
 }
 

@@ -82,3 +82,7 @@ pub fn post_platter(parts: [(Int, Portions)]) -> Reply {
   )
   owner().post("/platters", "\{\"name\":\"Parrillada\",\"parts\":[{items.join(",")}]}")
 }
+
+pub fn post_checks(who: TestClient, checks: [Text]) -> Reply {
+  who.post("/checks", "\{\"checks\":[{checks.join(",")}]}")
+}

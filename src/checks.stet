@@ -1,0 +1,171 @@
+// Cashiers upload checks. Each is spread over its dishes as it comes in, and saved with its parts.
+import error
+import json { Json }
+import sql { Row }
+import time { Date }
+import server/db { Tx }
+import server/http
+import server/verbs { Verbs }
+import ./access { Cashier }
+import ./amounts { Amount, PartPortions, Pesos, Portions, Price }
+import ./calendar
+import ./dishes
+import ./history { Dated }
+import ./platters
+import ./popularity { Shift }
+import ./spread { Count }
+
+pub fn add_routes(edit router: http.Router<Text>) {
+  router.with(http.Options { max_body: 1 << 20, cpu: 2s }, group => {
+    group.change("POST /checks", upload)
+  })
+}
+
+// The till's own number, which no other check may have.
+type Number = Text
+  where 1 <= it.size <= 64 and it.bytes.all(byte => byte is '!'..='~'),
+    "must be 1 to 64 ASCII characters, with no spaces"
+
+// A line has a dish or a platter. Its discount is off the whole line.
+data Line {
+  dish_id: Int? = none,
+  platter_id: Int? = none,
+  quantity: Count,
+  unit_price: Amount,
+  discount: Amount = 0,
+}
+
+Line is Json { is_saved = true }
+
+type Lines = List<Line> where 1 <= it.size <= 200
+
+data Check is Json, Row {
+  number: Number,
+  night: Date,
+  shift: Shift,
+  lines: json.AsText<Lines>,
+  discount: Amount = 0,
+  total: Amount,
+}
+
+data SaleRow is Row {
+  check_number: Text,
+  line: Int,
+  dish_id: Int,
+  portions: Portions,
+  revenue: Pesos,
+}
+
+// ## Uploading
+
+type Checks = List<Check> where 1 <= it.size <= 1_000
+data Upload is Json { checks: Checks }
+data Receipt is Json { added: Int, already_stored: Int }
+
+// Platters multiply an upload's rows, so its size in bytes isn't limit enough.
+const max_parts = 20_000
+
+// Either all of an upload is saved, or none of it is.
+fn upload(cashier: Cashier, edit tx: Tx, sent: Upload) -> Receipt {
+  numbers = sent.checks.map(check => check.number)
+  stored = tx.all<Check>("select * from {access.checks(cashier)} where number = any({numbers})")
+  var seen = Map.of(stored, check => (check.number, check))
+
+  menu = load_menu(edit tx, sent.checks)
+  var added = List<Check>(), sales = List<SaleRow>()
+  for at, check in sent.checks {
+    path = "checks[{at}]"
+    if seen.get(check.number) is some(earlier) {
+      if earlier == check { continue }
+      taken = error.conflict("belongs to a different check", code: "number_taken")
+      fail error.with_field(taken, "{path}.number")
+    }
+
+    calendar.refuse_future("{path}.night", check.night)
+    sales.append(menu.sales_of(check, path))
+    if sales.size > max_parts {
+      fail error.new(413, "An upload may have {max_parts} parts. Send fewer checks at a time.")
+    }
+
+    seen[check.number] = check
+    added.push(check)
+  }
+
+  // In order, so that two uploads that overlap can't deadlock.
+  added.sort_by(check => check.number[..])
+  _ = tx.insert_all(access.checks(cashier), added)
+  _ = tx.insert_all(access.sales(cashier), sales)
+  Receipt { added: added.size, already_stored: sent.checks.size - added.size }
+}
+
+// Menu prices by dish, and parts by platter.
+type Menu { prices: Map<Int, List<Dated<Price>>>, platters: Map<Int, List<platters.Part>> }
+
+fn load_menu(edit tx: Tx, checks: Checks) -> Menu {
+  nights = checks.map(check => check.night).sorted()
+  Menu {
+    prices: dishes.load_prices(edit tx, nights[0], nights[nights.size - 1]),
+    platters: platters.load_parts(edit tx),
+  }
+}
+
+fn refusal(field: Str, take reason: error.Sentence, code: error.Sentence) -> error.Error {
+  error.with_field(error.bad_request(reason, code), field)
+}
+
+// `path` is where the check is in the request, for an error to point to.
+fn Menu.sales_of(self, check: Check, path: Str) -> List<SaleRow> {
+  claim if succeeds { result.sum(sale => sale.revenue.units) == check.total.units }
+
+  var lines = List<spread.Line>()
+  for at, line in check.lines.value {
+    parts = @parts_of(line, check.night, "{path}.lines[{at}]")
+    lines.push(spread.Line {
+      quantity: line.quantity,
+      unit_price: line.unit_price,
+      discount: line.discount,
+      parts,
+    })
+  }
+
+  settled = spread.settle(lines, check.discount, check.total) catch mismatch {
+    fail match mismatch {
+      :line_discount_too_large(at) =>
+        refusal("{path}.lines[{at}].discount", "is more than the line", "wrong_discount")
+      :wrong_total => refusal("{path}.total", "isn't the lines less the discounts", "wrong_total")
+    }
+  }
+
+  var rows = List<SaleRow>()
+  for line, sales in settled {
+    rows.append(sales.map(sale => SaleRow {
+      check_number: check.number,
+      line,
+      dish_id: sale.dish_id,
+      portions: sale.portions,
+      revenue: sale.revenue,
+    }))
+  }
+
+  rows
+}
+
+fn Menu.parts_of(self, line: Line, night: Date, path: Str) -> List<spread.Part> {
+  match (line.dish_id, line.platter_id) {
+    (some(dish_id), none) => [@part(dish_id, 1, night, "{path}.dish_id")]
+    (none, some(platter_id)) => {
+      field = "{path}.platter_id"
+      parts = error.check_field(field, @platters.get(platter_id), "isn't a platter")
+      parts.map(part => @part(part.dish_id, part.portions, night, field))
+    }
+    else => fail refusal(path, "needs either a dish_id or a platter_id", "dish_or_platter")
+  }
+}
+
+fn Menu.part(self, dish_id: Int, portions: PartPortions, night: Date, field: Str) -> spread.Part {
+  if @prices.get(dish_id) is some(prices) and history.in_force(prices, night) is some(price) {
+    return spread.Part { dish_id, portions, menu_price: price.value }
+  }
+
+  fail refusal(field, "dish {dish_id} has no menu price that night", "not_on_menu")
+}
