@@ -179,6 +179,7 @@ pub type Checks {}
 Checks is tables.Shared { name = "guest_check" }
 
 pub fn checks(_: Cashier) -> Editable<Checks> { Checks.rows() }
+pub fn all_checks(_: Owner) -> Editable<Checks> { Checks.rows() }
 
 pub type Sales {}
 Sales is tables.Shared { name = "sale" }

@@ -3,10 +3,11 @@ import error
 import json { Json }
 import sql { Row }
 import time { Date }
-import server/db { Tx }
+import server/db { Page, Tx }
 import server/http
+import server/owned
 import server/verbs { Verbs }
-import ./access { Cashier }
+import ./access { Cashier, Owner }
 import ./amounts { Amount, PartPortions, Pesos, Portions, Price }
 import ./calendar
 import ./dishes
@@ -19,6 +20,10 @@ pub fn add_routes(edit router: http.Router<Text>) {
   router.with(http.Options { max_body: 1 << 20, cpu: 2s }, group => {
     group.change("POST /checks", upload)
   })
+
+  router.read("GET /checks", list_checks)
+  router.query("GET /checks/:number*", show_check)
+  router.change("DELETE /checks/:number*", delete_check)
 }
 
 // The till's own number, which no other check may have.
@@ -54,6 +59,35 @@ data SaleRow is Row {
   dish_id: Int,
   portions: Portions,
   revenue: Pesos,
+}
+
+// ## Stored checks
+
+data Heading is Json, Row { number: Text, night: Date, shift: Shift, total: Amount }
+data Filter is http.Query { night: Date? = none }
+
+fn list_checks(cashier: Cashier, filter: Filter, paging: owned.Wanted<500>) -> Page<Heading> {
+  var rows = access.checks(cashier).read_only()
+  if filter.night is some(night) { rows = rows.where("night = {night}") }
+  db.page<Heading>(rows, "night desc, number desc", paging.page())
+}
+
+data Part is Json, Row { line: Int, dish_id: Int, portions: Portions, revenue: Pesos }
+data SpreadCheck is Json { check: Check, parts: List<Part> }
+
+fn show_check(cashier: Cashier, edit tx: Tx, number: http.WithSlashes) -> SpreadCheck {
+  check = error.found(
+    tx.one<Check>("select * from {access.checks(cashier)} where number = {number.text}")
+  )
+  parts = tx.all<Part>(
+    "select * from {access.sales(cashier)} where check_number = {check.number} order by line, dish_id"
+  )
+  SpreadCheck { check, parts }
+}
+
+// Its parts go with it, and its number is then free for a corrected check.
+fn delete_check(owner: Owner, edit tx: Tx, number: http.WithSlashes) {
+  tx.must_change("delete from {access.all_checks(owner)} where number = {number.text}")
 }
 
 // ## Uploading

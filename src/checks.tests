@@ -2,7 +2,9 @@ import keys
 import tasks
 import server/scenarios
 import server/test_db
-import ./scenes { hire, new_dish, new_section, post_checks, post_platter, set_price, with_server }
+import ./scenes {
+  hire, new_dish, new_section, owner, post_checks, post_platter, set_price, with_server,
+}
 
 with scenarios, Keys, keys.KeyChecks = scenes.test_keys()
 
@@ -104,5 +106,46 @@ test "an upload is whole and counted once, whatever fails" {
     expect count == 6 or (count == 0 and first.end is not :status(200))
     expect post_checks(cashier, both).status() == 200
     expect saved_sales().size == 6
+  })
+}
+
+test "a stored check is shown with its parts" {
+  with_menu(() => {
+    cashier = hire("cashier")
+    _ = post_checks(cashier, [numbered("3/77"), dinner.replace("02-14", "02-20")])
+    expect cashier.get("/checks?night=2027-02-14").json_at("items")
+      == `[{"number":"3/77","night":"2027-02-14","shift":"dinner","total":150.00}]`
+
+    shown = cashier.get("/checks/3%2F77")
+    expect shown.json_at("parts.1") == `{"line":0,"dish_id":2,"portions":2.00,"revenue":39.70}`
+    expect post_checks(cashier, [shown.json_at("check")]).int_at("already_stored") == 1
+    expect cashier.get("/checks/A-9").status() == 404
+  })
+}
+
+test "only the owner deletes a check, which makes way for a corrected one" {
+  with_menu(() => {
+    cashier = hire("cashier")
+    _ = post_checks(cashier, [dinner])
+    expect cashier.delete("/checks/A-1").status() == 403
+    expect owner().delete("/checks/A-1").status() == 204
+    expect saved_sales().is_empty()
+    expect post_checks(cashier, [dinner.replace("dinner", "lunch")]).int_at("added") == 1
+  })
+}
+
+test "the database refuses parts that don't add up to their check" {
+  with_menu(() => {
+    _ = post_checks(owner(), [dinner])
+    before = saved_sales()
+    with db.Pool = db.new_pool(), db.Db = test_db.of_scene() {
+      expect db.execute(
+        "update sale set revenue = revenue + 0.01 where line = 1"
+      ) fails error.Error { status: 500, .. }
+      expect db.execute("delete from sale") fails error.Error { status: 500, .. }
+      expect db.execute("update sale set revenue = revenue") == 3
+    }
+
+    expect saved_sales() == before
   })
 }
