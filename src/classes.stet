@@ -1,8 +1,10 @@
 // Classes the dishes of one section for one month, by popularity and margin.
 import json { Json }
 import time { Date }
+import ./amounts { Pesos }
 import ./costing { Book }
 import ./earnings { Earnings, Margin }
+import ./history
 import ./popularity { Demand, Dish, Service, Turnout }
 
 pub type Advice = keep | reprice | promote | drop
@@ -23,7 +25,14 @@ pub Obstacle is Json
 pub type Verdict = classed(Class) | unclassified(Obstacle)
 
 // What's known of a dish before it's compared with the others.
-pub data Figures { dish: Dish, last_night: Date, demand: Demand, earnings: Earnings }
+pub data Figures { dish: Dish, latest: Latest, demand: Demand, earnings: Earnings }
+
+// How a dish stood on the last night that it was available or sold.
+pub data Latest { night: Date, menu_price: Pesos?, plate_cost: Pesos? }
+
+fn Latest.is_losing(self) -> Bool {
+  @menu_price is some(price) and @plate_cost is some(cost) and price <= cost
+}
 
 // It's none for a dish that was neither available nor sold in any of the services.
 fn measure(book: Book, dish: Dish, turnouts: [Turnout]) -> Figures? {
@@ -32,7 +41,7 @@ fn measure(book: Book, dish: Dish, turnouts: [Turnout]) -> Figures? {
   claim if result is some(figures) {
     figures.dish == dish
       and figures.demand == popularity.demand(dish, turnouts)
-      and figures.earnings == earnings.earnings(book, dish, figures.last_night)
+      and figures.earnings == earnings.earnings(book, dish, figures.latest.night)
   }
 
   offered = turnouts.filter(each => dish.was_available(each.service))
@@ -40,7 +49,11 @@ fn measure(book: Book, dish: Dish, turnouts: [Turnout]) -> Figures? {
   last_night = try nights.max()
   Figures {
     dish,
-    last_night,
+    latest: Latest {
+      night: last_night,
+      menu_price: history.in_force(dish.prices, last_night)?.value,
+      plate_cost: book.plate_cost(dish.id, last_night).pesos(),
+    },
     demand: popularity.demand(dish, turnouts),
     earnings: earnings.earnings(book, dish, last_night),
   }
@@ -80,6 +93,7 @@ pub fn judge(figures: Figures, average: Average) -> Verdict {
     class.is_popular == (figures.demand.own * 10 >= figures.demand.even * 7)
       and class.earns_well
         == (margin.pesos > 0
+          and not figures.latest.is_losing()
           and margin.pesos.units * average.portions >= average.margin * margin.portions.units)
   }
 
@@ -87,8 +101,10 @@ pub fn judge(figures: Figures, average: Average) -> Verdict {
   if figures.demand.services <= 0 { return :unclassified(:never_available) }
   if figures.demand.even <= 0 or average.portions <= 0 { return :unclassified(:nothing_to_compare) }
 
-  // Beating the average isn't enough in a section that loses money.
+  // Beating the average isn't enough if the whole section loses money, or if a late rise in costs
+  // has overtaken the dish's price.
   earns_well = margin.pesos > 0
+    and not figures.latest.is_losing()
     and average.portions * margin.pesos.units >= average.margin * margin.portions.units
   :classed(match (figures.demand.is_high(), earns_well) {
     (true, true) => :star
@@ -115,6 +131,16 @@ pub fn rank(book: Book, section: [Dish], services: [Service]) -> Standings {
         and not each.figures.dish.sales.is_empty() {
       earnings.cost_of_sales(book, each.figures.dish) is :known(cost)
         and cost < earnings.revenue(each.figures.dish)
+    }
+  }
+
+  // Nor one that, on its last night, cost as much as its price on the menu.
+  claim every each in result.dishes {
+    if each.verdict is :classed(class)
+        and (class.advice is :keep | :promote)
+        and history.in_force(each.figures.dish.prices, each.figures.latest.night) is some(price) {
+      book.plate_cost(each.figures.dish.id, each.figures.latest.night) is :known(cost)
+        and cost < price.value
     }
   }
 

@@ -1,4 +1,4 @@
-import ./amounts { Pesos, Portions, Price }
+import ./amounts { Portions, Price }
 import ./history { Dated }
 import ./popularity { Absence }
 import ./samples { book_of, dinner, january, sold }
@@ -42,6 +42,15 @@ test "an uncosted dish doesn't move the average margin, but still competes for o
 
 test "the best of a losing section isn't a star" {
   expect verdicts([100, 150], [dish(1, 10, 1_000), dish(2, 10, 1_000)]) == "plowhorse plowhorse"
+}
+
+test "a best seller whose cost has just overtaken its price is to be repriced" {
+  section = [dish(1, 90, 9_000), dish(2, 10, 1_000)]
+  cases: List<(Price, Class)> = [(99.99, :star), (100, :plowhorse)]
+  for (late_cost, class) in cases {
+    book = book_of([(1, 1, 20), (1, 2, late_cost), (2, 1, 50)])
+    expect rank(book, section, [dinner(2), dinner(1)]).dishes[0].verdict == :classed(class)
+  }
 }
 
 test "a dish that sold nothing is judged by its menu price" {
