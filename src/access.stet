@@ -185,3 +185,4 @@ pub type Sales {}
 Sales is tables.Shared { name = "sale" }
 
 pub fn sales(_: Cashier) -> Editable<Sales> { Sales.rows() }
+pub fn all_sales(_: Owner) -> sql.Rows<Sales> { Sales.rows().read_only() }

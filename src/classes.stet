@@ -24,11 +24,16 @@ pub Obstacle is Json
 
 pub type Verdict = classed(Class) | unclassified(Obstacle)
 
+pub fn Verdict.class(self) -> Class? {
+  if self is :classed(class) { class } else { none }
+}
+
 // What's known of a dish before it's compared with the others.
 pub data Figures { dish: Dish, latest: Latest, demand: Demand, earnings: Earnings }
 
 // How a dish stood on the last night that it was available or sold.
 pub data Latest { night: Date, menu_price: Pesos?, plate_cost: Pesos? }
+pub Latest is Json { writes_null = true }
 
 fn Latest.is_losing(self) -> Bool {
   @menu_price is some(price) and @plate_cost is some(cost) and price <= cost
@@ -67,7 +72,7 @@ fn Figures.real_margin(self) -> Margin? {
   claim (result is not none) == (@earnings is :costed(_) and not @dish.sales.is_empty())
   claim if result is some(margin) { @earnings == :costed(margin) }
 
-  if @earnings is :costed(margin) and not @dish.sales.is_empty() { margin } else { none }
+  if @dish.sales.is_empty() { none } else { @earnings.margin() }
 }
 
 fn average_of(section: [Figures]) -> Average {

@@ -10,6 +10,10 @@ pub data Margin { pesos: Pesos, portions: Portions } where portions > 0
 
 pub type Earnings = costed(Margin) | uncosted(Gap)
 
+pub fn Earnings.margin(self) -> Margin? {
+  if self is :costed(margin) { margin } else { none }
+}
+
 pub fn revenue(dish: Dish) -> Pesos { dish.sales.sum(sold => sold.revenue) }
 pub fn portions(dish: Dish) -> Portions { dish.sales.sum(sold => sold.portions) }
 

@@ -20,6 +20,7 @@ import ./plates
 import ./platters
 import ./purchases
 import ./recipes
+import ./report
 import ./sections
 import ./yields
 
@@ -35,6 +36,7 @@ fn add_routes(edit router: http.Router<Text>) {
   absences.add_routes(edit router)
   platters.add_routes(edit router)
   checks.add_routes(edit router)
+  report.add_routes(edit router)
   router.health("/healthz", () => true)
 }
 

@@ -1,0 +1,133 @@
+// The owner's report for a month: which dishes to keep, reprice, promote or drop.
+import json { Json }
+import time { YearMonth }
+import server/db
+import server/http
+import server/verbs { Verbs }
+import ./access { Owner }
+import ./amounts { Pesos, Portions }
+import ./calendar
+import ./classes { Advice, Class, Judged, Latest, Obstacle }
+import ./costing { Gap }
+import ./dishes { Dish }
+import ./earnings
+import ./months { Month }
+import ./popularity { Demand }
+import ./sections { Section }
+
+pub fn add_routes(edit router: http.Router<Text>) {
+  router.with(http.Options { cpu: 5s }, group => group.read("GET /report", show_report))
+}
+
+type Percent = Decimal(1)
+
+// What isn't known is null, and never zero.
+data DishView {
+  id: Int,
+  name: Text,
+  class: Class?,
+  advice: Advice?,
+  unclassified: Obstacle?,
+  gap: Gap?,
+  services_available: Int,
+  popularity: Percent?,
+  portions: Portions,
+  revenue: Pesos,
+  cost: Pesos?,
+  margin_per_portion: Pesos?,
+  latest: Latest,
+}
+
+DishView is Json { writes_null = true }
+
+data SectionView { id: Int, name: Text, average_margin: Pesos?, dishes: List<DishView> }
+SectionView is Json { writes_null = true }
+
+data Report is Json { month: YearMonth, services: Int, sections: List<SectionView> }
+
+data When is http.Query { month: YearMonth? = none }
+
+type Facts { month: YearMonth, sections: List<Section>, dishes: List<Dish>, current: Month }
+
+fn show_report(owner: Owner, request: http.Request, when: When) -> Report {
+  month = when.month else calendar.today().year_month()
+  facts = db.snapshot(tx => Facts {
+    month,
+    sections: tx.all<Section>("select * from {access.sections()} order by id"),
+    dishes: tx.all<Dish>("select * from {access.dishes()} order by id"),
+    current: months.load(owner, edit tx, month),
+  })
+
+  request.compute(() => facts.report())
+}
+
+fn Facts.report(self) -> Report {
+  var views = List<SectionView>()
+  for section in @sections {
+    listed = @dishes.filter(dish => dish.section_id == section.id.value)
+    names = Map.of(listed, dish => (dish.id.value, dish.name))
+    standings = @current.rank(names.keys())
+    views.push(SectionView {
+      id: section.id.value,
+      name: section.name,
+      average_margin: per_portion(standings.average.margin, standings.average.portions),
+      dishes: standings.dishes.map(
+        judged => view(
+          judged,
+          names.get(judged.figures.dish.id) else panic("it's one of these dishes"),
+        )
+      ),
+    })
+  }
+
+  Report { month: @month, services: @current.services.size, sections: views }
+}
+
+fn view(judged: Judged, name: Str) -> DishView {
+  claim if judged.figures.earnings is :uncosted(_) {
+    result.cost is none and result.margin_per_portion is none and result.gap is not none
+  }
+
+  claim (result.class is none) == (judged.verdict is :unclassified(_))
+  claim (result.advice is none) == (judged.verdict is :unclassified(_))
+  claim if judged.verdict is :classed(class) {
+    result.class == some(class) and result.advice == some(class.advice)
+  }
+
+  classes.Figures { dish, latest, demand, earnings: earned } = judged.figures
+  revenue = earnings.revenue(dish)
+  margin = earned.margin()
+  DishView {
+    id: dish.id,
+    name,
+    class: judged.verdict.class(),
+    advice: judged.verdict.class()?.advice,
+    unclassified: if judged.verdict is :unclassified(obstacle) { obstacle } else { none },
+    gap: if earned is :uncosted(gap) { gap } else { none },
+    services_available: demand.services,
+    popularity: percent_of_even_share(demand),
+    portions: earnings.portions(dish),
+    revenue,
+    cost: margin.map(known => if dish.sales.is_empty() {
+      Pesos.units(0)
+    } else {
+      revenue - known.pesos
+    }),
+    margin_per_portion: if margin is some(known) {
+      per_portion(known.pesos.units, known.portions.units)
+    } else {
+      none
+    },
+    latest,
+  }
+}
+
+// It's none if there were no portions.
+fn per_portion(centavos: i128, hundredths: i128) -> Pesos? {
+  Pesos.units(Int(try (centavos * 100).div_round(hundredths, :half_up)))
+}
+
+// It's rounded down, so that a dish just under the line isn't shown as on it.
+fn percent_of_even_share(demand: Demand) -> Percent? {
+  Percent.units(Int(try (demand.own * 1_000).div_round(demand.even, :floor)))
+}

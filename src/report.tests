@@ -1,0 +1,145 @@
+import keys
+import server/scenarios { Reply }
+import ./scenes {
+  butcher, buy, new_dish, new_ingredient, new_section, owner, post_checks, post_platter, put_recipe,
+  with_server,
+}
+
+with scenarios, Keys, keys.KeyChecks = scenes.test_keys()
+
+// Dishes 1 to 4 are on the grill at 100 each, and 5 is a dessert. Each is half a kilo of the cut
+// with the same id, which yields half its weight. So a plate costs the price of a kilo.
+fn with_menu(scene: fn()) {
+  with_server(() => {
+    (grill, desserts) = (new_section("Parrilla"), new_section("Postres"))
+    menu: List<(Int, Str, Pesos)> = [
+      (grill, "Bife", 20),
+      (grill, "Asado", 70),
+      (grill, "Mollejas", 10),
+      (grill, "Riñones", 80),
+      (desserts, "Flan", 99),
+    ]
+    for (section, name, cost) in menu {
+      (dish, cut) = (new_dish(section, name, 100), new_ingredient(name, true))
+      _ = put_recipe(owner(), dish, "2027-01-01", [(cut, 0.5)])
+      _ = buy(owner(), cut, "2026-12-20", 1, cost)
+      _ = butcher(owner(), cut, "2026-12-20", 2, 1)
+    }
+
+    scene()
+  })
+}
+
+// Uploads one check for the service, with `counts[0]` of dish 1 and so on, at 100 each.
+fn serve(night: Str, counts: [Int], shift: Str = "dinner") {
+  var lines = List<Text>()
+  for at, count in counts {
+    if count > 0 {
+      lines.push("\{\"dish_id\":{at + 1},\"quantity\":{count},\"unit_price\":100}")
+    }
+  }
+
+  check = """
+    \{"number":"{night}-{shift}","night":"{night}","shift":"{shift}",
+      "total":{counts.sum() * 100},"lines":[{lines.join(",")}]}
+    """
+  expect post_checks(owner(), [check]).status() == 200
+}
+
+fn report_for(month: Str) -> Reply { owner().get("/report?month={month}") }
+
+// Returns one field of each dish on the grill.
+fn grill(report: Reply, field: Str) -> Text {
+  size = report.int_at("sections.0.dishes.size")
+  List
+    .filled_by(size, at => report.json_at("sections.0.dishes.{at}.{field}").replace("\"", ""))
+    .join(" ")
+}
+
+test "the owner is told what to keep, reprice, promote and drop, within each section" {
+  with_menu(() => {
+    serve("2027-02-01", [20, 20, 3, 2, 1])
+    serve("2027-02-28", [20, 20, 2, 3])
+    serve("2027-01-31", [0, 0, 500])
+    serve("2027-03-01", [0, 0, 0, 500])
+
+    february = report_for("2027-02")
+    expect february.int_at("services") == 2
+    expect grill(february, "advice") == "keep reprice promote drop"
+    expect grill(february, "popularity") == "177.7 177.7 22.2 22.2"
+    expect grill(february, "cost") == "800.00 2800.00 50.00 400.00"
+    expect grill(february, "margin_per_portion") == "80.00 30.00 90.00 20.00"
+    expect february.json_at("sections.0.average_margin") == "55.00"
+    expect february.text_at("sections.1.dishes.0.class") == "star"
+    expect grill(owner().get("/report"), "portions") == "0.00 0.00 0.00 500.00"
+  })
+}
+
+test "a rise in prices reaches the sales from its day on, and none before" {
+  with_menu(() => {
+    for night in ["2027-01-31", "2027-02-09", "2027-02-10"] { serve(night, [10, 10]) }
+    january = report_for("2027-01").body
+    _ = buy(owner(), 1, "2027-02-10", 1, 50)
+    _ = butcher(owner(), 2, "2027-02-11", 10, 1)
+    expect report_for("2027-01").body == january
+    expect grill(report_for("2027-02"), "cost") == "700.00 1400.00 0.00 0.00"
+    expect report_for("2027-02").json_at("sections.0.dishes.0.latest")
+      == `{"night":"2027-02-10","menu_price":100.00,"plate_cost":50.00}`
+  })
+}
+
+test "a dish with an uncosted ingredient has no class until that's entered" {
+  with_menu(() => {
+    serve("2027-02-10", [10, 10, 10, 10])
+    truffle = new_ingredient("Trufa")
+    _ = put_recipe(owner(), 1, "2027-02-01", [(1, 0.5), (truffle, 0.001)])
+    _ = buy(owner(), truffle, "2027-02-11", 1, 70_000)
+
+    february = report_for("2027-02")
+    expect grill(february, "class") == "null plowhorse star plowhorse"
+    expect grill(february, "unclassified") == "uncosted null null null"
+    expect grill(february, "cost") == "null 700.00 100.00 800.00"
+    expect february.json_at("sections.0.average_margin") == "46.67"
+    expect february.json_at("sections.0.dishes.0.gap")
+      == `{"reason":"no_price","night":"2027-02-10","ingredient_id":6}`
+
+    _ = buy(owner(), truffle, "2027-02-10", 1, 70_000)
+    expect grill(report_for("2027-02"), "class") == "plowhorse plowhorse star plowhorse"
+  })
+}
+
+test "a dish that's only served at lunch is only judged by lunches" {
+  with_menu(() => {
+    serve("2027-02-10", [5, 5, 5, 5], "lunch")
+    serve("2027-02-10", [50, 50, 0, 50])
+    expect grill(report_for("2027-02"), "class") == "star plowhorse puzzle plowhorse"
+
+    absence = `{"dish_id":3,"first_night":"2027-01-01","last_night":null,"shift":"dinner"}`
+    expect owner().post("/absences", absence).status() == 201
+    february = report_for("2027-02")
+    expect grill(february, "class") == "star plowhorse star plowhorse"
+    expect grill(february, "services_available") == "2 2 1 2"
+    expect grill(february, "popularity") == "100.0 100.0 100.0 100.0"
+  })
+}
+
+test "a platter's parts count as sales of their dishes" {
+  with_menu(() => {
+    _ = post_platter([(1, 0.5), (3, 1.5)])
+    check = """
+      \{"number":"1","night":"2027-02-10","shift":"dinner","discount":20,"total":280,
+        "lines":[\{"platter_id":1,"quantity":2,"unit_price":150}]}
+      """
+    expect post_checks(owner(), [check]).status() == 200
+    expect grill(report_for("2027-02"), "portions") == "1.00 0.00 3.00 0.00"
+    expect grill(report_for("2027-02"), "revenue") == "70.00 0.00 210.00 0.00"
+  })
+}
+
+test "a month with no checks has no dishes" {
+  with_menu(() => {
+    expect report_for("9999-12").json_at("sections.0")
+      == `{"id":1,"name":"Parrilla","average_margin":null,"dishes":[]}`
+    expect report_for("2027-13").status() == 400
+  })
+}
