@@ -1,4 +1,6 @@
-// The owner's report for a month: which dishes to keep, reprice, promote or drop.
+// The owner's report for a month: which dishes to keep, reprice, promote or drop, and which have
+// changed class since the month before.
+import error
 import json { Json }
 import time { YearMonth }
 import server/db
@@ -43,44 +45,73 @@ DishView is Json { writes_null = true }
 data SectionView { id: Int, name: Text, average_margin: Pesos?, dishes: List<DishView> }
 SectionView is Json { writes_null = true }
 
-data Report is Json { month: YearMonth, services: Int, sections: List<SectionView> }
+// A null is "unclassified", so a dish that has lost or gained its class is a change too.
+data Change { dish_id: Int, name: Text, from: Class?, to: Class? }
+Change is Json { writes_null = true }
+
+data Report is Json {
+  month: YearMonth,
+  services: Int,
+  changes: List<Change>,
+  sections: List<SectionView>,
+}
 
 data When is http.Query { month: YearMonth? = none }
 
-type Facts { month: YearMonth, sections: List<Section>, dishes: List<Dish>, current: Month }
+type Facts {
+  month: YearMonth,
+  sections: List<Section>,
+  dishes: List<Dish>,
+  current: Month,
+  previous: Month,
+}
 
 fn show_report(owner: Owner, request: http.Request, when: When) -> Report {
   month = when.month else calendar.today().year_month()
+  month_before = error.check_field("month", month.plus_months(-1), "has no month before it")
   facts = db.snapshot(tx => Facts {
     month,
     sections: tx.all<Section>("select * from {access.sections()} order by id"),
     dishes: tx.all<Dish>("select * from {access.dishes()} order by id"),
     current: months.load(owner, edit tx, month),
+    previous: months.load(owner, edit tx, month_before),
   })
 
   request.compute(() => facts.report())
 }
 
 fn Facts.report(self) -> Report {
-  var views = List<SectionView>()
+  var report = Report { month: @month, services: @current.services.size, changes: [], sections: [] }
   for section in @sections {
     listed = @dishes.filter(dish => dish.section_id == section.id.value)
     names = Map.of(listed, dish => (dish.id.value, dish.name))
     standings = @current.rank(names.keys())
-    views.push(SectionView {
+    views = standings.dishes.map(
+      judged => view(
+        judged,
+        names.get(judged.figures.dish.id) else panic("it's one of these dishes"),
+      )
+    )
+
+    before = @previous.rank(names.keys()).dishes
+    classes_before = Map.of(before, judged => (judged.figures.dish.id, judged.verdict.class()))
+    report.changes.append(views.filter_map(dish => change_of(dish, classes_before)))
+    report.sections.push(SectionView {
       id: section.id.value,
       name: section.name,
       average_margin: per_portion(standings.average.margin, standings.average.portions),
-      dishes: standings.dishes.map(
-        judged => view(
-          judged,
-          names.get(judged.figures.dish.id) else panic("it's one of these dishes"),
-        )
-      ),
+      dishes: views,
     })
   }
 
-  Report { month: @month, services: @current.services.size, sections: views }
+  report
+}
+
+// A dish that wasn't in the last month's report is new, and hasn't changed.
+fn change_of(dish: DishView, classes_before: Map<Int, Class?>) -> Change? {
+  from = try classes_before.get(dish.id)
+  if from == dish.class { return none }
+  Change { dish_id: dish.id, name: dish.name, from, to: dish.class }
 }
 
 fn view(judged: Judged, name: Str) -> DishView {

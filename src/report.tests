@@ -143,3 +143,21 @@ test "a month with no checks has no dishes" {
     expect report_for("2027-13").status() == 400
   })
 }
+
+test "the report lists the dishes that have changed class since the month before" {
+  with_menu(() => {
+    serve("2027-01-31", [40, 40, 5, 5])
+    serve("2027-02-01", [40, 40, 5, 5])
+    expect report_for("2027-01").json_at("changes") == "[]"
+    expect report_for("2027-02").json_at("changes") == "[]"
+
+    // The best seller's meat goes up, and the kidneys gain an ingredient with no price.
+    _ = buy(owner(), 1, "2027-02-01", 1, 75)
+    _ = put_recipe(owner(), 4, "2027-02-01", [(new_ingredient("Jerez"), 0.1)])
+    february = report_for("2027-02")
+    expect february.int_at("changes.size") == 2
+    expect february.json_at("changes.0")
+      == `{"dish_id":1,"name":"Bife","from":"star","to":"plowhorse"}`
+    expect february.json_at("changes.1") == `{"dish_id":4,"name":"Riñones","from":"dog","to":null}`
+  })
+}
