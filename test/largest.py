@@ -1,0 +1,120 @@
+#!/usr/bin/env python3
+"""Sends the largest requests that the limits allow and the oddest values, and then reports on two
+busy months of a very long menu. It prints how long each step took."""
+import contextlib
+import random
+import time
+from concurrent.futures import ThreadPoolExecutor
+from datetime import date, timedelta
+
+from harness import add, call, ok, server
+
+BILLION = 1_000_000_000
+DAYS = [date(2025, 12, 1) + timedelta(n) for n in range(62)]
+rng = random.Random(1)
+
+
+@contextlib.contextmanager
+def timed(what):
+    began = time.monotonic()
+    yield
+    print(f"{what}: {time.monotonic() - began:.2f} s", flush=True)
+
+
+def check(number, night, lines, shift="dinner"):
+    total = sum(line["quantity"] * line["unit_price"] for line in lines)
+    return dict(number=number, night=night, shift=shift, lines=lines, total=total)
+
+
+def dishes_in(month):
+    return [dish for section in ok("GET", f"/report?month={month}")["sections"] for dish in section["dishes"]]
+
+
+def largest_requests(dishes, cuts):
+    night = "2025-06-01"
+    for id in dishes[:30]:
+        ok("PUT", f"/dishes/{id}/prices/{night}", {"price": BILLION})
+    for id in cuts[:100]:
+        add("/purchases", ingredient_id=id, day=night, quantity=1_000, paid=BILLION)
+        add("/yields", ingredient_id=id, day=night, raw=100_000, usable=100_000)
+    for id, size in [(dishes[0], 100), (dishes[1], 1)]:
+        uses = [dict(ingredient_id=cut, quantity=1_000) for cut in cuts[:size]]
+        ok("PUT", f"/dishes/{id}/recipes/{night}", {"ingredients": uses})
+    assert ok("GET", f"/dishes/{dishes[0]}/cost?night={night}")["cost"] == 100 * BILLION
+
+    platter = add("/platters", name="ñ" * 100, parts=[dict(dish_id=id, portions=100) for id in dishes[:30]])
+    feast = [dict(platter_id=platter, quantity=999, unit_price=5_000)] * 200
+    with timed("the largest check"):
+        ok("POST", "/checks", {"checks": [check("x" * 64, night, feast)]})
+    assert len(ok("GET", "/checks/" + "x" * 64)["parts"]) == 6_000
+
+    feasts = [check(f"feast-{n}", night, feast) for n in range(3)] + [check("rest", night, feast[:66])]
+    assert call("POST", "/checks", {"checks": feasts + [check("extra", night, feast[:1])]})[0] == 413
+    with timed("the upload with the most parts"):
+        ok("POST", "/checks", {"checks": feasts})
+    with timed("deleting the largest check"):
+        ok("DELETE", "/checks/" + "x" * 64)
+
+    long = [check(f"long-{n}", night, [dict(dish_id=dishes[2], quantity=1, unit_price=1)] * 20) for n in range(1_000)]
+    with timed("the upload with the most checks"):
+        ok("POST", "/checks", {"checks": long})
+    assert ok("POST", "/checks", {"checks": long})["already_stored"] == 1_000
+
+    listed = dishes_in("2025-06")
+    assert [dish["gap"]["reason"] for dish in listed[:3]] == ["too_large", "too_large", "no_recipe"]
+    assert sum(dish["revenue"] for dish in listed) == sum(c["total"] for c in feasts + long)
+
+
+def odd_values(dish, cut):
+    one = [dict(dish_id=dish, quantity=1, unit_price=1)]
+    for method, path, body, status in [
+        ("POST", "/sections", {"name": "a\0b"}, 400),
+        ("GET", "/checks/a%00b", None, 400),
+        ("GET", "/report?month=0000-01", None, 400),
+        ("GET", "/report?month=0001-01", None, 400),
+        ("GET", f"/dishes/{dish}/cost?night=0000-01-01", None, 400),
+        ("GET", f"/dishes/{dish}/cost?night=9999-12-31", None, 200),
+        ("GET", f"/dishes/{2**63 - 1}/cost", None, 404),
+        ("POST", "/purchases", dict(ingredient_id=cut, day="0000-01-01", quantity=1, paid=1), 400),
+        ("POST", "/purchases", dict(ingredient_id=cut, day="2025-01-01", quantity=1, paid=BILLION + 1), 400),
+        ("POST", "/checks", {"checks": [check("old", "0000-01-01", one)]}, 400),
+        ("POST", "/checks", {"checks": []}, 400),
+    ]:
+        reply = call(method, path, body)
+        assert reply[0] == status, (method, path, reply)
+
+
+def busy_months(dishes, cuts):
+    for id in dishes:
+        ok("PUT", f"/dishes/{id}/prices/{DAYS[0]}", {"price": 30_000})
+        uses = [dict(ingredient_id=cut, quantity=0.05) for cut in rng.sample(cuts, 12)]
+        ok("PUT", f"/dishes/{id}/recipes/{DAYS[0]}", {"ingredients": uses})
+    with timed("a purchase of everything every other day"):
+        for id in cuts:
+            add("/yields", ingredient_id=id, day=DAYS[0], raw=10, usable=8)
+            for day in DAYS[::2]:
+                add("/purchases", ingredient_id=id, day=day, quantity=10, paid=rng.randint(50_000, 150_000))
+
+    def order():
+        return [dict(dish_id=id, quantity=1, unit_price=30_000) for id in rng.choices(dishes, k=6)]
+
+    uploads = [
+        {"checks": [check(f"{day}-{shift}-{n}", day, order(), shift) for n in range(200)]}
+        for day in DAYS
+        for shift in ["lunch", "dinner"]
+    ]
+    with timed("400 checks a day for two months, from four tills at once"), ThreadPoolExecutor(4) as pool:
+        assert all(receipt["added"] == 200 for receipt in pool.map(lambda body: ok("POST", "/checks", body), uploads))
+    with timed("the report"):
+        listed = dishes_in("2026-01")
+    assert all(dish["class"] for dish in listed)
+    assert sum(dish["revenue"] for dish in listed) == 31 * 400 * 6 * 30_000
+
+
+with server():
+    sections = [add("/sections", name=f"section {n}") for n in range(3)]
+    dishes = [add("/dishes", section_id=sections[n // 100], name=f"dish {n}") for n in range(300)]
+    cuts = [add("/ingredients", name=f"cut {n}", unit="kg", is_cut=True) for n in range(100)]
+    largest_requests(dishes, cuts)
+    odd_values(dishes[0], cuts[0])
+    busy_months(dishes, cuts)
