@@ -124,6 +124,15 @@ pub data Standings { average: Average, dishes: List<Judged> }
 
 // `services` are those in which the restaurant had any check.
 pub fn rank(book: Book, section: [Dish], services: [Service]) -> Standings {
+  claim result.average == average_of(result.dishes.map(each => each.figures))
+  claim every each in result.dishes {
+    each.verdict == judge(each.figures, result.average)
+      and each.figures.demand == popularity.demand(
+        each.figures.dish,
+        services.map(service => popularity.turnout(section, service)),
+      )
+  }
+
   // A dish only has a class if everything that it sold was costed.
   claim every each in result.dishes {
     if each.verdict is :classed(_) { earnings.is_every_sale_costed(book, each.figures.dish) }

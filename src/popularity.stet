@@ -48,6 +48,8 @@ pub fn Dish.was_available(self, service: Service) -> Bool {
 
 // In hundredths of a portion.
 fn Dish.sold_in(self, service: Service) -> Int {
+  claim result == @sales.filter(sold => sold.service == service).sum(sold => sold.portions.units)
+
   @sales.sum(sold => if sold.service == service { sold.portions.units } else { 0 })
 }
 

@@ -27,27 +27,48 @@ spec fn is_fair(share: Int, total: Int, weight: Int, whole: Int) -> Bool {
   (share - 1) * whole < total * weight < (share + 1) * whole
 }
 
+spec fn due(line: Line) -> Int { line.quantity * line.unit_price.units - line.discount.units }
 spec fn revenue_of(sales: [Sale]) -> Int { sales.sum(sale => sale.revenue.units) }
+
+spec fn is_spread_over(line: Line, sales: [Sale]) -> Bool {
+  whole = line.parts.sum(part => part.portions.units * part.menu_price.units)
+  sales.size == line.parts.size and every at, part in line.parts {
+    sales[at].dish_id == part.dish_id
+      and sales[at].portions.units == part.portions.units * line.quantity
+      and sales[at].revenue >= 0
+      and is_fair(
+        sales[at].revenue.units,
+        revenue_of(sales),
+        part.portions.units * part.menu_price.units,
+        whole,
+      )
+  }
+}
 
 // Returns the sales of each line. `discount` is the one on the whole check.
 pub fn settle(lines: [Line], discount: Amount, total: Amount) -> List<List<Sale>> {
   // A check is taken exactly when its own arithmetic is right.
   claim succeeds
-    == (lines.all(line => line.discount.units <= line.quantity * line.unit_price.units)
-      and lines.sum(line => line.charged()) == total.units + discount.units)
+    == (lines.all(line => due(line) >= 0)
+      and lines.sum(line => due(line)) == total.units + discount.units)
 
   claim if succeeds { result.sum(sales => revenue_of(sales)) == total.units }
   claim if succeeds { result.size == lines.size }
 
   // A discount never raises what a line earned, and never takes it below nothing.
   claim if succeeds {
-    every at, line in lines { 0 <= revenue_of(result[at]) <= line.charged() }
+    every at, line in lines { 0 <= revenue_of(result[at]) <= due(line) }
   }
 
   claim if succeeds and total > 0 {
     every at, line in lines {
-      is_fair(revenue_of(result[at]), total.units, line.charged(), total.units + discount.units)
+      is_fair(revenue_of(result[at]), total.units, due(line), total.units + discount.units)
     }
+  }
+
+  // Each of a line's dishes gets its portions, and its fair part of what that line earned.
+  claim if succeeds {
+    every at, line in lines { is_spread_over(line, result[at]) }
   }
 
   charges = lines.map(line => line.charged())
@@ -65,13 +86,7 @@ fn settle_line(line: Line, centavos: Int) -> List<Sale> {
   require centavos >= 0
 
   claim revenue_of(result) == centavos
-  claim result.size == line.parts.size
-  claim every at, part in line.parts {
-    result[at].dish_id == part.dish_id
-      and result[at].portions.units == part.portions.units * line.quantity
-      and result[at].revenue >= 0
-      and is_fair(result[at].revenue.units, centavos, part.worth(), line.parts.sum(p => p.worth()))
-  }
+  claim is_spread_over(line, result)
 
   shares = split(centavos, line.parts.map(part => part.worth()))
   List.filled_by(line.parts.size, at => Sale {
