@@ -23,3 +23,35 @@ SPEC.md is a short brief. These are the guesses that most affect what the owner 
 5. I'm never told to keep or promote a dish that loses money.
 6. A check is counted once, however often it's uploaded.
 7. Only I see the earnings, and each of my staff changes only their own kind of record.
+
+## Other rules
+- A night is the date on which its service began, and the cashier says which it is. A service is a
+  lunch or a dinner with at least one check.
+- Several purchases of an ingredient on one day are pooled by quantity, and so are several yields.
+- An ingredient that isn't a cut is used whole, unless the cook has recorded a yield for it.
+- Purchases, yields and checks can't be dated after today in Buenos Aires. Menu prices, recipes and
+  absences can.
+- No month is ever closed. A late or corrected record changes the reports from its own date on, and
+  moving a dish to another section, or marking an ingredient as a cut, changes all of them.
+- A dish is on the menu from its first price, and a check that has it before then is refused. One
+  that's only served in platters needs a price too, as its weight in them.
+- To drop a dish, or serve it in only one shift, give it an absence with no end.
+- A platter's price is spread by its parts' portions times their menu prices that night. That's done
+  as the check comes in, so correcting a menu price doesn't move stored checks' parts.
+- A platter can't be changed. A new mix is a new platter, which may have the same name.
+- A line's discount stays on that line, and a check's is shared by what each line charged. An odd
+  centavo goes to the share that lost most in rounding, or else to the earlier line or lower dish id.
+- A check's total has to equal its lines less its discounts. So leave tips out, and enter drinks and
+  the cover charge as dishes in sections of their own. A dish on the house still counts as sold.
+- A check's number is unique across all tills and dates. The same check again is skipped, and a
+  different one with that number gets 409. One that the owner deleted can be uploaded again.
+- An upload is saved whole or not at all. It may have 1 MiB, 1,000 checks and 20,000 parts.
+- A check may have 200 lines of up to 999 each, a platter 30 parts, and a recipe 100 ingredients. No
+  amount may be over 1,000,000,000 pesos. An ingredient that would cost more than that on one plate,
+  or a month's cost that's too large to add up, leaves the dish uncosted as `too_large`.
+- A dish has to be costed on each night that it sold, and on its latest night, to get a class.
+- An uncosted dish still counts in the popularity of the others.
+- A dish that sold nothing is judged by its menu price less its cost on its latest night.
+- A dish that was neither available nor sold in a month isn't in that month's report. It isn't a
+  change when it comes or goes.
+- Names of sections, of ingredients, and of dishes within a section are unique, ignoring case.

@@ -1,4 +1,100 @@
 # Steakhouse Menu Earnings
 
-An HTTP service on Postgres that classes a steakhouse's dishes by popularity and margin. SPEC.md is
-the brief, and NOTES.md has the rules.
+An HTTP service on Postgres that tells a restaurant's owner which dishes to keep, reprice, promote
+or drop. The buyer enters purchases, the cook records yields and recipes, and cashiers upload
+checks. Each plate is costed at the prices of the night it was sold, and each dish is compared with
+the others in its menu section. SPEC.md is the brief, and NOTES.md has the open questions.
+
+## Running it
+
+`stet build` writes the program to tmp/main. It makes its tables in the Postgres (14 or later) that
+`DATABASE_URL` names, and listens on 127.0.0.1:8080 unless `HOST` and `PORT` say otherwise. With no
+`DATABASE_URL`, this starts a development database for it:
+
+    export OWNER_TOKEN=$(openssl rand -hex 16)
+    sh kit/bin/with-database tmp/main &
+
+The owner may do everything, so one token is enough to try it:
+
+    api() { curl -s -X "$1" "127.0.0.1:8080$2" -H "Authorization: Bearer $OWNER_TOKEN" ${3:+--json} ${3:+"$3"}; echo; }
+
+    api POST /sections '{"name": "Parrilla"}'
+    api POST /dishes '{"section_id": 1, "name": "Vacío"}'
+    api POST /dishes '{"section_id": 1, "name": "Chorizo"}'
+    api PUT /dishes/1/prices/2026-12-01 '{"price": 24000}'
+    api PUT /dishes/2/prices/2026-12-01 '{"price": 6000}'
+    api POST /platters '{"name": "Parrillada", "parts": [{"dish_id": 1, "portions": 1.5}, {"dish_id": 2, "portions": 2}]}'
+
+    api POST /ingredients '{"name": "Vacío", "unit": "kg", "is_cut": true}'
+    api POST /purchases '{"ingredient_id": 1, "day": "2026-12-01", "quantity": 20, "paid": 280000}'
+    api POST /yields '{"ingredient_id": 1, "day": "2026-12-01", "raw": 20, "usable": 16}'
+    api PUT /dishes/1/recipes/2026-12-01 '{"ingredients": [{"ingredient_id": 1, "quantity": 0.4}]}'
+
+    api POST /checks '{"checks": [{"number": "0001-00000042", "night": "2026-12-05", "shift": "dinner",
+      "lines": [{"platter_id": 1, "quantity": 1, "unit_price": 40000}, {"dish_id": 1, "quantity": 1, "unit_price": 24000}],
+      "discount": 6400, "total": 57600}]}'
+    api GET '/report?month=2026-12'
+
+Vacío costs 7,000 pesos a plate and is a star. Chorizo has no recipe yet, so it's unclassified.
+
+## Routes
+
+Send JSON, and a bearer token. Any of the staff may call the GET routes that are marked †. Most
+lists are paged by `after` and `limit`. An error has an `error`, and often a `field` and a `code`.
+
+| Who, besides the owner | Routes | Body |
+|-|-|-|
+| | `GET POST /accounts`, `POST DELETE /accounts/:id/token` | `name`, `role` (owner, buyer, cook, cashier) |
+| | `GET POST /sections`, `PUT /sections/:id` † | `name` |
+| | `GET POST /dishes`, `PUT /dishes/:id` † | `section_id`, `name` |
+| | `GET /dishes/:id/prices`, `PUT DELETE /dishes/:id/prices/:since` † | `price` |
+| | `GET POST /platters` † | `name`, `parts` |
+| Buyer, cook | `GET POST /ingredients`, `PUT /ingredients/:id` † | `name`, `is_cut`, and at first `unit` (kg, liter, piece) |
+| Buyer | `GET POST /purchases`, `DELETE /purchases/:id` | `ingredient_id`, `day`, `quantity`, `paid` for it all |
+| Cook | `GET POST /yields`, `DELETE /yields/:id` | `ingredient_id`, `day`, `raw`, `usable` |
+| Cook | `GET /dishes/:id/recipes`, `PUT DELETE /dishes/:id/recipes/:since` | `ingredients`, in usable quantities for one portion |
+| Cook | `GET POST /absences`, `PUT DELETE /absences/:id` † | `dish_id`, `first_night`, `last_night` (null for no end), `shift` (optional) |
+| Cashier | `GET POST /checks`, `GET /checks/:number` | `checks`. A check and each line may have a `discount` |
+| | `DELETE /checks/:number` | |
+| | `GET /dishes/:id/cost?night=` | Shows the purchases and yields behind a plate's cost, today by default |
+| | `GET /report?month=` | This month by default |
+
+Purchases and yields can be filtered by `ingredient_id`, absences by `dish_id`, and checks by `night`.
+
+## Reading the report
+
+| | High margin | Low margin |
+|-|-|-|
+| **Popular** | star: keep | plowhorse: reprice |
+| **Not popular** | puzzle: promote | dog: drop |
+
+- `popularity` is a dish's sales as a percentage of an even share of its section's, over the
+  services when it was available. From 70 up it's popular.
+- A margin is high if `margin_per_portion` is positive and at least the section's `average_margin`,
+  and the menu price still exceeded the plate's cost on the dish's `latest` night.
+- A dish with no class says why in `unclassified`: `uncosted` (its `gap` names the first missing
+  recipe, price or yield), `never_available` or `nothing_to_compare`.
+- `changes` lists the dishes whose class differs from the month before. A null is unclassified.
+
+## What's proved, and what isn't
+
+These are proved of the calculations, for any figures that they're given:
+
+- A check's parts add up to its total exactly. Each line's share is within a centavo of its
+  proportion and never more than it charged, and each part of a platter is within a centavo of its
+  proportion of that.
+- A plate's cost is its recipe at the latest price and yield from that night or before, with each
+  ingredient rounded up by less than a centavo. A missing recipe, price or cut's yield gives no cost.
+- A dish with an uncosted sale has no class, and is left out of its section's average margin.
+- A dish's popularity takes no account of services when it was unavailable.
+- Classes follow the two lines above. No dish is marked keep or promote if its sales didn't cover
+  their cost, or if its menu price didn't cover its cost on its latest night.
+
+Checked at run time: the database refuses a check whose saved parts don't equal its total, and a
+second check with the same number.
+
+Only tested: reading the right rows from the database and pooling a day's purchases and yields,
+finding a line's parts and their menu prices, finding a dish's latest night, the report's figures
+and its list of changes, who may call what, and uploads that are repeated, overlap or meet a
+crash. test/model.py compares three months of reports with an independent model. test/largest.py
+sends the largest requests, and reports on 300 dishes and 25,000 checks, which takes about 0.4 s.
