@@ -64,6 +64,22 @@ fn measure(book: Book, dish: Dish, turnouts: [Turnout]) -> Figures? {
   }
 }
 
+pub spec fn took_part(dish: Dish, services: [Service]) -> Bool {
+  not dish.sales.is_empty() or services.any(service => dish.was_available(service))
+}
+
+fn measure_section(book: Book, section: [Dish], services: [Service]) -> List<Figures> {
+  claim result.map(figures => figures.dish) == section.filter(dish => took_part(dish, services))
+
+  turnouts = services.map(service => popularity.turnout(section, service))
+  prove every dish in section {
+    turnouts.any(each => dish.was_available(each.service))
+      == services.any(service => dish.was_available(service))
+  }
+
+  section.filter_map(dish => measure(book, dish, turnouts))
+}
+
 // The margin of all that a section's costed dishes sold, in centavos and hundredths of a portion.
 pub data Average { margin: i128, portions: i128 }
 
@@ -124,6 +140,10 @@ pub data Standings { average: Average, dishes: List<Judged> }
 
 // `services` are those in which the restaurant had any check.
 pub fn rank(book: Book, section: [Dish], services: [Service]) -> Standings {
+  // Each dish that was available or sold is listed once, in the section's order, and no other is.
+  claim result.dishes.map(each => each.figures.dish)
+    == section.filter(dish => took_part(dish, services))
+
   claim result.average == average_of(result.dishes.map(each => each.figures))
   claim every each in result.dishes {
     each.verdict == judge(each.figures, result.average)
@@ -158,11 +178,20 @@ pub fn rank(book: Book, section: [Dish], services: [Service]) -> Standings {
     }
   }
 
-  turnouts = services.map(service => popularity.turnout(section, service))
-  measured = section.filter_map(dish => measure(book, dish, turnouts))
+  measured = measure_section(book, section, services)
   average = average_of(measured)
   Standings {
     average,
     dishes: measured.map(figures => Judged { figures, verdict: judge(figures, average) }),
   }
 }
+
+// None of a section's takings are lost from its standings, or counted twice.
+pub proof fn takings_are_all_listed(book: Book, section: [Dish], services: [Service]) {
+  claim if rank(book, section, services) returns standings {
+    standings.dishes.map(each => each.figures.dish).sum(dish => takings(dish))
+      == section.sum(dish => takings(dish))
+  }
+}
+
+spec fn takings(dish: Dish) -> Int { dish.sales.sum(sold => sold.revenue.units) }
