@@ -39,6 +39,14 @@ fn Latest.is_losing(self) -> Bool {
   @menu_price is some(price) and @plate_cost is some(cost) and price <= cost
 }
 
+// The dish was available or sold on that night, and on no later one.
+pub spec fn is_latest_night(night: Date, dish: Dish, services: [Service]) -> Bool {
+  (services.any(service => service.night == night and dish.was_available(service))
+      or dish.sales.any(sold => sold.service.night == night))
+    and services.all(service => service.night <= night or not dish.was_available(service))
+    and dish.sales.all(sold => sold.service.night <= night)
+}
+
 // It's none for a dish that was neither available nor sold in any of the services.
 fn measure(book: Book, dish: Dish, turnouts: [Turnout]) -> Figures? {
   claim (result is none)
@@ -47,6 +55,17 @@ fn measure(book: Book, dish: Dish, turnouts: [Turnout]) -> Figures? {
     figures.dish == dish
       and figures.demand == popularity.demand(dish, turnouts)
       and figures.earnings == earnings.earnings(book, dish, figures.latest.night)
+  }
+
+  claim if result?.latest is some(latest) {
+    is_latest_night(latest.night, dish, turnouts.map(each => each.service))
+      and latest.menu_price == history.in_force(dish.prices, latest.night)?.value
+      and latest.plate_cost == book.plate_cost(dish.id, latest.night).pesos()
+  }
+
+  // A dish that was ever available is still priced on its latest night.
+  claim if result is some(figures) and figures.demand.services > 0 {
+    figures.latest.menu_price is not none
   }
 
   offered = turnouts.filter(each => dish.was_available(each.service))
@@ -70,8 +89,29 @@ pub spec fn took_part(dish: Dish, services: [Service]) -> Bool {
 
 fn measure_section(book: Book, section: [Dish], services: [Service]) -> List<Figures> {
   claim result.map(figures => figures.dish) == section.filter(dish => took_part(dish, services))
+  claim every figures in result {
+    is_latest_night(figures.latest.night, figures.dish, services)
+  }
+
+  claim every figures in result {
+    figures.earnings == earnings.earnings(book, figures.dish, figures.latest.night)
+  }
+
+  claim every figures in result {
+    if figures.earnings is :costed(_) { earnings.is_every_sale_costed(book, figures.dish) }
+  }
+
+  claim every figures in result {
+    if figures.earnings is :costed(_) and figures.demand.services > 0 {
+      history.in_force(figures.dish.prices, figures.latest.night) is some(price)
+        and book.plate_cost(figures.dish.id, figures.latest.night) is :known(cost)
+        and figures.latest.menu_price == some(price.value)
+        and figures.latest.plate_cost == some(cost)
+    }
+  }
 
   turnouts = services.map(service => popularity.turnout(section, service))
+  prove turnouts.map(each => each.service) == services
   prove every dish in section {
     turnouts.any(each => dish.was_available(each.service))
       == services.any(service => dish.was_available(service))
@@ -153,6 +193,12 @@ pub fn rank(book: Book, section: [Dish], services: [Service]) -> Standings {
       )
   }
 
+  claim every each in result.dishes {
+    is_latest_night(each.figures.latest.night, each.figures.dish, services)
+      and each.figures.earnings
+        == earnings.earnings(book, each.figures.dish, each.figures.latest.night)
+  }
+
   // A dish only has a class if everything that it sold was costed.
   claim every each in result.dishes {
     if each.verdict is :classed(_) { earnings.is_every_sale_costed(book, each.figures.dish) }
@@ -168,12 +214,11 @@ pub fn rank(book: Book, section: [Dish], services: [Service]) -> Standings {
     }
   }
 
-  // Nor one that, on its last night, cost as much as its price on the menu.
+  // Nor one that, on its latest night, cost as much as its price on the menu, or had no price.
   claim every each in result.dishes {
-    if each.verdict is :classed(class)
-        and (class.advice is :keep | :promote)
-        and history.in_force(each.figures.dish.prices, each.figures.latest.night) is some(price) {
-      book.plate_cost(each.figures.dish.id, each.figures.latest.night) is :known(cost)
+    if each.verdict is :classed(class) and (class.advice is :keep | :promote) {
+      history.in_force(each.figures.dish.prices, each.figures.latest.night) is some(price)
+        and book.plate_cost(each.figures.dish.id, each.figures.latest.night) is :known(cost)
         and cost < price.value
     }
   }

@@ -73,3 +73,15 @@ test "a dish that was always absent is only listed if it sold" {
   ]
   expect verdicts([50, 50, 50], section) == "star never_available"
 }
+
+test "a dish's latest night is the last that it was available or sold, in whatever order they come" {
+  dropped: List<Absence> = [Absence { first_night: january(3) }]
+  section = [
+    dish(1, 5, 500),
+    Dish { ..dish(2, 5, 500), absences: dropped },
+    Dish { ..dish(3, 0, 0), absences: dropped, sales: [sold(4, 1, 100), sold(1, 1, 100)] },
+  ]
+  standings = rank(book_of([]), section, [dinner(2), dinner(5), dinner(4), dinner(1)])
+  expect standings.dishes.map(each => each.figures.latest.night)
+    == [january(5), january(2), january(4)]
+}

@@ -14,8 +14,17 @@ pub fn Earnings.margin(self) -> Margin? {
   if self is :costed(margin) { margin } else { none }
 }
 
-pub fn revenue(dish: Dish) -> Pesos { dish.sales.sum(sold => sold.revenue) }
-pub fn portions(dish: Dish) -> Portions { dish.sales.sum(sold => sold.portions) }
+pub fn revenue(dish: Dish) -> Pesos {
+  claim result.units == dish.sales.sum(sold => sold.revenue.units)
+
+  dish.sales.sum(sold => sold.revenue)
+}
+
+pub fn portions(dish: Dish) -> Portions {
+  claim result.units == dish.sales.sum(sold => sold.portions.units)
+
+  dish.sales.sum(sold => sold.portions)
+}
 
 pub spec fn is_every_sale_costed(book: Book, dish: Dish) -> Bool {
   dish.sales.all(sold => book.plate_cost(dish.id, sold.service.night) is :known(_))
