@@ -52,6 +52,13 @@ pub fn Ingredient.yield_on(self, night: Date) -> Butchered? {
   if @is_cut { none } else { whole }
 }
 
+spec fn exact_centavos(quantity: PlateQuantity, bought: Bought, butchered: Butchered) -> Int {
+  claim result >= 0
+
+  got = bought.quantity.units * butchered.usable.units
+  (quantity.units * bought.paid.units * butchered.raw.units + got - 1) / got
+}
+
 // Returns the cost of `quantity` of usable product, rounded up to a centavo, or none if that's
 // more than any Amount.
 fn usable_cost(quantity: PlateQuantity, bought: Bought, butchered: Butchered) -> Amount? {
@@ -59,6 +66,9 @@ fn usable_cost(quantity: PlateQuantity, bought: Bought, butchered: Butchered) ->
   spec got = bought.quantity.units * butchered.usable.units
   claim (result is none) == (paid > 100_000_000_000 * got)
   claim if result is some(cost) { (cost.units - 1) * got < paid <= cost.units * got }
+
+  spec exact = exact_centavos(quantity, bought, butchered)
+  claim if result is some(cost) { cost.units == exact } else { exact > 100_000_000_000 }
 
   // Waste never makes meat cheaper than it was bought for, and nothing is free.
   claim if result is some(cost) {
@@ -76,7 +86,22 @@ spec fn Book.has_facts(self, ingredient_id: Int, night: Date) -> Bool {
     and (not ingredient.is_cut or ingredient.yields.any(yield => yield.since <= night))
 }
 
+// One ingredient's cost, in arithmetic that can't overflow.
+spec fn Book.exact_cost(self, use: Use, night: Date) -> Cost {
+  gap = Gap { reason: :no_price, night, ingredient_id: use.ingredient_id }
+  ingredient = @ingredients.get(use.ingredient_id) else return :unknown(gap)
+  bought = in_force(ingredient.purchases, night)?.value else return :unknown(gap)
+  butchered = ingredient.yield_on(night) else return :unknown(Gap { ..gap, reason: :no_yield })
+  cost = exact_centavos(use.quantity, bought, butchered)
+  if cost > 100_000_000_000 {
+    :unknown(Gap { ..gap, reason: :too_large })
+  } else {
+    :known(Pesos.units(cost))
+  }
+}
+
 pub fn Book.use_cost(self, use: Use, night: Date) -> Cost {
+  claim result == @exact_cost(use, night)
   claim @has_facts(use.ingredient_id, night)
     == (result is :known(_) or result is :unknown(Gap { reason: :too_large, .. }))
   claim if result is :known(cost) {
@@ -113,7 +138,6 @@ pub spec fn centavos(cost: Cost) -> Int {
   if cost is :known(pesos) { pesos.units } else { 0 }
 }
 
-// If several ingredients are uncosted, the gap is the first one's.
 pub fn Book.plate_cost(self, dish_id: Int, night: Date) -> Cost {
   claim (result is :known(_))
     == (not @recipe_on(dish_id, night).is_empty()
@@ -122,6 +146,16 @@ pub fn Book.plate_cost(self, dish_id: Int, night: Date) -> Cost {
   claim if result is :known(cost) {
     cost > 0
       and cost.units == @recipe_on(dish_id, night).sum(use => centavos(@use_cost(use, night)))
+  }
+
+  // If several ingredients are uncosted, the gap is the first one's.
+  spec costs = @recipe_on(dish_id, night).map(use => @exact_cost(use, night))
+  claim if costs.is_empty() {
+    result == :unknown(Gap { reason: :no_recipe, night })
+  } else if costs.first_where(cost => cost is :unknown(_)) is some(first) {
+    result == first
+  } else {
+    result is :known(sum) and sum.units == costs.sum(cost => centavos(cost))
   }
 
   recipe = @recipe_on(dish_id, night)
@@ -136,4 +170,64 @@ pub fn Book.plate_cost(self, dish_id: Int, night: Date) -> Cost {
   }
 
   :known(total)
+}
+
+// ## Hindsight
+
+spec fn until<T: Copy + Equal>(entries: [Dated<T>], night: Date) -> [Dated<T>] {
+  entries.filter(entry => entry.since <= night)
+}
+
+// An ingredient that's only in one of the books mustn't have been bought by `night`.
+spec fn same_ingredient(a: Ingredient?, b: Ingredient?, night: Date) -> Bool {
+  match (a, b) {
+    (some(one), some(other)) => one.is_cut == other.is_cut
+      and until(one.purchases, night) == until(other.purchases, night)
+      and until(one.yields, night) == until(other.yields, night)
+    (some(only), none) | (none, some(only)) => only.purchases.all(entry => entry.since > night)
+    (none, none) => true
+  }
+}
+
+spec fn Book.recipes_until(self, dish_id: Int, night: Date) -> [Dated<List<Use>>] {
+  if @recipes.get(dish_id) is some(versions) { until(versions, night) } else { [] }
+}
+
+// The books may differ in any purchases, yields and recipes that are dated after `night`.
+pub spec fn agree_until(a: Book, b: Book, night: Date) -> Bool {
+  every id: Int {
+    same_ingredient(a.ingredients.get(id), b.ingredients.get(id), night)
+      and a.recipes_until(id, night) == b.recipes_until(id, night)
+  }
+}
+
+// Adding, changing or removing later records never changes a plate's cost, or why it has none.
+pub proof fn later_records_change_no_plate(a: Book, b: Book, dish_id: Int, night: Date) {
+  require agree_until(a, b, night)
+
+  claim a.plate_cost(dish_id, night) == b.plate_cost(dish_id, night)
+
+  later_records_change_no_recipe(a, b, dish_id, night)
+  recipe = a.recipe_on(dish_id, night)
+  prove every use in recipe { a.exact_cost(use, night) == b.exact_cost(use, night) } by {
+    later_records_change_no_use(a, b, use, night)
+  }
+
+  prove recipe.map(use => a.exact_cost(use, night)) == recipe.map(use => b.exact_cost(use, night))
+}
+
+proof fn later_records_change_no_recipe(a: Book, b: Book, dish_id: Int, night: Date) {
+  require a.recipes_until(dish_id, night) == b.recipes_until(dish_id, night)
+
+  claim a.recipe_on(dish_id, night) == b.recipe_on(dish_id, night)
+}
+
+proof fn later_records_change_no_use(a: Book, b: Book, use: Use, night: Date) {
+  require same_ingredient(
+    a.ingredients.get(use.ingredient_id),
+    b.ingredients.get(use.ingredient_id),
+    night,
+  )
+
+  claim a.exact_cost(use, night) == b.exact_cost(use, night)
 }

@@ -49,3 +49,22 @@ test "an uncosted plate says all that it lacks" {
     expect plate.text_at("ingredients.1.uncosted") == "no_price"
   })
 }
+
+test "the next day's purchase, yield and recipe leave a night's plate as it was" {
+  with_server(() => {
+    (dish, beef) = (new_dish(new_section("Parrilla"), "Vacío", 100), new_ingredient("Vacío", true))
+    _ = put_recipe(owner(), dish, "2027-02-01", [(beef, 0.4)])
+    _ = buy(owner(), beef, "2027-02-01", 1, 100)
+    _ = butcher(owner(), beef, "2027-02-10", 10, 8)
+    paths = ["09", "10"].map(day => "/dishes/{dish}/cost?night=2027-02-{day}")
+    before = paths.map(path => owner().get(path).body)
+
+    salt = new_ingredient("Sal")
+    _ = put_recipe(owner(), dish, "2027-02-11", [(beef, 0.5), (salt, 0.01)])
+    _ = buy(owner(), beef, "2027-02-11", 1, 300)
+    _ = buy(owner(), salt, "2027-02-11", 1, 100)
+    _ = butcher(owner(), beef, "2027-02-11", 10, 5)
+    expect paths.map(path => owner().get(path).body) == before
+    expect ["09", "10", "11"].map(day => cost_on("2027-02-{day}")) == ["null", "50.00", "301.00"]
+  })
+}
