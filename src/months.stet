@@ -58,6 +58,8 @@ pub fn load(owner: Owner, edit tx: Tx, month: YearMonth) -> Month {
 
 // Classes the section that has these dishes.
 pub fn Month.rank(self, dish_ids: [Int]) -> Standings {
+  claim result == classes.rank(@book, dish_ids.filter_map(id => @dishes.get(id)), @services)
+
   section = dish_ids.map(id => @dishes.get(id) else panic("a month has every dish"))
   classes.rank(@book, section, @services)
 }

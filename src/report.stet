@@ -81,33 +81,75 @@ fn show_report(owner: Owner, request: http.Request, when: When) -> Report {
 }
 
 fn Facts.report(self) -> Report {
+  claim result.sections == @sections.map(section => @section_view(@current, section))
+  claim result.changes == @sections.flat_map(
+    section => changes(
+      @section_view(@previous, section).dishes,
+      @section_view(@current, section).dishes,
+    )
+  )
+
   var report = Report { month: @month, services: @current.services.size, changes: [], sections: [] }
   for section in @sections {
-    listed = @dishes.filter(dish => dish.section_id == section.id.value)
-    names = Map.of(listed, dish => (dish.id.value, dish.name))
-    standings = @current.rank(names.keys())
-    views = standings.dishes.map(
-      judged => view(
-        judged,
-        names.get(judged.figures.dish.id) else panic("it's one of these dishes"),
-      )
-    )
-
-    before = @previous.rank(names.keys()).dishes
-    classes_before = Map.of(before, judged => (judged.figures.dish.id, judged.verdict.class()))
-    report.changes.append(views.filter_map(dish => change_of(dish, classes_before)))
-    report.sections.push(SectionView {
-      id: section.id.value,
-      name: section.name,
-      average_margin: per_portion(standings.average.margin, standings.average.portions),
-      dishes: views,
-    })
+    (before, now) = (@section_view(@previous, section), @section_view(@current, section))
+    report.changes.append(changes(before.dishes, now.dishes))
+    report.sections.push(now)
   }
 
   report
 }
 
-// A dish that wasn't in the last month's report is new, and hasn't changed.
+fn Facts.section_view(self, month: Month, section: Section) -> SectionView {
+  // It shows the standings of the section's own dishes, with none added, lost or given another
+  // class.
+  spec ids = @dishes.filter(dish => dish.section_id == section.id.value).map(dish => dish.id.value)
+  claim result.dishes.map(dish => (dish.id, dish.class, dish.advice)) == month.rank(ids).dishes
+    .map(judged => (judged.figures.dish.id, judged.verdict.class(), judged.verdict.class()?.advice))
+
+  listed = @dishes.filter(dish => dish.section_id == section.id.value)
+  names = Map.of(listed, dish => (dish.id.value, dish.name))
+  standings = month.rank(listed.map(dish => dish.id.value))
+  SectionView {
+    id: section.id.value,
+    name: section.name,
+    average_margin: per_portion(standings.average.margin, standings.average.portions),
+    dishes: standings.dishes.map(
+      judged => view(
+        judged,
+        names.get(judged.figures.dish.id) else panic("it's one of these dishes"),
+      )
+    ),
+  }
+}
+
+// A dish that's in only one of the two months has come or gone, and hasn't changed.
+fn changes(before: [DishView], now: [DishView]) -> List<Change> {
+  // Each change really happened, and in that direction.
+  claim every change in result {
+    change.from != change.to
+      and before.any(dish => dish.id == change.dish_id and dish.class == change.from)
+      and now.any(
+        dish => dish.id == change.dish_id and dish.class == change.to and dish.name == change.name
+      )
+  }
+
+  // None is missed.
+  claim every dish in now {
+    if before.any(was => was.id == dish.id)
+        and not before.any(was => was.id == dish.id and was.class == dish.class) {
+      result.any(change => change.dish_id == dish.id)
+    }
+  }
+
+  // None is repeated.
+  claim every id: Int {
+    result.count(change => change.dish_id == id) <= now.count(dish => dish.id == id)
+  }
+
+  classes_before = Map.of(before, dish => (dish.id, dish.class))
+  now.filter_map(dish => change_of(dish, classes_before))
+}
+
 fn change_of(dish: DishView, classes_before: Map<Int, Class?>) -> Change? {
   from = try classes_before.get(dish.id)
   if from == dish.class { return none }
@@ -115,6 +157,7 @@ fn change_of(dish: DishView, classes_before: Map<Int, Class?>) -> Change? {
 }
 
 fn view(judged: Judged, name: Str) -> DishView {
+  claim result.id == judged.figures.dish.id and result.latest == judged.figures.latest
   claim if judged.figures.earnings is :uncosted(_) {
     result.cost is none and result.margin_per_portion is none and result.gap is not none
   }

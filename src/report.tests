@@ -161,3 +161,25 @@ test "the report lists the dishes that have changed class since the month before
     expect february.json_at("changes.1") == `{"dish_id":4,"name":"Riñones","from":"dog","to":null}`
   })
 }
+
+test "gaining a class is a change, but coming or going isn't" {
+  with_menu(() => {
+    // The sirloin is new in February, the ribs are dropped, and the flan's vanilla gets a price.
+    for absence in [
+      `{"dish_id":1,"first_night":"2027-01-01","last_night":"2027-01-31"}`,
+      `{"dish_id":2,"first_night":"2027-02-01","last_night":null}`,
+    ] {
+      expect owner().post("/absences", absence).status() == 201
+    }
+
+    vanilla = new_ingredient("Vainilla")
+    _ = put_recipe(owner(), 5, "2027-01-01", [(vanilla, 1)])
+    _ = buy(owner(), vanilla, "2027-02-01", 1, 10)
+    serve("2027-01-31", [0, 10, 10, 10, 1])
+    serve("2027-02-01", [10, 0, 10, 10, 1])
+
+    february = report_for("2027-02")
+    expect grill(report_for("2027-01"), "id") == "2 3 4" and grill(february, "id") == "1 3 4"
+    expect february.json_at("changes") == `[{"dish_id":5,"name":"Flan","from":null,"to":"star"}]`
+  })
+}
