@@ -105,6 +105,8 @@ fn Facts.section_view(self, month: Month, section: Section) -> SectionView {
   spec ids = @dishes.filter(dish => dish.section_id == section.id.value).map(dish => dish.id.value)
   claim result.dishes.map(dish => (dish.id, dish.class, dish.advice)) == month.rank(ids).dishes
     .map(judged => (judged.figures.dish.id, judged.verdict.class(), judged.verdict.class()?.advice))
+  claim result.average_margin
+    == per_portion(month.rank(ids).average.margin, month.rank(ids).average.portions)
 
   listed = @dishes.filter(dish => dish.section_id == section.id.value)
   names = Map.of(listed, dish => (dish.id.value, dish.name))
@@ -168,6 +170,17 @@ fn view(judged: Judged, name: Str) -> DishView {
     result.class == some(class) and result.advice == some(class.advice)
   }
 
+  spec sold = judged.figures.dish
+  claim result.revenue == earnings.revenue(sold) and result.portions == earnings.portions(sold)
+  claim result.services_available == judged.figures.demand.services
+    and result.popularity == percent_of_even_share(judged.figures.demand)
+  claim if judged.figures.earnings is :costed(known) {
+    result.cost is some(cost)
+      and cost.units
+        == (if sold.sales.is_empty() { 0 } else { result.revenue.units - known.pesos.units })
+      and result.margin_per_portion == per_portion(known.pesos.units, known.portions.units)
+  }
+
   classes.Figures { dish, latest, demand, earnings: earned } = judged.figures
   revenue = earnings.revenue(dish)
   margin = earned.margin()
@@ -196,12 +209,25 @@ fn view(judged: Judged, name: Str) -> DishView {
   }
 }
 
-// It's none if there were no portions.
 fn per_portion(centavos: i128, hundredths: i128) -> Pesos? {
+  claim (result is none) == (hundredths == 0)
+
+  // It's to the nearest centavo.
+  claim if result is some(pesos) and hundredths > 0 {
+    -hundredths <= 2 * (pesos.units * hundredths - centavos * 100) <= hundredths
+  }
+
   Pesos.units(Int(try (centavos * 100).div_round(hundredths, :half_up)))
 }
 
-// It's rounded down, so that a dish just under the line isn't shown as on it.
 fn percent_of_even_share(demand: Demand) -> Percent? {
+  claim (result is none) == (demand.even == 0)
+
+  // It's rounded down, so that a dish just under the line isn't shown as on it.
+  claim if result is some(percent) and demand.even > 0 {
+    percent.units * demand.even <= demand.own * 1_000 < (percent.units + 1) * demand.even
+      and (percent >= 70) == (demand.own * 10 >= demand.even * 7)
+  }
+
   Percent.units(Int(try (demand.own * 1_000).div_round(demand.even, :floor)))
 }
