@@ -23,14 +23,14 @@ fn Line.charged(self) -> Int { @quantity * @unit_price.units - @discount.units }
 fn Part.worth(self) -> Int { @portions.units * @menu_price.units }
 
 // Whether `share` is less than a centavo from `total * weight / whole`.
-spec fn is_fair(share: Int, total: Int, weight: Int, whole: Int) -> Bool {
+pub spec fn is_fair(share: Int, total: Int, weight: Int, whole: Int) -> Bool {
   (share - 1) * whole < total * weight < (share + 1) * whole
 }
 
 spec fn due(line: Line) -> Int { line.quantity * line.unit_price.units - line.discount.units }
-spec fn revenue_of(sales: [Sale]) -> Int { sales.sum(sale => sale.revenue.units) }
+pub spec fn revenue_of(sales: [Sale]) -> Int { sales.sum(sale => sale.revenue.units) }
 
-spec fn is_spread_over(line: Line, sales: [Sale]) -> Bool {
+pub spec fn is_spread_over(line: Line, sales: [Sale]) -> Bool {
   whole = line.parts.sum(part => part.portions.units * part.menu_price.units)
   sales.size == line.parts.size and every at, part in line.parts {
     sales[at].dish_id == part.dish_id
