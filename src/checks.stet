@@ -103,11 +103,48 @@ const max_parts = 20_000
 fn upload(cashier: Cashier, edit tx: Tx, sent: Upload) -> Receipt {
   numbers = sent.checks.map(check => check.number)
   stored = tx.all<Check>("select * from {access.checks(cashier)} where number = any({numbers})")
-  var seen = Map.of(stored, check => (check.number, check))
+  var batch = load_menu(edit tx, sent.checks).batch_of(sent.checks, stored)
 
-  menu = load_menu(edit tx, sent.checks)
+  // In order, so that two uploads that overlap can't deadlock.
+  batch.checks.sort_by(check => check.number[..])
+  _ = tx.insert_all(access.checks(cashier), batch.checks)
+  _ = tx.insert_all(access.sales(cashier), batch.sales)
+  Receipt { added: batch.checks.size, already_stored: sent.checks.size - batch.checks.size }
+}
+
+// The rows that an upload adds.
+type Batch { checks: List<Check>, sales: List<SaleRow> }
+
+fn Menu.batch_of(self, sent: [Check], stored: [Check]) -> Batch {
+  // No check is dropped, unless the very same one is kept.
+  claim if succeeds {
+    every check in sent { stored.has(check) or result.checks.has(check) }
+  }
+
+  // None is made up, and no number is counted twice.
+  claim if succeeds {
+    every check in result.checks {
+      sent.has(check)
+        and not stored.any(other => other.number == check.number)
+        and result.checks.count(other => other.number == check.number) == 1
+    }
+  }
+
+  // A repeat adds nothing to the takings.
+  claim if succeeds {
+    result.sales.sum(sale => sale.revenue.units) == result.checks.sum(check => check.total.units)
+  }
+
+  var seen = Map.of(stored, check => (check.number, check))
   var added = List<Check>(), sales = List<SaleRow>()
-  for at, check in sent.checks {
+  for at, check in sent {
+    invariant every _, kept in seen { stored.has(kept) or added.has(kept) }
+    invariant every kept in stored { seen.has(kept.number) }
+    invariant every kept in added { seen.has(kept.number) and sent.has(kept) }
+    invariant every kept in added { not stored.any(other => other.number == kept.number) }
+    invariant every kept in added { added.count(other => other.number == kept.number) == 1 }
+    invariant every done in sent[..at] { stored.has(done) or added.has(done) }
+
     path = "checks[{at}]"
     if seen.get(check.number) is some(earlier) {
       if earlier == check { continue }
@@ -116,7 +153,7 @@ fn upload(cashier: Cashier, edit tx: Tx, sent: Upload) -> Receipt {
     }
 
     calendar.refuse_future("{path}.night", check.night)
-    sales.append(menu.sales_of(check, path))
+    sales.append(@sales_of(check, path))
     if sales.size > max_parts {
       fail error.new(413, "An upload may have {max_parts} parts. Send fewer checks at a time.")
     }
@@ -125,11 +162,7 @@ fn upload(cashier: Cashier, edit tx: Tx, sent: Upload) -> Receipt {
     added.push(check)
   }
 
-  // In order, so that two uploads that overlap can't deadlock.
-  added.sort_by(check => check.number[..])
-  _ = tx.insert_all(access.checks(cashier), added)
-  _ = tx.insert_all(access.sales(cashier), sales)
-  Receipt { added: added.size, already_stored: sent.checks.size - added.size }
+  Batch { checks: added, sales }
 }
 
 // ## Spreading a check over its dishes

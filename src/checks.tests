@@ -149,3 +149,27 @@ test "the database refuses parts that don't add up to their check" {
     expect saved_sales() == before
   })
 }
+
+test "a check that's sent again after its prices were corrected keeps its parts" {
+  with_menu(() => {
+    _ = post_checks(owner(), [dinner])
+    before = saved_sales()
+    set_price(1, "2027-01-01", 900)
+    expect owner().delete("/dishes/2/prices/2027-01-01").status() == 204
+    expect post_checks(owner(), [dinner]).body == `{"added":0,"already_stored":1}`
+    expect saved_sales() == before and before.size == 3
+  })
+}
+
+test "of two different checks with one number, at most one is saved" {
+  with_menu(() => {
+    cashiers = [hire("cashier"), hire("cashier")]
+    rivals = ["lunch", "dinner"].map(shift => dinner.replace("dinner", shift))
+    expect post_checks(cashiers[0], rivals).status() == 409 and saved_sales().is_empty()
+
+    statuses = tasks.map_index(2, i => post_checks(cashiers[i], [rivals[i]]).status())
+    expect statuses.sorted() == [200, 409] and saved_sales().size == 3
+    expect owner().get("/checks/A-1").text_at("check.shift")
+      == if statuses[0] == 200 { "lunch" } else { "dinner" }
+  })
+}
