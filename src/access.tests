@@ -1,6 +1,10 @@
 import keys
-import server/scenarios { anonymous, fill_in_path, served_routes }
-import ./scenes { hire, owner, with_server }
+import server/scenarios { Reply, anonymous, fill_in_path, served_routes }
+import server/two_worlds
+import ./scenes {
+  butcher, buy, hire, new_dish, new_ingredient, new_section, owner, post_checks, post_platter,
+  put_recipe, with_server,
+}
 
 with scenarios, Keys, keys.KeyChecks = scenes.test_keys()
 
@@ -58,4 +62,67 @@ test "each route lets in its own roles and no others" {
       }
     }
   })
+}
+
+// ## What the staff can learn
+
+fn sell(number: Str, dish_id: Int) -> Reply {
+  check = """
+    \{"number":"{number}","night":"2027-03-01","shift":"lunch","total":100,
+      "lines":[\{"dish_id":{dish_id},"quantity":1,"unit_price":100}]}
+    """
+  post_checks(owner(), [check])
+}
+
+// Adds a record of every kind, which make one dish a star this month. Returns it and its cut.
+fn add_a_star(name: Str) -> (Int, Int) {
+  (dish, cut) = (new_dish(new_section(name), name, 100), new_ingredient(name, true))
+  absence = "\{\"dish_id\":{dish},\"first_night\":\"2027-01-05\",\"last_night\":\"2027-01-06\"}"
+  expect owner().post("/absences", absence).status() == 201
+  expect post_platter([(dish, 2)]).status() == 201
+  expect put_recipe(owner(), dish, "2027-01-01", [(cut, 0.5)]).status() == 204
+  expect buy(owner(), cut, "2027-01-01", 1, 20).status() == 201
+  expect butcher(owner(), cut, "2027-01-01", 2, 1).status() == 201
+  expect sell(name, dish).status() == 200
+  (dish, cut)
+}
+
+// Compares every route's replies to `role`, with and without some records that the other roles
+// keep. Each of those makes the star lose money or changes its sales. So this also catches a route
+// that's in `grants` but shows too much.
+fn check_kept_from(role: Str) {
+  two_worlds.run(with_server, worlds => {
+    outsider = hire(role)
+    (dish, cut) = add_a_star("Bife")
+    _ = worlds.secretly(owner: owner(), outsiders: [outsider], () => {
+      if role != "buyer" {
+        expect buy(owner(), cut, "2027-02-01", 1, 500).status() == 201
+      }
+
+      if role != "cashier" { expect sell("secret", dish).status() == 200 }
+      if role != "cook" {
+        expect butcher(owner(), cut, "2027-02-01", 50, 1).status() == 201
+        expect put_recipe(owner(), dish, "2027-02-01", [(cut, 9)]).status() == 204
+      }
+
+      report = owner().get("/report")
+      expect report.text_at("sections.0.dishes.0.class") == "plowhorse"
+      report
+    })
+  })
+}
+
+test "the buyer learns nothing of yields, recipes, sales or earnings" {
+  set_time_limit(10m)
+  check_kept_from("buyer")
+}
+
+test "the cook learns nothing of purchases, sales or earnings" {
+  set_time_limit(10m)
+  check_kept_from("cook")
+}
+
+test "a cashier learns nothing of purchases, yields, recipes or earnings" {
+  set_time_limit(10m)
+  check_kept_from("cashier")
 }
