@@ -13,6 +13,7 @@ import ./absences
 import ./access { Role }
 import ./accounts
 import ./checks
+import ./costing
 import ./database
 import ./dishes
 import ./ingredients
@@ -24,7 +25,19 @@ import ./report
 import ./sections
 import ./yields
 
+// Only these two handlers work out a cost, and so a margin or a class.
+claim never uses costing.Book.use_cost except [report.show_report, plates.show_cost]
+
 fn add_routes(edit router: http.Router<Text>) {
+  // Every route but the health check needs a token, and those two need an owner's.
+  claim before http.Router.adds(_, route, _) {
+    if route.text == "GET /report" or route.text == "GET /dishes/:id/cost" {
+      route.entry is :staff
+    } else {
+      route.text == "GET /healthz" or route.entry is :staff | :credential
+    }
+  }
+
   sections.add_routes(edit router)
   accounts.add_routes(edit router)
   ingredients.add_routes(edit router)
