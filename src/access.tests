@@ -1,5 +1,8 @@
 import keys
+import server/access_test { Customer }
+import server/request_search
 import server/scenarios { Reply, anonymous, fill_in_path, served_routes }
+import server/test_db
 import server/two_worlds
 import ./scenes {
   butcher, buy, hire, new_dish, new_ingredient, new_section, owner, post_checks, post_platter,
@@ -125,4 +128,54 @@ test "the cook learns nothing of purchases, sales or earnings" {
 test "a cashier learns nothing of purchases, yields, recipes or earnings" {
   set_time_limit(10m)
   check_kept_from("cashier")
+}
+
+// ## What the staff can change
+
+fn open_restaurant(name: Str) -> Customer {
+  (buyer, cook, cashier) = (hire("buyer"), hire("cook"), hire("cashier"))
+  (dish, _) = add_a_star(name)
+
+  // The tests can't make up a check whose discounts add up, so they copy this one.
+  platter = post_platter([(dish, 1.5)]).int_at("id")
+  check = """
+    \{"number":"{name}-2","night":"2027-02-28","shift":"dinner","discount":10,"total":120,
+      "lines":[\{"platter_id":{platter},"quantity":1,"unit_price":150,"discount":20}]}
+    """
+  expect post_checks(cashier, [check]).status() == 200
+
+  Customer {
+    people: [owner(), buyer, cook, cashier],
+    never_changes: [
+      (
+        [buyer, cook, cashier],
+        """
+          select t::text from account t union all select t::text from section t
+          union all select t::text from dish t union all select t::text from menu_price t
+          union all select t::text from platter t union all select t::text from platter_part t
+          """,
+      ),
+      ([cook, cashier], "select * from purchase"),
+      (
+        [buyer, cashier],
+        """
+          select t::text from yield t union all select t::text from recipe_line t
+          union all select t::text from absence t
+          """,
+      ),
+      ([buyer, cook], "select t::text from guest_check t union all select t::text from sale t"),
+      ([cashier], "select * from ingredient"),
+    ],
+  }
+}
+
+test "no route lets one of the staff change another's records" {
+  set_time_limit(10m)
+  access_test.run(with_server, open_restaurant, [:shared("/*")], read_rows: test_db.rows)
+}
+
+// The seeds are fixed, since all 128 would take the gate over ten minutes.
+test "no generated request makes the server panic or answer 500" {
+  set_time_limit(10m)
+  request_search.run(with_server, each(0, 1), open_restaurant, requests: 200)
 }
