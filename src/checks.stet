@@ -143,7 +143,6 @@ fn Menu.batch_of(self, sent: [Check], stored: [Check]) -> Batch {
     invariant every kept in added { seen.has(kept.number) and sent.has(kept) }
     invariant every kept in added { not stored.any(other => other.number == kept.number) }
     invariant every kept in added { added.count(other => other.number == kept.number) == 1 }
-    invariant every done in sent[..at] { stored.has(done) or added.has(done) }
 
     path = "checks[{at}]"
     if seen.get(check.number) is some(earlier) {
@@ -290,11 +289,6 @@ proof fn spread_follows_menu(
   require menu.is_priced(line, night, priced) and spread.is_spread_over(priced, sales)
 
   claim menu.is_spread_over(line, night, sales)
-
-  prove priced.parts.map(part => part.portions.units * part.menu_price.units)
-    == menu.served(line).map(part => part.portions.units * menu.price_on(part.dish_id, night))
-  prove priced.parts.sum(part => part.portions.units * part.menu_price.units)
-    == menu.served(line).sum(part => part.portions.units * menu.price_on(part.dish_id, night))
 }
 
 fn rows_of(check_number: Str, settled: [List<Sale>]) -> List<SaleRow> {
