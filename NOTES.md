@@ -12,6 +12,8 @@ SPEC.md is a short brief. These are the guesses that most affect what the owner 
   is left out of its popularity. What it sold still counts toward its margin.
 - **VAT and inflation?** Amounts are taken as they're entered, so purchases and checks must both
   have VAT or both leave it out. Each month is judged in its own pesos.
+- **Are the takings "earnings"?** We say that only costs of plates, margins and classes are. So any
+  cashier can read every stored check and its parts, and could add up a dish's revenue.
 
 ## Rules that must always hold
 1. The parts of a check add up to what the table paid, to the centavo, whatever its platters and
@@ -49,9 +51,12 @@ SPEC.md is a short brief. These are the guesses that most affect what the owner 
 - A check may have 200 lines of up to 999 each, a platter 30 parts, and a recipe 100 ingredients. No
   amount may be over 1,000,000,000 pesos. An ingredient that would cost more than that on one plate,
   or a month's cost that's too large to add up, leaves the dish uncosted as `too_large`.
+- A dish's latest night is that of the month's last service in which it was available or sold. So a
+  rise in prices doesn't change its class until there's a check from that day or later.
 - A dish has to be costed on each night that it sold, and on its latest night, to get a class.
 - An uncosted dish still counts in the popularity of the others.
 - A dish that sold nothing is judged by its menu price less its cost on its latest night.
 - A dish that was neither available nor sold in a month isn't in that month's report. It isn't a
   change when it comes or goes.
 - Names of sections, of ingredients, and of dishes within a section are unique, ignoring case.
+- Replacing or withdrawing account 1's token doesn't stop `OWNER_TOKEN`. Change the setting for that.
