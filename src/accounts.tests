@@ -24,3 +24,11 @@ test "a token stops working when it's replaced or withdrawn" {
     expect owner().delete("/accounts/9/token").status() == 404
   })
 }
+
+test "the owner isn't told that OWNER_TOKEN was replaced or withdrawn" {
+  with_server(() => {
+    reply = owner().call(each("POST", "DELETE"), "/accounts/1/token", "")
+    expect reply.status() == 409 and reply.text_at("code") == "token_is_a_setting"
+    expect owner().get("/accounts").status() == 200
+  })
+}
