@@ -1,6 +1,6 @@
 import keys
 import server/scenarios
-import ./scenes { hire, owner, with_server }
+import ./scenes { hire, owner, with_server, with_token }
 
 with scenarios, Keys, keys.KeyChecks = scenes.test_keys()
 
@@ -30,5 +30,32 @@ test "the owner isn't told that OWNER_TOKEN was replaced or withdrawn" {
     reply = owner().call(each("POST", "DELETE"), "/accounts/1/token", "")
     expect reply.status() == 409 and reply.text_at("code") == "token_is_a_setting"
     expect owner().get("/accounts").status() == 200
+  })
+}
+
+// Two steps are enough to give an account a second token, and then try to take both away.
+test "a reply that a token was replaced or withdrawn is true, whichever account it's for" {
+  with_server(() => {
+    manager = hire("owner")
+    var holders = [(1, owner()), (3, hire("owner")), (4, hire("cook"))].map(
+      ((account, client)) => (account, client, true)
+    )
+    id = each(1, 3, 4)
+    for method in [each("POST", "DELETE"), each("POST", "DELETE")] {
+      reply = manager.call(method, "/accounts/{id}/token", "")
+      expect reply.status() < 300 or id == 1
+      if reply.status() < 300 {
+        holders =
+          holders.map(((account, client, works)) => (account, client, works and account != id))
+      }
+
+      if reply.status() == 201 {
+        holders.push((id, with_token("new", reply.text_at("token")), true))
+      }
+
+      for (account, client, works) in holders {
+        expect (account, client.get("/dishes").status()) == (account, if works { 200 } else { 401 })
+      }
+    }
   })
 }
