@@ -59,4 +59,5 @@ SPEC.md is a short brief. These are the guesses that most affect what the owner 
 - A dish that was neither available nor sold in a month isn't in that month's report. It isn't a
   change when it comes or goes.
 - Names of sections, of ingredients, and of dishes within a section are unique, ignoring case.
-- Replacing or withdrawing account 1's token doesn't stop `OWNER_TOKEN`. Change the setting for that.
+- Account 1's only token is `OWNER_TOKEN`, so replacing or withdrawing it gets 409. Change the
+  setting instead. If it was stolen, replace every other account's token too.

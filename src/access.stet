@@ -56,7 +56,7 @@ pub OnDuty<D: Duty> is verbs.Caller<Text> {
 fn may_do(role: Role, roles: [Role]) -> Bool { role == :owner or roles.has(role) }
 
 // The migration that makes the table adds this account, which is an owner.
-const first_owner_id: Str = "1"
+pub const first_owner_id = 1
 
 data TokenOwner is Row { id: Int, role: Role }
 
@@ -67,7 +67,7 @@ pub fn sign_in(request: http.SignInRequest, owner_token: keys.Key) -> auth.SignI
   }
 
   if proof is not none {
-    return auth.by_proof_lookup(proof, _ => :found(copy first_owner_id, Int(Role.owner)))
+    return auth.by_proof_lookup(proof, _ => :found("{first_owner_id}", Int(Role.owner)))
   }
 
   auth.by_hash(request.bearer(), hash => {

@@ -1,4 +1,5 @@
 // The owner adds an account for each of the staff, and hands out and withdraws their tokens.
+import error
 import json { Json }
 import sql { Row }
 import server/auth
@@ -36,11 +37,23 @@ fn add_account(owner: Owner, edit tx: Tx, new: NewAccount) -> Created<Added> {
 
 // The account's last token stops working.
 fn replace_token(owner: Owner, edit tx: Tx, id: Int) -> http.Response {
+  refuse_first_owner(id)
   token = auth.new_token()
   tx.must_change("update {access.accounts(owner)} set token_hash = {token.hash} where id = {id}")
   http.json_with_token(201, "token", token)
 }
 
 fn withdraw_token(owner: Owner, edit tx: Tx, id: Int) {
+  refuse_first_owner(id)
   tx.must_change("update {access.accounts(owner)} set token_hash = null where id = {id}")
+}
+
+// No request can stop the token that's a setting, so none may answer as if it had.
+fn refuse_first_owner(id: Int) {
+  if id == access.first_owner_id {
+    fail error.conflict(
+      "this account's token is OWNER_TOKEN, so change that setting and restart",
+      code: "token_is_a_setting",
+    )
+  }
 }

@@ -1,5 +1,9 @@
 import keys
+import server/db { Schema }
 import server/scenarios
+import server/test_db
+import ./database
+import ./main
 import ./scenes { hire, owner, with_server, with_token }
 
 with scenarios, Keys, keys.KeyChecks = scenes.test_keys()
@@ -57,5 +61,17 @@ test "a reply that a token was replaced or withdrawn is true, whichever account 
         expect (account, client.get("/dishes").status()) == (account, if works { 200 } else { 401 })
       }
     }
+  })
+}
+
+test "a token that an older build stored for account 1 still works, and can be withdrawn" {
+  steps = database.Migrations.steps[..13]
+  stored: Sql = "update account set token_hash = sha256('from an older build')"
+  test_db.run(main.main, steps, inserts: [stored], () => {
+    holder = with_token("holder", "from an older build")
+    expect holder.get("/accounts").json_at("items.1")
+      == `{"id":2,"name":"Owner (second token)","role":"owner"}`
+    expect owner().delete("/accounts/2/token").status() == 204
+    expect holder.get("/accounts").status() == 401
   })
 }

@@ -145,5 +145,19 @@ pub Migrations is db.Schema {
       "guest_check",
       "total = (select sum(revenue) from sale where check_number = guest_check.number)",
     ),
+    // A stored token of account 1's moves to an account of its own, where it can be withdrawn.
+    db.step(
+      "first_owner_has_no_stored_token",
+      """
+        with cleared as (
+          update account set token_hash = null from account was
+          where account.id = 1 and was.id = 1 and was.token_hash is not null
+          returning was.token_hash)
+        insert into account (name, role, token_hash)
+          select 'Owner (second token)', 'owner', token_hash from cleared;
+        alter table account add constraint first_owner_has_no_stored_token
+          check (id <> 1 or token_hash is null)
+        """,
+    ).ignorable(),
   ]
 }
