@@ -1,6 +1,7 @@
 import keys
+import tasks
 import server/db { Schema }
-import server/scenarios
+import server/scenarios { Reply, TestClient, wait }
 import server/test_db
 import ./database
 import ./main
@@ -73,5 +74,27 @@ test "a token that an older build stored for account 1 still works, and can be w
       == `{"id":2,"name":"Owner (second token)","role":"owner"}`
     expect owner().delete("/accounts/2/token").status() == 204
     expect holder.get("/accounts").status() == 401
+  })
+}
+
+// Sends the request, and has the owner call `method` on account `id`'s token while its body
+// arrives.
+fn call_as_token_ends(client: TestClient, route: (Str, Str), id: Int, method: Str) -> Reply {
+  (reply, ended) = tasks.all(
+    () => client.with_slow_body(1s).call(route.0, route.1, `{"sent":"slowly"}`),
+    () => {
+      wait(500ms)
+      owner().call(method, "/accounts/{id}/token", "")
+    },
+  )
+  expect ended.status() is 201 | 204
+  reply
+}
+
+test "a manager who's being dismissed can't get a new token" {
+  with_server(() => {
+    manager = hire("owner")
+    expect call_as_token_ends(manager, ("POST", "/accounts/2/token"), 2, "DELETE").status() == 401
+    expect test_db.rows("select id from account where token_hash is not null").is_empty()
   })
 }
