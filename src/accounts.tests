@@ -1,7 +1,7 @@
 import keys
 import tasks
 import server/db { Schema }
-import server/scenarios { Reply, TestClient, wait }
+import server/scenarios { Reply, TestClient, fill_in_path, served_routes, wait }
 import server/test_db
 import ./database
 import ./main
@@ -96,5 +96,21 @@ test "a manager who's being dismissed can't get a new token" {
     manager = hire("owner")
     expect call_as_token_ends(manager, ("POST", "/accounts/2/token"), 2, "DELETE").status() == 401
     expect test_db.rows("select id from account where token_hash is not null").is_empty()
+  })
+}
+
+// A caller is checked before the body is parsed, so any route that lets them in gives something
+// else.
+test "no route serves a request whose token was replaced or withdrawn while it arrived" {
+  with_server(() => {
+    ending = each("POST", "DELETE")
+    id = owner().post("/accounts", `{"name":"Manager","role":"owner"}`).int_at("id")
+    for (method, pattern) in served_routes() {
+      if pattern == "/healthz" { continue }
+      manager = with_token("manager", owner().post("/accounts/{id}/token", "").text_at("token"))
+      path = fill_in_path(pattern.replace(":since", "2027-01-01"), ["99"])[0]
+      reply = call_as_token_ends(manager, (method, path), id, ending)
+      expect (method, path, reply.status()) == (method, path, 401)
+    }
   })
 }
