@@ -61,3 +61,4 @@ SPEC.md is a short brief. These are the guesses that most affect what the owner 
 - Names of sections, of ingredients, and of dishes within a section are unique, ignoring case.
 - Account 1's only token is `OWNER_TOKEN`, so replacing or withdrawing it gets 409. Change the
   setting instead. If it was stolen, replace every other account's token too.
+- A request that's still arriving when its token is replaced or withdrawn is refused.

@@ -13,7 +13,7 @@ import ./access { Cook, Employee }
 import ./dishes
 import ./popularity { Shift }
 
-pub fn add_routes(edit router: http.Router<Text>) {
+pub fn add_routes(edit router: http.Router<access.Bearer>) {
   router.read("GET /absences", list_absences)
   router.change("POST /absences", add_absence)
   router.change("PUT /absences/:id", correct_absence)

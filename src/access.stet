@@ -6,6 +6,7 @@ import json { Json }
 import keys
 import sql { Row }
 import server/auth
+import server/db { Tx }
 import server/http { SignedIn, Staff }
 import server/row_ids { Id }
 import server/tables
@@ -18,8 +19,10 @@ pub type Role = cashier | cook | buyer | owner
 pub Role is Json
 pub Role is Row
 
-pub type Employee = SignedIn<Text>
-pub type Owner = Staff<Text>
+// Who signed in, and with which stored token. `OWNER_TOKEN` isn't stored, so it has no hash.
+pub type Bearer { account_id: Int, token_hash: [u8; 32]? }
+
+pub type Employee = OnDuty<Working>
 pub type Buyer = OnDuty<Buying>
 pub type Cook = OnDuty<Cooking>
 pub type Cashier = OnDuty<Cashing>
@@ -27,6 +30,9 @@ pub type Kitchen = OnDuty<Stocking>
 
 // A job that some roles may do. The owner may do them all.
 pub trait Duty { const roles: List<Role> }
+
+pub type Working {}
+pub Working is Duty { roles = [:buyer, :cook, :cashier] }
 
 pub type Buying {}
 pub Buying is Duty { roles = [:buyer] }
@@ -43,11 +49,12 @@ pub Stocking is Duty { roles = [:buyer, :cook] }
 // A caller who may do the duty `D`.
 pub check OnDuty<D> {}
 
-pub OnDuty<D: Duty> is verbs.Caller<Text> {
+pub OnDuty<D: Duty> is verbs.Caller<Bearer> {
   // These are the roles that it refuses.
   checks = Role.all.filter(role => not may_do(role, D.roles)).map(role => role.name)
 
-  fn admit(take by: SignedIn<Text>, _given: (), edit _tx: verbs.NoDatabase) -> OnDuty<D> {
+  fn admit(take by: SignedIn<Bearer>, _given: (), edit tx: Tx) -> OnDuty<D> {
+    confirm_token(edit tx, by)
     if not may_do(Role.all[by.role], D.roles) { fail error.forbidden() }
     OnDuty {}
   }
@@ -55,26 +62,50 @@ pub OnDuty<D: Duty> is verbs.Caller<Text> {
 
 fn may_do(role: Role, roles: [Role]) -> Bool { role == :owner or roles.has(role) }
 
+pub check Owner { staff: Staff<Bearer> }
+
+pub Owner is verbs.Caller<Bearer> {
+  checks = ["owner"]
+
+  fn admit(take by: Staff<Bearer>, _given: (), edit tx: Tx) -> Owner {
+    confirm_token(edit tx, http.caller_of_staff(by))
+    Owner { staff: by }
+  }
+}
+
+// A caller is signed in before their body arrives, and may have lost their token since. This runs
+// in a change's own transaction.
+fn confirm_token(edit tx: Tx, by: SignedIn<Bearer>) {
+  hash = by.id.token_hash else return
+  own = Accounts.readable(by.owner())
+  if tx.one<Int>("select id from {own} where token_hash = {hash}") is none { fail error.new(401) }
+}
+
 // The migration that makes the table adds this account, which is an owner.
 pub const first_owner_id = 1
 
 data TokenOwner is Row { id: Int, role: Role }
 
 // The first owner's token is a setting. Every other is stored, as its hash.
-pub fn sign_in(request: http.SignInRequest, owner_token: keys.Key) -> auth.SignIn<Text> {
+pub fn sign_in(request: http.SignInRequest, owner_token: keys.Key) -> auth.SignIn<Bearer> {
   proof = auth.verify_key("OWNER_TOKEN", request.bearer(), owner_token) catch e {
     return auth.key_unavailable(e)
   }
 
   if proof is not none {
-    return auth.by_proof_lookup(proof, _ => :found("{first_owner_id}", Int(Role.owner)))
+    first_owner = Bearer { account_id: first_owner_id, token_hash: none }
+    return auth.by_proof_lookup_with_id(proof, _ => :found(first_owner, Int(Role.owner)), id_of)
   }
 
-  auth.by_hash(request.bearer(), hash => {
-    found = Accounts.whole().find_by_token<TokenOwner>("token_hash", hash) else return :unknown
-    :found("{found.id}", Int(found.role))
-  })
+  auth.by_hash_with_id(request.bearer(), find_bearer, id_of)
 }
+
+fn find_bearer(take hash: [u8; 32]) -> auth.LookupResult<Bearer> {
+  found = Accounts.whole().find_by_token<TokenOwner>("token_hash", hash) else return :unknown
+  :found(Bearer { account_id: found.id, token_hash: hash }, Int(found.role))
+}
+
+fn id_of(bearer: Bearer) -> Text { "{bearer.account_id}" }
 
 type Editable<T> = sql.Writable<T, sql.Everyone>
 
@@ -87,7 +118,7 @@ Accounts is tables.OfMember {
   member_column = "id"
 }
 
-pub fn accounts(owner: Owner) -> Editable<Accounts> { Accounts.whole().for_staff(owner) }
+pub fn accounts(owner: Owner) -> Editable<Accounts> { Accounts.whole().for_staff(owner.staff) }
 
 // ## The menu
 

@@ -11,7 +11,7 @@ import server/verbs { Verbs }
 import ./access { Owner, Role }
 import ./names { Name }
 
-pub fn add_routes(edit router: http.Router<Text>) {
+pub fn add_routes(edit router: http.Router<access.Bearer>) {
   router.read("GET /accounts", list_accounts)
   router.change("POST /accounts", add_account)
 

@@ -16,7 +16,7 @@ import ./platters
 import ./popularity { Shift }
 import ./spread { Count, Sale, is_fair, revenue_of }
 
-pub fn add_routes(edit router: http.Router<Text>) {
+pub fn add_routes(edit router: http.Router<access.Bearer>) {
   router.with(http.Options { max_body: 1 << 20, cpu: 2s }, group => {
     group.change("POST /checks", upload)
   })

@@ -15,7 +15,7 @@ import ./history { Dated }
 import ./names { Name }
 import ./sections
 
-pub fn add_routes(edit router: http.Router<Text>) {
+pub fn add_routes(edit router: http.Router<access.Bearer>) {
   router.read("GET /dishes", list_dishes)
   router.change("POST /dishes", add_dish)
   router.change("PUT /dishes/:id", correct_dish)

@@ -11,7 +11,7 @@ import server/verbs { Verbs }
 import ./access { Employee, Ingredients, Kitchen }
 import ./names { Name }
 
-pub fn add_routes(edit router: http.Router<Text>) {
+pub fn add_routes(edit router: http.Router<access.Bearer>) {
   router.read("GET /ingredients", list_ingredients)
   router.change("POST /ingredients", add_ingredient)
   router.change("PUT /ingredients/:id", correct_ingredient)

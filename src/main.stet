@@ -28,7 +28,7 @@ import ./yields
 // Only these two handlers work out a cost, and so a margin or a class.
 claim never uses costing.Book.use_cost except [report.show_report, plates.show_cost]
 
-fn add_routes(edit router: http.Router<Text>) {
+fn add_routes(edit router: http.Router<access.Bearer>) {
   // Every route but the health check needs a token, and those two need an owner's.
   claim before http.Router.adds(_, route, _) {
     if route.text == "GET /report" or route.text == "GET /dishes/:id/cost" {

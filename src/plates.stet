@@ -13,7 +13,7 @@ import ./costing { Book, Reason, Use }
 import ./dishes
 import ./history { in_force }
 
-pub fn add_routes(edit router: http.Router<Text>) {
+pub fn add_routes(edit router: http.Router<access.Bearer>) {
   router.query("GET /dishes/:id/cost", show_cost)
 }
 

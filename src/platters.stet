@@ -13,7 +13,7 @@ import ./amounts { PartPortions }
 import ./dishes
 import ./names { Name }
 
-pub fn add_routes(edit router: http.Router<Text>) {
+pub fn add_routes(edit router: http.Router<access.Bearer>) {
   router.query("GET /platters", list_platters)
   router.change("POST /platters", add_platter)
 }

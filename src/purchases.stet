@@ -12,7 +12,7 @@ import ./amounts { LotQuantity, Price }
 import ./calendar
 import ./ingredients
 
-pub fn add_routes(edit router: http.Router<Text>) {
+pub fn add_routes(edit router: http.Router<access.Bearer>) {
   router.read("GET /purchases", list_purchases)
   router.change("POST /purchases", add_purchase)
   router.change("DELETE /purchases/:id", delete_purchase)

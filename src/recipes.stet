@@ -11,7 +11,7 @@ import ./amounts { PlateQuantity }
 import ./dishes
 import ./ingredients
 
-pub fn add_routes(edit router: http.Router<Text>) {
+pub fn add_routes(edit router: http.Router<access.Bearer>) {
   router.query("GET /dishes/:id/recipes", list_recipes)
   router.change("PUT /dishes/:id/recipes/:since", set_recipe)
   router.change("DELETE /dishes/:id/recipes/:since", delete_recipe)

@@ -17,7 +17,7 @@ import ./months { Month }
 import ./popularity { Demand }
 import ./sections { Section }
 
-pub fn add_routes(edit router: http.Router<Text>) {
+pub fn add_routes(edit router: http.Router<access.Bearer>) {
   router.with(http.Options { cpu: 5s }, group => group.read("GET /report", show_report))
 }
 

@@ -11,7 +11,7 @@ import server/verbs { Verbs }
 import ./access { Employee, Owner, Sections }
 import ./names { Name }
 
-pub fn add_routes(edit router: http.Router<Text>) {
+pub fn add_routes(edit router: http.Router<access.Bearer>) {
   router.read("GET /sections", list_sections)
   router.change("POST /sections", add_section)
   router.change("PUT /sections/:id", rename_section)

@@ -14,7 +14,7 @@ import ./amounts { LotQuantity }
 import ./calendar
 import ./ingredients
 
-pub fn add_routes(edit router: http.Router<Text>) {
+pub fn add_routes(edit router: http.Router<access.Bearer>) {
   router.read("GET /yields", list_yields)
   router.change("POST /yields", add_yield)
   router.change("DELETE /yields/:id", delete_yield)
