@@ -173,3 +173,10 @@ test "of two different checks with one number, at most one is saved" {
       == if statuses[0] == 200 { "lunch" } else { "dinner" }
   })
 }
+
+test "a number that couldn't be put in a path is refused" {
+  with_menu(() => {
+    reply = post_checks(hire("cashier"), [numbered(each(".", "..", "3/../77"))])
+    expect reply.status() == 400 and reply.text_at("field") == "checks[0].number"
+  })
+}
