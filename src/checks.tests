@@ -1,3 +1,4 @@
+import json
 import keys
 import tasks
 import server/scenarios
@@ -178,5 +179,31 @@ test "a number that couldn't be put in a path is refused" {
   with_menu(() => {
     reply = post_checks(hire("cashier"), [numbered(each(".", "..", "3/../77"))])
     expect reply.status() == 400 and reply.text_at("field") == "checks[0].number"
+  })
+}
+
+// The numbers have each punctuation mark beside dots, and each short mix of those that split a
+// path.
+test "a number is accepted exactly when the owner could then see and delete its check" {
+  set_time_limit(5m)
+  marks = ["", ".", "/", "\\", ";", "a"]
+  var numbers = Set.of(marks.flat_map(a => marks.flat_map(b => marks[1..].map(c => "{a}{b}{c}"))))
+  for mark in "!\"#$%&'()*+,-/:;<=>?@[\\]^_`\{|}~".chars {
+    numbers.extend(["..{mark}a", "a{mark}..", "a{mark}.{mark}a"])
+  }
+
+  with_menu(() => {
+    for number in numbers {
+      path = "/checks/{number.percent_encode()}"
+      is_reachable = owner().get(path).status() == 404
+      uploaded = post_checks(owner(), [dinner.replace(`"A-1"`, json.quote(number))])
+      expect (number, uploaded.status()) == (number, if is_reachable { 200 } else { 400 })
+      if is_reachable {
+        expect owner().get(path).text_at("check.number") == number
+        expect owner().delete(path).status() == 204
+      }
+    }
+
+    expect saved_sales().is_empty()
   })
 }
