@@ -47,6 +47,8 @@ SPEC.md is a short brief. These are the guesses that most affect what the owner 
   the cover charge as dishes in sections of their own. A dish on the house still counts as sold.
 - A check's number is unique across all tills and dates. The same check again is skipped, and a
   different one with that number gets 409. One that the owner deleted can be uploaded again.
+- A check's number has up to 64 ASCII characters and no spaces. It has to fit in a path, so no part
+  of it, split at `/`, `\` or `;`, may be just `.` or `..`.
 - An upload is saved whole or not at all. It may have 1 MiB, 1,000 checks and 20,000 parts.
 - A check may have 200 lines of up to 999 each, a platter 30 parts, and a recipe 100 ingredients. No
   amount may be over 1,000,000,000 pesos. An ingredient that would cost more than that on one plate,

@@ -28,8 +28,15 @@ pub fn add_routes(edit router: http.Router<access.Bearer>) {
 
 // The till's own number, which no other check may have.
 type Number = Text
-  where 1 <= it.size <= 64 and it.bytes.all(byte => byte is '!'..='~'),
-    "must be 1 to 64 ASCII characters, with no spaces"
+  where 1 <= it.size <= 64 and it.bytes.all(byte => byte is '!'..='~') and fits_in_path(it),
+    "must be 1 to 64 ASCII characters, with no spaces, and no part that's only . or .."
+
+const path_separators = ascii_set("/\\;")
+
+// The server refuses a path that has such a part, even escaped, so nobody could delete the check.
+fn fits_in_path(number: Str) -> Bool {
+  not number.split_in(path_separators).any(part => part == "." or part == "..")
+}
 
 // A line has a dish or a platter. Its discount is off the whole line.
 data Line {

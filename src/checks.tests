@@ -1,8 +1,11 @@
 import json
 import keys
 import tasks
+import server/db { Schema }
 import server/scenarios
 import server/test_db
+import ./database
+import ./main
 import ./scenes {
   hire, new_dish, new_section, owner, post_checks, post_platter, set_price, with_server,
 }
@@ -205,5 +208,27 @@ test "a number is accepted exactly when the owner could then see and delete its 
     }
 
     expect saved_sales().is_empty()
+  })
+}
+
+test "a check that an older build stored under such a number can now be seen and deleted" {
+  stored: Sql = """
+    insert into section values (1, 'Parrilla', 'parrilla');
+    insert into dish values (1, 1, 'Vacío', 'vacío');
+    with added as (
+      insert into guest_check
+      select number, '2027-02-14', 'dinner', '[\{"dish_id":1,"quantity":1,"unit_price":9}]', 0, 9
+      from unnest(array['..', '3/./77', 'a;.', '.' || chr(92) || 'b', '1.5/...']) number
+      returning number)
+    insert into sale select number, 0, 1, 1, 9 from added
+    """
+  test_db.run(main.main, database.Migrations.steps[..14], inserts: [stored], () => {
+    listed = owner().get("/checks")
+    expect listed.int_at("items.size") == 5 and listed.contains(`"1.5/..."`)
+    for at in 0..5 {
+      path = "/checks/{listed.text_at("items.{at}.number").percent_encode()}"
+      expect owner().get(path).json_at("parts.0.revenue") == "9.00"
+      expect owner().delete(path).status() == 204
+    }
   })
 }

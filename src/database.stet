@@ -159,5 +159,19 @@ pub Migrations is db.Schema {
           check (id <> 1 or token_hash is null)
         """,
     ).ignorable(),
+    // A stored number that no path can hold gets _ for each dot, and a suffix to keep it unique.
+    db.step(
+      "renumber_unreachable_checks",
+      """
+        with renamed as (
+          select number as was, left(translate(number, '.', '_'), 31) || '-' || md5(number) as number
+          from guest_check
+          where string_to_array(translate(number, chr(92) || ';', '//'), '/') && array['.', '..']),
+        moved as (
+          update sale set check_number = renamed.number from renamed where check_number = renamed.was)
+        update guest_check set number = renamed.number from renamed
+        where guest_check.number = renamed.was
+        """,
+    ).ignorable(),
   ]
 }
