@@ -19,6 +19,13 @@ pub table Class | advice: Advice | is_popular: Bool | earns_well: Bool {
 
 pub Class is Json
 
+// Only a dish that earns well is kept or promoted, and only an unpopular one is promoted or
+// dropped.
+claim every class: Class {
+  (class.advice is :keep | :promote) == class.earns_well
+    and (class.advice is :promote | :drop) == not class.is_popular
+}
+
 pub type Obstacle = uncosted | never_available | nothing_to_compare
 pub Obstacle is Json
 
@@ -47,6 +54,15 @@ pub spec fn is_latest_night(night: Date, dish: Dish, services: [Service]) -> Boo
     and dish.sales.all(sold => sold.service.night <= night)
 }
 
+// It has that night's own price and cost, and no cost at all if the plate was uncosted.
+spec fn Latest.is_true_of(self, dish: Dish, book: Book) -> Bool {
+  @menu_price == history.in_force(dish.prices, @night)?.value
+    and match book.plate_cost(dish.id, @night) {
+      :known(cost) => @plate_cost == some(cost)
+      :unknown(_) => @plate_cost is none
+    }
+}
+
 // It's none for a dish that was neither available nor sold in any of the services.
 fn measure(book: Book, dish: Dish, turnouts: [Turnout]) -> Figures? {
   claim (result is none)
@@ -59,8 +75,7 @@ fn measure(book: Book, dish: Dish, turnouts: [Turnout]) -> Figures? {
 
   claim if result?.latest is some(latest) {
     is_latest_night(latest.night, dish, turnouts.map(each => each.service))
-      and latest.menu_price == history.in_force(dish.prices, latest.night)?.value
-      and latest.plate_cost == book.plate_cost(dish.id, latest.night).pesos()
+      and latest.is_true_of(dish, book)
   }
 
   // A dish that was ever available is still priced on its latest night.
@@ -91,6 +106,7 @@ fn measure_section(book: Book, section: [Dish], services: [Service]) -> List<Fig
   claim result.map(figures => figures.dish) == section.filter(dish => took_part(dish, services))
   claim every figures in result {
     is_latest_night(figures.latest.night, figures.dish, services)
+      and figures.latest.is_true_of(figures.dish, book)
   }
 
   claim every figures in result {
@@ -154,7 +170,9 @@ pub fn judge(figures: Figures, average: Average) -> Verdict {
     class.is_popular == (figures.demand.own * 10 >= figures.demand.even * 7)
       and class.earns_well
         == (margin.pesos > 0
-          and not figures.latest.is_losing()
+          and not (figures.latest.menu_price is some(price)
+            and figures.latest.plate_cost is some(cost)
+            and price <= cost)
           and margin.pesos.units * average.portions >= average.margin * margin.portions.units)
   }
 
@@ -195,6 +213,7 @@ pub fn rank(book: Book, section: [Dish], services: [Service]) -> Standings {
 
   claim every each in result.dishes {
     is_latest_night(each.figures.latest.night, each.figures.dish, services)
+      and each.figures.latest.is_true_of(each.figures.dish, book)
       and each.figures.earnings
         == earnings.earnings(book, each.figures.dish, each.figures.latest.night)
   }
