@@ -101,10 +101,11 @@ fn Facts.report(self) -> Report {
 
 fn Facts.section_view(self, month: Month, section: Section) -> SectionView {
   // It shows the standings of the section's own dishes, with none added, lost or given another
-  // class.
+  // class or other figures.
   spec ids = @dishes.filter(dish => dish.section_id == section.id.value).map(dish => dish.id.value)
   claim result.dishes.map(dish => (dish.id, dish.class, dish.advice)) == month.rank(ids).dishes
     .map(judged => (judged.figures.dish.id, judged.verdict.class(), judged.verdict.class()?.advice))
+  claim every at, dish in result.dishes { dish == view(month.rank(ids).dishes[at], dish.name) }
   claim result.average_margin
     == per_portion(month.rank(ids).average.margin, month.rank(ids).average.portions)
 
