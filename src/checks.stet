@@ -122,6 +122,10 @@ fn upload(cashier: Cashier, edit tx: Tx, sent: Upload) -> Receipt {
 // The rows that an upload adds.
 type Batch { checks: List<Check>, sales: List<SaleRow> }
 
+spec fn numbered_rows(rows: [SaleRow], number: Str) -> [SaleRow] {
+  rows.filter(row => row.check_number == number)
+}
+
 fn Menu.batch_of(self, sent: [Check], stored: [Check]) -> Batch {
   // No check is dropped, unless the very same one is kept.
   claim if succeeds {
@@ -142,6 +146,18 @@ fn Menu.batch_of(self, sent: [Check], stored: [Check]) -> Batch {
     result.sales.sum(sale => sale.revenue.units) == result.checks.sum(check => check.total.units)
   }
 
+  // The rows that are saved under a check's number are its own, spread by its own night's menu.
+  claim if succeeds {
+    every check in result.checks {
+      @accepts(check) and @are_sales_of(check, numbered_rows(result.sales, check.number))
+    }
+  }
+
+  // And there are no others.
+  claim if succeeds {
+    every row in result.sales { result.checks.any(check => check.number == row.check_number) }
+  }
+
   var seen = Map.of(stored, check => (check.number, check))
   var added = List<Check>(), sales = List<SaleRow>()
   for at, check in sent {
@@ -150,6 +166,10 @@ fn Menu.batch_of(self, sent: [Check], stored: [Check]) -> Batch {
     invariant every kept in added { seen.has(kept.number) and sent.has(kept) }
     invariant every kept in added { not stored.any(other => other.number == kept.number) }
     invariant every kept in added { added.count(other => other.number == kept.number) == 1 }
+    invariant every row in sales { added.any(kept => kept.number == row.check_number) }
+    invariant every kept in added {
+      @accepts(kept) and @are_sales_of(kept, numbered_rows(sales, kept.number))
+    }
 
     path = "checks[{at}]"
     if seen.get(check.number) is some(earlier) {
@@ -240,35 +260,28 @@ spec fn sales_on_line(rows: [SaleRow], line: Int) -> [Sale] {
     .map(row => Sale { dish_id: row.dish_id, portions: row.portions, revenue: row.revenue })
 }
 
-// `path` is where the check is in the request, for an error to point to.
-fn Menu.sales_of(self, check: Check, path: Str) -> List<SaleRow> {
-  claim succeeds == @accepts(check)
-  claim if succeeds { result.sum(sale => sale.revenue.units) == check.total.units }
-  claim if succeeds {
-    every row in result {
-      row.check_number == check.number and 0 <= row.line < check.lines.value.size
-    }
-  }
-
-  claim if succeeds {
-    every at, line in check.lines.value {
-      @is_spread_over(line, check.night, sales_on_line(result, at))
-    }
-  }
-
-  // The check's discount is shared by what each line charged.
-  claim if succeeds {
-    every at, line in check.lines.value {
-      0 <= revenue_of(sales_on_line(result, at)) <= line.due()
+// The rows add up to the check, whose discount is shared by what each line charged.
+spec fn Menu.are_sales_of(self, check: Check, rows: [SaleRow]) -> Bool {
+  rows.sum(row => row.revenue.units) == check.total.units
+    and rows.all(row => 0 <= row.line < check.lines.value.size)
+    and every at, line in check.lines.value {
+      @is_spread_over(line, check.night, sales_on_line(rows, at))
+        and 0 <= revenue_of(sales_on_line(rows, at)) <= line.due()
         and (check.total == 0
           or is_fair(
-            revenue_of(sales_on_line(result, at)),
+            revenue_of(sales_on_line(rows, at)),
             check.total.units,
             line.due(),
             check.total.units + check.discount.units,
           ))
     }
-  }
+}
+
+// `path` is where the check is in the request, for an error to point to.
+fn Menu.sales_of(self, check: Check, path: Str) -> List<SaleRow> {
+  claim succeeds == @accepts(check)
+  claim if succeeds { @are_sales_of(check, result) }
+  claim if succeeds { result.all(row => row.check_number == check.number) }
 
   lines = @priced_lines(check, path)
   settled = spread.settle(lines, check.discount, check.total) catch mismatch {
