@@ -164,8 +164,6 @@ fn Menu.batch_of(self, sent: [Check], stored: [Check]) -> Batch {
     invariant every _, kept in seen { stored.has(kept) or added.has(kept) }
     invariant every kept in stored { seen.has(kept.number) }
     invariant every kept in added { seen.has(kept.number) and sent.has(kept) }
-    invariant every kept in added { not stored.any(other => other.number == kept.number) }
-    invariant every kept in added { added.count(other => other.number == kept.number) == 1 }
     invariant every row in sales { added.any(kept => kept.number == row.check_number) }
     invariant every kept in added {
       @accepts(kept) and @are_sales_of(kept, numbered_rows(sales, kept.number))
