@@ -14,6 +14,19 @@ SPEC.md is a short brief. These are the guesses that most affect what the owner 
   have VAT or both leave it out. Each month is judged in its own pesos.
 - **Are the takings "earnings"?** We say that only costs of plates, margins and classes are. So any
   cashier can read every stored check and its parts, and could add up a dish's revenue.
+- **Should a late or corrected menu price move stored platters' shares?** We say no. So a mistyped
+  price can leave the wrong advice until those checks are deleted and uploaded again. The other way
+  is to spread them again whenever a price changes.
+- **When does a dish "lose money"?** We say when its month's sales don't cover their cost, or its
+  menu price doesn't cover its cost on its latest night. So it can still be kept after a rise that
+  no check has followed yet, or one that overtakes its share of a platter but not its menu price.
+  The other way is to also test today's cost against what it last really fetched.
+- **Should a dish with no rival get a class?** We say yes. The only costed dish in a section is its
+  own average, so any margin above nothing is high. The other way is `nothing_to_compare`.
+- **Who says what's a cut?** The buyer or the cook, at any time. So unmarking a cut that has no
+  yield gives its dishes a class, with no waste, in every month. It could be the owner's alone.
+- **Should a deleted check stay deleted?** We free its number for a corrected one. So a till that
+  sends the day again brings it back. The other way is to remember what was deleted.
 
 ## Rules that must always hold
 1. The parts of a check add up to what the table paid, to the centavo, whatever its platters and
@@ -38,15 +51,15 @@ SPEC.md is a short brief. These are the guesses that most affect what the owner 
 - A dish is on the menu from its first price, and a check that has it before then is refused. One
   that's only served in platters needs a price too, as its weight in them.
 - To drop a dish, or serve it in only one shift, give it an absence with no end.
-- A platter's price is spread by its parts' portions times their menu prices that night. That's done
-  as the check comes in, so correcting a menu price doesn't move stored checks' parts.
+- A platter's price is spread by its parts' portions times their menu prices that night, as those
+  stood when the check came in.
 - A platter can't be changed. A new mix is a new platter, which may have the same name.
 - A line's discount stays on that line, and a check's is shared by what each line charged. An odd
   centavo goes to the share that lost most in rounding, or else to the earlier line or lower dish id.
 - A check's total has to equal its lines less its discounts. So leave tips out, and enter drinks and
   the cover charge as dishes in sections of their own. A dish on the house still counts as sold.
 - A check's number is unique across all tills and dates. The same check again is skipped, and a
-  different one with that number gets 409. One that the owner deleted can be uploaded again.
+  different one with that number gets 409.
 - A check's number has up to 64 ASCII characters and no spaces. It has to fit in a path, so no part
   of it, split at `/`, `\` or `;`, may be just `.` or `..`.
 - An upload is saved whole or not at all. It may have 1 MiB, 1,000 checks and 20,000 parts.

@@ -85,17 +85,18 @@ panic, such as an overflow, which fails the request and gives no answer.
   right. Its parts are its lines' own dishes and portions, and add up to its total exactly. Each
   line's share is within a centavo of its proportion and never more than it charged. Each part of a
   platter is within a centavo of its proportion of that, by that night's menu prices.
-- Given the stored checks, an upload that's accepted adds each new check once, and only skips one if
-  the very same check is kept.
+- Given the stored checks, an upload that's accepted adds each new check once, with those parts and
+  no others, and only skips one if the very same check is kept.
 - A plate's cost is its recipe at the latest price and yield from that night or before, with each
   ingredient rounded up by less than a centavo. A missing recipe, price or cut's yield gives no cost.
   No purchase, yield or recipe that's dated later changes the cost, or the reason that there's none.
 - A section's report has each of its dishes that was available or sold, once, and no other.
 - A dish with an uncosted sale has no class, and is left out of its section's average margin.
 - A dish's popularity takes no account of services when it was unavailable.
-- Classes follow the two lines above. No dish is marked keep or promote if its sales didn't cover
-  their cost, or if its menu price didn't cover its cost on its latest night. That's the night of
-  the last service in which it was available or sold.
+- Classes and advice follow the table and the two lines above. No dish is marked keep or promote if
+  its sales didn't cover their cost, or if its menu price didn't cover its cost on its latest night.
+  That's the night of the last service in which it was available or sold. The price and cost that
+  are shown for it are that night's, and an uncosted plate is shown with no cost.
 - The portions, revenue, cost, margins and popularity that are shown are those that the dish was
   judged by. Margins are rounded to the nearest centavo, and popularity is rounded down.
 - `changes` has each dish that's in both months with different classes, once, and no other.
@@ -104,19 +105,21 @@ These are proved of the routes, including any that's added: all but `/healthz` n
 the handlers of `GET /report` and `GET /dishes/:id/cost` call the code that costs a plate, and those
 routes need the library's staff role. That only an owner has that role is tested.
 
-Checked at run time: the database refuses a check whose saved parts don't equal its total, and a
-second check with the same number.
+Checked at run time: the database refuses a check whose saved parts don't equal its total, a
+second check with the same number, and a stored token for account 1.
 
 The proofs stop at SQL and at JSON, so these are only tested:
 
 - Reading the right rows for a night, a month and the month before, pooling a day's purchases and
   yields, and saving the rows that an upload adds. test/model.py compares three months of reports
   with an independent model.
-- That a valid upload is accepted, and uploads that overlap or meet a crash.
+- That a valid upload is accepted, and uploads that overlap or meet a crash. That each check that's
+  accepted can be seen and deleted by its number.
 - The names and reasons in the report, and the breakdown of a plate's cost.
 - Who may do what. These tests take their routes from the server, so they cover new ones. Each route
   has to refuse any role that it wasn't granted to, and none may let one of the staff change
   another's records. Their replies have to be the same with and without the other roles' purchases,
-  yields, recipes and sales. Timing isn't compared.
+  yields, recipes and sales. Timing isn't compared. Each has to refuse a token that was replaced or
+  withdrawn while the request arrived.
 - That requests don't cause a panic or a 500, by generated ones. test/largest.py sends the largest,
-  and reports on 300 dishes and 25,000 checks, which takes about 0.4 s.
+  and reports on 300 dishes and 25,000 checks, which takes under a second.
