@@ -1,0 +1,104 @@
+// What the owner is told after a correction, or after someone else tries to undo one.
+import keys
+import server/scenarios { Reply }
+import ./amounts { Pesos }
+import ./scenes {
+  buy, new_ingredient, new_section, owner, post_checks, post_platter, put_recipe, set_price,
+  with_server,
+}
+
+with scenarios, Keys, keys.KeyChecks = scenes.test_keys()
+
+fn december(day: Int) -> Text { "2026-12-{day.zero_pad(2)}" }
+
+// Vacío is dish 1 and Asado is dish 2. Each is a kilo of the ingredient with its id, which costs
+// 5,000. Platter 1 has a portion of each.
+fn with_menu(scene: fn()) {
+  with_server(() => {
+    _ = new_section("Parrilla")
+    menu: List<(Str, Pesos)> = [("Vacío", 20_000), ("Asado", 30_000)]
+    for (name, price) in menu {
+      dish = owner().post("/dishes", "\{\"section_id\":1,\"name\":\"{name}\"}").int_at("id")
+      set_price(dish, december(1), price)
+      meat = new_ingredient(name)
+      expect put_recipe(owner(), dish, december(1), [(meat, 1)]).status() == 204
+      expect buy(owner(), meat, december(1), 1, 5_000).status() == 201
+    }
+
+    expect post_platter([(1, 1), (2, 1)]).status() == 201
+    scene()
+  })
+}
+
+fn platter_check(number: Str, day: Int, price: Int = 40_000, quantity: Int = 1) -> Text {
+  """
+    \{"number":"{number}","night":"{december(day)}","shift":"dinner","total":{price * quantity},
+      "lines":[\{"platter_id":1,"quantity":{quantity},"unit_price":{price}}]}
+    """
+}
+
+fn check_a() -> Text { platter_check("A", 5) }
+fn check_b() -> Text { platter_check("B", 20) }
+
+// A platter and an Asado, with a discount.
+fn mixed_check(number: Str, day: Int) -> Text {
+  """
+    \{"number":"{number}","night":"{december(day)}","shift":"dinner","discount":7000,"total":63000,
+      "lines":[\{"platter_id":1,"quantity":1,"unit_price":40000},
+        \{"dish_id":2,"quantity":1,"unit_price":30000}]}
+    """
+}
+
+// Returns one field of each item of a list in the reply.
+fn column(reply: Reply, list: Str, field: Str) -> Text {
+  List
+    .filled_by(reply.int_at("{list}.size"), at => reply.json_at("{list}.{at}.{field}"))
+    .join(" ")
+    .replace("\"", "")
+}
+
+fn parts(number: Str) -> Text { column(owner().get("/checks/{number}"), "parts", "revenue") }
+fn report() -> Reply { owner().get("/report?month=2026-12") }
+fn reported(field: Str) -> Text { column(report(), "sections.0.dishes", field) }
+
+// ## Menu prices
+
+fn delete_price(dish_id: Int, day: Int) -> Reply {
+  owner().delete("/dishes/{dish_id}/prices/{december(day)}")
+}
+
+test "a corrected menu price reaches stored platters" {
+  with_menu(() => {
+    set_price(1, december(1), 200_000)
+    _ = post_checks(owner(), [check_a(), check_b()])
+    expect parts("A") == "34782.61 5217.39" and parts("B") == "34782.61 5217.39"
+
+    set_price(1, december(1), 20_000)
+    expect parts("A") == "16000.00 24000.00" and parts("B") == "16000.00 24000.00"
+    expect reported("class") == "plowhorse star" and reported("revenue") == "32000.00 48000.00"
+    expect post_checks(owner(), [check_a(), check_b()]).body == `{"added":0,"already_stored":2}`
+  })
+}
+
+test "a menu price moves only its own nights' platters, and stays while a check needs it" {
+  with_menu(() => {
+    _ = post_checks(owner(), [check_a(), check_b()])
+    set_price(1, december(10), 45_000)
+    expect parts("A") == "16000.00 24000.00" and parts("B") == "24000.00 16000.00"
+
+    refused = delete_price(1, 1)
+    expect refused.status() == 409 and refused.text_at("code") == "price_in_use"
+    expect owner().get("/dishes/1/prices").int_at("items.size") == 2
+    expect delete_price(1, 10).status() == 204
+    expect parts("B") == "16000.00 24000.00"
+  })
+}
+
+test "a corrected menu price leaves each line its share of the discount" {
+  with_menu(() => {
+    _ = post_checks(owner(), [mixed_check("C", 5)])
+    expect parts("C") == "14400.00 21600.00 27000.00"
+    set_price(1, december(1), 40_000)
+    expect parts("C") == "20571.43 15428.57 27000.00"
+  })
+}
