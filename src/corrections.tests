@@ -1,9 +1,10 @@
 // What the owner is told after a correction, or after someone else tries to undo one.
 import keys
-import server/scenarios { Reply }
-import ./amounts { Pesos }
+import tasks
+import server/scenarios { Reply, TestClient }
+import ./amounts { Pesos, Price }
 import ./scenes {
-  buy, new_ingredient, new_section, owner, post_checks, post_platter, put_recipe, set_price,
+  buy, hire, new_ingredient, new_section, owner, post_checks, post_platter, put_recipe, set_price,
   with_server,
 }
 
@@ -47,6 +48,10 @@ fn mixed_check(number: Str, day: Int) -> Text {
       "lines":[\{"platter_id":1,"quantity":1,"unit_price":40000},
         \{"dish_id":2,"quantity":1,"unit_price":30000}]}
     """
+}
+
+fn dish_check(number: Str, day: Int) -> Text {
+  platter_check(number, day).replace("platter_id", "dish_id")
 }
 
 // Returns one field of each item of a list in the reply.
@@ -100,5 +105,100 @@ test "a corrected menu price leaves each line its share of the discount" {
     expect parts("C") == "14400.00 21600.00 27000.00"
     set_price(1, december(1), 40_000)
     expect parts("C") == "20571.43 15428.57 27000.00"
+  })
+}
+
+type Day = Int where 1 <= it <= 3
+type DishId = Int where 1 <= it <= 2
+type Order = platter | mixed | vacio
+type Entry = price(DishId, Day, Price) | no_price(DishId, Day) | sale(Order, Day)
+
+fn Order.check(self, number: Str, day: Int) -> Text {
+  match self {
+    :platter => platter_check(number, day, 33_333, 3).replace("dinner", "lunch")
+    :mixed => mixed_check(number, day)
+    :vacio => dish_check(number, day)
+  }
+}
+
+// `prices` has a dish and a day for each menu price.
+fn Order.is_priced(self, day: Int, prices: Set<(Int, Int)>) -> Bool {
+  dishes: List<Int> = if self is :vacio { [1] } else { [1, 2] }
+  dishes.all(dish => prices.any(((id, since)) => id == dish and since <= day))
+}
+
+// Deletes the checks, uploads them under new numbers, and expects that to change nothing.
+fn expect_as_if_uploaded_last(stored: [(Text, Order, Int)]) {
+  before = report().body
+  for (number, order, day) in stored {
+    shown = owner().get("/checks/{number}").json_at("parts")
+    expect owner().delete("/checks/{number}").status() == 204
+    expect post_checks(owner(), [order.check("{number}-again", day)]).status() == 200
+    expect owner().get("/checks/{number}-again").json_at("parts") == shown
+  }
+
+  expect report().body == before
+}
+
+test "checks and menu prices give the same parts and report in any order" (entries: [Entry; 12]) {
+  set_time_limit(5m)
+  with_menu(() => {
+    var prices = Set.of([(1, 1), (2, 1)]), stored = List<(Text, Order, Int)>()
+    for at, entry in entries {
+      match entry {
+        :price(dish, day, price) => {
+          set_price(dish, december(day), price)
+          prices.add((dish, day))
+        }
+        :no_price(dish, day) => {
+          rest = prices.difference(Set.of([(Int(dish), Int(day))]))
+          is_needed = stored.any(((_, order, night)) => not order.is_priced(night, rest))
+          expect delete_price(dish, day).status()
+            == if rest == prices { 404 } else if is_needed { 409 } else { 204 }
+          if not is_needed { prices = rest }
+        }
+        :sale(order, day) => {
+          is_priced = order.is_priced(day, prices)
+          expect post_checks(owner(), [order.check("{at}", day)]).status()
+            == if is_priced { 200 } else { 400 }
+          if is_priced { stored.push(("{at}", order, day)) }
+        }
+      }
+    }
+
+    expect_as_if_uploaded_last(stored)
+  })
+}
+
+// A cashier's request takes longer to start, since their token is looked up.
+fn each_sender() -> TestClient {
+  if each(true, false) { owner() } else { hire("cashier") }
+}
+
+test "an upload that overlaps a change of price gets the new price" {
+  with_menu(() => {
+    (sender, owner_goes) = (each_sender(), each(0, 1))
+    tasks.each_index(2, task => {
+      if task == owner_goes { return set_price(1, december(1), 40_000) }
+      for at in 0..3 {
+        expect post_checks(sender, [mixed_check("{at}", 5)]).status() == 200
+      }
+    })
+
+    for at in 0..3 { expect parts("{at}") == "20571.43 15428.57 27000.00" }
+    expect reported("revenue") == "61714.29 127285.71"
+  })
+}
+
+test "of an upload and the deletion of a price that it needs, exactly one succeeds" {
+  with_menu(() => {
+    (sender, owner_goes) = (each_sender(), each(0, 1))
+    statuses = tasks.map_index(2, at => if at == owner_goes {
+      delete_price(1, 1).status()
+    } else {
+      post_checks(sender, [check_a()]).status()
+    })
+
+    expect statuses.sorted() is [200, 409] | [204, 400]
   })
 }
