@@ -50,6 +50,8 @@ SPEC.md is a short brief. These are the guesses that most affect what the owner 
   moving a dish to another section, or marking an ingredient as a cut, changes all of them.
 - A dish is on the menu from its first price, and a check that has it before then is refused. One
   that's only served in platters needs a price too, as its weight in them.
+- Deleting a menu price gets 409 `price_in_use` if a dish on a stored check, alone or in a platter,
+  would lose its only price for that night.
 - To drop a dish, or serve it in only one shift, give it an absence with no end.
 - A platter's price is spread by its parts' portions times their menu prices that night, as those
   stood when the check came in.

@@ -159,7 +159,7 @@ test "a check that's sent again after its prices were corrected keeps its parts"
     _ = post_checks(owner(), [dinner])
     before = saved_sales()
     set_price(1, "2027-01-01", 900)
-    expect owner().delete("/dishes/2/prices/2027-01-01").status() == 204
+    expect owner().delete("/dishes/2/prices/2027-01-01").status() == 409
     expect post_checks(owner(), [dinner]).body == `{"added":0,"already_stored":1}`
     expect saved_sales() == before and before.size == 3
   })

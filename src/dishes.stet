@@ -81,6 +81,18 @@ fn delete_price(owner: Owner, edit tx: Tx, id: Int, since: Date) {
   tx.must_change(
     "delete from {access.edit_menu_prices(owner)} where dish_id = {id} and since = {since}"
   )
+
+  // A check from before `since` never had this price, so it can't lose it.
+  unpriced = row.required(tx.one<Int>("""
+    select count(*) from {access.all_checks(owner)} c
+    join {access.all_sales(owner)} s on s.check_number = c.number
+    where s.dish_id = {id} and c.night >= {since} and c.night < coalesce(
+      (select min(p.since) from {access.menu_prices()} p where p.dish_id = {id}),
+      'infinity')
+    """))
+  if unpriced > 0 {
+    fail error.conflict("A stored check has this dish, and no other price for it.", "price_in_use")
+  }
 }
 
 data PriceRow is Row { dish_id: Int, since: Date, price: Price }
