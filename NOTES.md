@@ -14,9 +14,6 @@ SPEC.md is a short brief. These are the guesses that most affect what the owner 
   have VAT or both leave it out. Each month is judged in its own pesos.
 - **Are the takings "earnings"?** We say that only costs of plates, margins and classes are. So any
   cashier can read every stored check and its parts, and could add up a dish's revenue.
-- **Should a late or corrected menu price move stored platters' shares?** We say no. So a mistyped
-  price can leave the wrong advice until those checks are deleted and uploaded again. The other way
-  is to spread them again whenever a price changes.
 - **When does a dish "lose money"?** We say when its month's sales don't cover their cost, or its
   menu price doesn't cover its cost on its latest night. So it can still be kept after a rise that
   no check has followed yet, or one that overtakes its share of a platter but not its menu price.
@@ -38,6 +35,7 @@ SPEC.md is a short brief. These are the guesses that most affect what the owner 
 5. I'm never told to keep or promote a dish that loses money.
 6. A check is counted once, however often it's uploaded.
 7. Only I see the earnings, and each of my staff changes only their own kind of record.
+8. The same checks and menu prices give the same parts, in whatever order they were entered.
 
 ## Other rules
 - A night is the date on which its service began, and the cashier says which it is. A service is a
@@ -54,7 +52,8 @@ SPEC.md is a short brief. These are the guesses that most affect what the owner 
   would lose its only price for that night.
 - To drop a dish, or serve it in only one shift, give it an absence with no end.
 - A platter's price is spread by its parts' portions times their menu prices that night, as those
-  stood when the check came in.
+  stand now. A check whose dish lost its price under an older build keeps its shares until all its
+  dishes have prices that night.
 - A platter can't be changed. A new mix is a new platter, which may have the same name.
 - A line's discount stays on that line, and a check's is shared by what each line charged. An odd
   centavo goes to the share that lost most in rounding, or else to the earlier line or lower dish id.

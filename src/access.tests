@@ -6,7 +6,7 @@ import server/test_db
 import server/two_worlds
 import ./scenes {
   butcher, buy, hire, new_dish, new_ingredient, new_section, owner, post_checks, post_platter,
-  put_recipe, with_server,
+  put_recipe, set_price, with_server,
 }
 
 with scenarios, Keys, keys.KeyChecks = scenes.test_keys()
@@ -87,6 +87,11 @@ fn add_a_star(name: Str) -> (Int, Int) {
   expect buy(owner(), cut, "2027-01-01", 1, 20).status() == 201
   expect butcher(owner(), cut, "2027-01-01", 2, 1).status() == 201
   expect sell(name, dish).status() == 200
+
+  // The check needs the first price, so this shows the tests one that can be deleted.
+  set_price(dish, "2027-04-01", 110)
+  expect owner().delete("/dishes/{dish}/prices/2027-04-01").status() == 204
+  set_price(dish, "2027-04-01", 110)
   (dish, cut)
 }
 

@@ -1,4 +1,6 @@
 // Cashiers upload checks. Each is spread over its dishes as it comes in, and saved with its parts.
+part takings
+
 import error
 import json { Json }
 import sql { Row }
@@ -13,7 +15,7 @@ import ./calendar
 import ./dishes
 import ./history { Dated }
 import ./platters
-import ./popularity { Shift }
+import ./popularity { Service, Shift, Sold }
 import ./spread { Count, Sale, is_fair, revenue_of }
 
 pub fn add_routes(edit router: http.Router<access.Bearer>) {
@@ -79,16 +81,20 @@ fn list_checks(cashier: Cashier, filter: Filter, paging: owned.Wanted<500>) -> P
   db.page<Heading>(rows, "night desc, number desc", paging.page())
 }
 
-data Part is Json, Row { line: Int, dish_id: Int, portions: Portions, revenue: Pesos }
+data Part is Json { line: Int, dish_id: Int, portions: Portions, revenue: Pesos }
 data SpreadCheck is Json { check: Check, parts: List<Part> }
 
 fn show_check(cashier: Cashier, edit tx: Tx, number: http.WithSlashes) -> SpreadCheck {
   check = error.found(
     tx.one<Check>("select * from {access.checks(cashier)} where number = {number.text}")
   )
-  parts = tx.all<Part>(
-    "select * from {access.sales(cashier)} where check_number = {check.number} order by line, dish_id"
-  )
+  parts = current_sales(cashier, edit tx, check).map(row => Part {
+    line: row.line,
+    dish_id: row.dish_id,
+    portions: row.portions,
+    revenue: row.revenue,
+  })
+
   SpreadCheck { check, parts }
 }
 
@@ -110,7 +116,9 @@ const max_parts = 20_000
 fn upload(cashier: Cashier, edit tx: Tx, sent: Upload) -> Receipt {
   numbers = sent.checks.map(check => check.number)
   stored = tx.all<Check>("select * from {access.checks(cashier)} where number = any({numbers})")
-  var batch = load_menu(edit tx, sent.checks).batch_of(sent.checks, stored)
+  nights = sent.checks.map(check => check.night).sorted()
+  menu = load_menu(edit tx, nights[0], nights[nights.size - 1])
+  var batch = menu.batch_of(sent.checks, stored)
 
   // In order, so that two uploads that overlap can't deadlock.
   batch.checks.sort_by(check => check.number[..])
@@ -194,12 +202,8 @@ fn Menu.batch_of(self, sent: [Check], stored: [Check]) -> Batch {
 // Menu prices by dish, and parts by platter.
 type Menu { prices: Map<Int, List<Dated<Price>>>, platters: Map<Int, List<platters.Part>> }
 
-fn load_menu(edit tx: Tx, checks: Checks) -> Menu {
-  nights = checks.map(check => check.night).sorted()
-  Menu {
-    prices: dishes.load_prices(edit tx, nights[0], nights[nights.size - 1]),
-    platters: platters.load_parts(edit tx),
-  }
+fn load_menu(edit tx: Tx, first: Date, last: Date) -> Menu {
+  Menu { prices: dishes.load_prices(edit tx, first, last), platters: platters.load_parts(edit tx) }
 }
 
 fn refusal(field: Str, take reason: error.Sentence, code: error.Sentence) -> error.Error {

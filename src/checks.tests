@@ -154,7 +154,7 @@ test "the database refuses parts that don't add up to their check" {
   })
 }
 
-test "a check that's sent again after its prices were corrected keeps its parts" {
+test "a check that's sent again after its prices were corrected isn't saved again" {
   with_menu(() => {
     _ = post_checks(owner(), [dinner])
     before = saved_sales()

@@ -1,8 +1,13 @@
 // What the owner is told after a correction, or after someone else tries to undo one.
 import keys
+import sql
 import tasks
+import server/db { Schema }
 import server/scenarios { Reply, TestClient }
+import server/test_db
 import ./amounts { Pesos, Price }
+import ./database
+import ./main
 import ./scenes {
   buy, hire, new_ingredient, new_section, owner, post_checks, post_platter, put_recipe, set_price,
   with_server,
@@ -200,5 +205,40 @@ test "of an upload and the deletion of a price that it needs, exactly one succee
     })
 
     expect statuses.sorted() is [200, 409] | [204, 400]
+  })
+}
+
+// Both were spread by a mistyped price. B also has a flan, whose price was then deleted.
+test "an older build's checks get the right shares, once all of their dishes have prices" {
+  stored: Sql = """
+    insert into section values (1, 'Parrilla', 'parrilla');
+    insert into dish values (1, 1, 'Vacío', 'vacío'), (2, 1, 'Asado', 'asado'), (3, 1, 'Flan', 'flan');
+    insert into menu_price values (1, '2026-12-01', 20000), (2, '2026-12-01', 30000);
+    insert into platter values (1, 'Parrillada');
+    insert into platter_part values (1, 1, 1), (1, 2, 1);
+    with added as (
+      insert into guest_check values
+        ('A', '2026-12-05', 'dinner', '[\{"platter_id":1,"quantity":1,"unit_price":40000}]', 0, 40000),
+        ('B', '2026-12-05', 'dinner', '[\{"platter_id":1,"quantity":1,"unit_price":40000},
+          \{"dish_id":3,"quantity":1,"unit_price":9}]', 0, 40009))
+    insert into sale values ('A', 0, 1, 1, 34782.61), ('A', 0, 2, 1, 5217.39),
+      ('B', 0, 1, 1, 34782.61), ('B', 0, 2, 1, 5217.39), ('B', 1, 3, 1, 9)
+    """
+  test_db.run(main.main, database.Migrations.steps[..15], inserts: [stored], () => {
+    expect parts("A") == "16000.00 24000.00" and parts("B") == "34782.61 5217.39 9.00"
+    expect reported("revenue") == "50782.61 29217.39 9.00"
+    expect post_checks(owner(), [owner().get("/checks/B").json_at("check")])
+        .int_at("already_stored")
+      == 1
+
+    // A later price is no use to B, so it can be deleted again.
+    set_price(3, december(6), 9)
+    set_price(1, december(1), 45_000)
+    expect parts("A") == "24000.00 16000.00" and parts("B") == "34782.61 5217.39 9.00"
+    expect delete_price(3, 6).status() == 204
+
+    set_price(3, december(5), 9)
+    expect parts("B") == "24000.00 16000.00 9.00"
+    expect reported("revenue") == "48000.00 32000.00 9.00"
   })
 }

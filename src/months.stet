@@ -1,24 +1,21 @@
 // Reads all that's needed to class the dishes for one month.
-import sql { Row }
-import time { Date, YearMonth }
+import time { YearMonth }
 import server/db { Tx }
 import ./absences
 import ./access { Owner }
-import ./amounts { Pesos, Portions }
 import ./books
+import ./checks
 import ./classes { Standings }
 import ./costing { Book }
 import ./dishes
-import ./popularity { Absence, Dish, Service, Shift, Sold }
+import ./popularity { Absence, Dish, Service }
 
 // It has every dish, by its id.
 pub data Month { book: Book, services: List<Service>, dishes: Map<Int, Dish> }
 
-data SoldRow is Row { dish_id: Int, night: Date, shift: Shift, portions: Portions, revenue: Pesos }
-
 pub fn load(owner: Owner, edit tx: Tx, month: YearMonth) -> Month {
   (first, last) = (month.first_day(), month.last_day())
-  checks = access.all_checks(owner).read_only().where("night between {first} and {last}")
+  in_month = access.all_checks(owner).read_only().where("night between {first} and {last}")
   prices = dishes.load_prices(edit tx, first, last)
   var found = Map.of(
     tx.all<Int>("select id from {access.dishes()}"),
@@ -38,20 +35,17 @@ pub fn load(owner: Owner, edit tx: Tx, month: YearMonth) -> Month {
     })
   }
 
-  sold = tx.all<SoldRow>("""
-    select s.dish_id, c.night, c.shift, sum(s.portions) as portions, sum(s.revenue) as revenue
-    from {checks} c join {access.all_sales(owner)} s on s.check_number = c.number
-    group by s.dish_id, c.night, c.shift order by c.night
-    """)
-  for row in sold {
-    edit dish = found.get(row.dish_id) else panic("it's from the same snapshot")
-    service = Service { night: row.night, shift: row.shift }
-    dish.sales.push(Sold { service, portions: row.portions, revenue: row.revenue })
+  for (dish_id, _), sold in checks.load_sold(owner, edit tx, first, last) {
+    edit dish = found.get(dish_id) else panic("it's from the same snapshot")
+    dish.sales.push(sold)
   }
+
+  // So that an uncosted dish's gap is its earliest.
+  for _, edit dish in found { dish.sales.sort_by(sold => sold.service.night) }
 
   Month {
     book: books.load(owner, edit tx, first, last),
-    services: tx.all<Service>("select distinct night, shift from {checks}"),
+    services: tx.all<Service>("select distinct night, shift from {in_month}"),
     dishes: found,
   }
 }

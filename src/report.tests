@@ -183,3 +183,18 @@ test "gaining a class is a change, but coming or going isn't" {
     expect february.json_at("changes") == `[{"dish_id":5,"name":"Flan","from":null,"to":"star"}]`
   })
 }
+
+test "an uncosted dish's gap is on the first night that it sold, alone or in a platter" {
+  with_menu(() => {
+    (alone, shared) = each(("2027-02-10", "2027-02-11"), ("2027-02-11", "2027-02-10"))
+    _ = post_platter([(1, 1), (2, 1)])
+    _ = put_recipe(owner(), 1, "2027-02-01", [(new_ingredient("Trufa"), 1)])
+    serve(alone, [1])
+    check = """
+      \{"number":"1","night":"{shared}","shift":"dinner","total":150,
+        "lines":[\{"platter_id":1,"quantity":1,"unit_price":150}]}
+      """
+    expect post_checks(owner(), [check]).status() == 200
+    expect report_for("2027-02").text_at("sections.0.dishes.0.gap.night") == "2027-02-10"
+  })
+}

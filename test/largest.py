@@ -1,6 +1,7 @@
 #!/usr/bin/env python3
 """Sends the largest requests that the limits allow and the oddest values, and then reports on two
-busy months of a very long menu. It prints how long each step took."""
+busy months of a very long menu, and corrects a price under 25,000 platters. It prints how long each
+step took."""
 import contextlib
 import random
 import time
@@ -111,6 +112,37 @@ def busy_months(dishes, cuts):
     assert sum(dish["revenue"] for dish in listed) == 31 * 400 * 6 * 30_000
 
 
+def corrected_price(dishes):
+    flank, ribs, sausage = dishes
+    nights = [date(2025, 8, 1) + timedelta(n) for n in range(25)]
+    for id, price in zip(dishes, [200_000, 30_000, 5_000]):
+        ok("PUT", f"/dishes/{id}/prices/{nights[0]}", {"price": price})
+    platter = add("/platters", name="for two", parts=[dict(dish_id=id, portions=1) for id in [flank, ribs]])
+
+    def upload(night):
+        side = dict(dish_id=sausage, quantity=1, unit_price=5_000)
+        orders = [[dict(platter_id=platter, quantity=1, unit_price=40_000 + 5 * n), side] for n in range(1_000)]
+        return ok("POST", "/checks", {"checks": [check(f"{night}-{n}", night, lines) for n, lines in enumerate(orders)]})
+
+    def revenues():
+        with timed("the report on 25,000 platters"):
+            return [dish["revenue"] for dish in dishes_in("2025-08") if dish["id"] in dishes]
+
+    with ThreadPoolExecutor(2) as pool:
+        uploads = [pool.submit(upload, night) for night in nights]
+        uploads[20].result()
+        with timed("correcting a price while its platters are uploaded"):
+            ok("PUT", f"/dishes/{flank}/prices/{nights[0]}", {"price": 20_000})
+        assert all(each.result()["added"] == 1_000 for each in uploads)
+    fifth = 25 * sum(8_000 + n for n in range(1_000))
+    assert revenues() == [2 * fifth, 3 * fifth, 25_000 * 5_000]
+
+    ok("PUT", f"/dishes/{flank}/prices/{nights[0]}", {"price": 120_000})
+    with timed("refusing to delete that price"):
+        assert call("DELETE", f"/dishes/{flank}/prices/{nights[0]}")[0] == 409
+    assert revenues() == [4 * fifth, fifth, 25_000 * 5_000]
+
+
 with server():
     sections = [add("/sections", name=f"section {n}") for n in range(3)]
     dishes = [add("/dishes", section_id=sections[n // 100], name=f"dish {n}") for n in range(300)]
@@ -118,3 +150,4 @@ with server():
     largest_requests(dishes, cuts)
     odd_values(dishes[0], cuts[0])
     busy_months(dishes, cuts)
+    corrected_price(dishes[-3:])

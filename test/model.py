@@ -87,6 +87,18 @@ def open_the_doors():
         assert sum(receipt["added"] for receipt in receipts) == len(checks)
 
 
+def correct_the_menu():
+    """Replaces some prices, and moves others to an earlier day, now that the checks are in."""
+    for entry in rng.sample(prices, len(prices) // 2):
+        was, earlier = entry["day"], entry["day"] - timedelta(rng.choice([0, 20]))
+        if not any(r["dish"] == entry["dish"] and r["day"] == earlier for r in prices):
+            entry["day"] = earlier
+        entry["price"] = pesos(6_000, 25_000)
+        ok("PUT", f"/dishes/{entry['dish']}/prices/{entry['day']}", {"price": entry["price"]})
+        if entry["day"] != was:
+            ok("DELETE", f"/dishes/{entry['dish']}/prices/{was}")
+
+
 # The model.
 
 
@@ -189,6 +201,7 @@ with server():
     stock_the_kitchen()
     write_the_menu()
     open_the_doors()
+    correct_the_menu()
 
 # The first server was killed, so this also shows that what it answered for was saved.
 with server():
