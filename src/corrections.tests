@@ -3,7 +3,7 @@ import keys
 import sql
 import tasks
 import server/db { Schema }
-import server/scenarios { Reply, TestClient }
+import server/scenarios { Reply, TestClient, kill, start }
 import server/test_db
 import ./amounts { Pesos, Price }
 import ./database
@@ -240,5 +240,62 @@ test "an older build's checks get the right shares, once all of their dishes hav
     set_price(3, december(5), 9)
     expect parts("B") == "24000.00 16000.00 9.00"
     expect reported("revenue") == "48000.00 32000.00 9.00"
+  })
+}
+
+// ## Deleted checks
+
+fn receipt(added: Int, already_stored: Int, deleted: Int) -> Text {
+  "\{\"added\":{added},\"already_stored\":{already_stored},\"deleted\":{deleted}}"
+}
+
+fn send(who: TestClient, checks: [Text], restore: Bool) -> Reply {
+  who.post("/checks", "\{\"checks\":[{checks.join(",")}],\"restore\":{restore}}")
+}
+
+// The owner has deleted A, and the cashier has then sent it again with B.
+fn with_a_deleted(scene: fn(TestClient)) {
+  with_menu(() => {
+    cashier = hire("cashier")
+    _ = post_checks(cashier, [check_a()])
+    expect owner().delete("/checks/A").status() == 204
+    kill()
+    start([])
+
+    again = post_checks(cashier, [check_a(), check_b()])
+    expect cashier.get("/checks/A").status() == 404
+    expect again.body == receipt(1, 0, 1)
+    scene(cashier)
+  })
+}
+
+test "a deleted check doesn't come back when the till sends its day again" {
+  with_a_deleted(_ => {
+    expect report().int_at("services") == 1 and reported("revenue") == "16000.00 24000.00"
+  })
+}
+
+test "a corrected check takes a deleted one's number, and each deleted version is remembered" {
+  with_a_deleted(cashier => {
+    corrected = platter_check("A", 5, 35_000)
+    expect post_checks(cashier, [corrected]).body == receipt(1, 0, 0)
+    expect parts("A") == "14000.00 21000.00"
+    expect post_checks(cashier, [check_a(), check_b()]).body == receipt(0, 1, 1)
+
+    clash = send(owner(), [check_a()], restore: true)
+    expect clash.status() == 409 and clash.text_at("code") == "number_taken"
+    expect owner().delete("/checks/A").status() == 204
+    for version in [check_a(), corrected] {
+      expect post_checks(cashier, [version]).body == receipt(0, 0, 1)
+    }
+  })
+}
+
+test "only an owner restores a deleted check" {
+  with_a_deleted(cashier => {
+    restorer = if each(true, false) { owner() } else { hire("owner") }
+    expect send(cashier, [check_a()], restore: true).status() == 403
+    expect send(restorer, [check_a()], restore: true).body == receipt(1, 0, 0)
+    expect post_checks(cashier, [check_a(), check_b()]).body == receipt(0, 2, 0)
   })
 }
