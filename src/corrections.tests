@@ -299,3 +299,105 @@ test "only an owner restores a deleted check" {
     expect post_checks(cashier, [check_a(), check_b()]).body == receipt(0, 2, 0)
   })
 }
+
+type CheckNumber = Int where 1 <= it <= 2
+type Version = first | cheaper | at_lunch
+data Slip { number: CheckNumber, version: Version }
+type TillStep = upload([Slip; 2]) | restore(Slip) | cashier_restores(Slip) | delete(CheckNumber)
+
+fn Slip.total(self) -> Int {
+  if @version is :cheaper { 35_000 } else { 40_000 }
+}
+
+fn Slip.shift(self) -> Str {
+  if @version is :at_lunch { "lunch" } else { "dinner" }
+}
+
+fn Slip.check(self) -> Text {
+  platter_check("{@number}", 5, @total()).replace("dinner", @shift())
+}
+
+// A plain model of which checks count.
+type Till { counted: List<Slip> = [], deleted: List<Slip> = [] }
+
+// Returns the receipt, or none if a number is taken.
+fn Till.upload(edit self, slips: [Slip], restore: Bool) -> Text? {
+  var next = copy self, added = 0, already_stored = 0, deleted = 0
+  if restore { next.deleted.retain(slip => not slips.has(slip)) }
+  for slip in slips {
+    if next.deleted.has(slip) {
+      deleted += 1
+    } else if next.counted.has(slip) {
+      already_stored += 1
+    } else if next.counted.any(other => other.number == slip.number) {
+      return none
+    } else {
+      next.counted.push(slip)
+      added += 1
+    }
+  }
+
+  self = next
+  receipt(added, already_stored, deleted)
+}
+
+fn Till.expect_upload(edit self, who: TestClient, slips: [Slip], restore: Bool) {
+  reply = send(who, slips.map(slip => slip.check()), restore)
+  match @upload(slips, restore) {
+    some(expected) => expect reply.body == expected
+    none => expect reply.text_at("code") == "number_taken"
+  }
+}
+
+test "no deleted check counts again until an owner restores it" (steps: [TillStep; 20]) {
+  set_time_limit(5m)
+  with_menu(() => {
+    cashier = hire("cashier")
+    var till = Till {}
+    for step in steps {
+      match step {
+        :upload(slips) => till.expect_upload(cashier, slips, restore: false)
+        :restore(slip) => till.expect_upload(owner(), [slip], restore: true)
+        :cashier_restores(slip) =>
+          expect send(cashier, [slip.check()], restore: true).status() == 403
+        :delete(number) => {
+          found = till.counted.find_where(slip => slip.number == number)
+          expect owner().delete("/checks/{number}").status()
+            == if found is none { 404 } else { 204 }
+          if found is some(at) { till.deleted.push(till.counted.remove(at)) }
+        }
+      }
+
+      listed = owner().get("/checks")
+      expected = till.counted.sorted_by(slip => -slip.number)
+      expect column(listed, "items", "total") == expected.map(slip => "{slip.total()}.00").join(" ")
+      expect column(listed, "items", "shift") == expected.map(slip => slip.shift()).join(" ")
+    }
+  })
+}
+
+test "a check stays deleted when tills send it again at that very moment" {
+  with_menu(() => {
+    (sender, owner_goes) = (each_sender(), each(0..3))
+    _ = post_checks(sender, [check_a()])
+    tasks.each_index(3, task => {
+      if task == owner_goes {
+        expect owner().delete("/checks/A").status() == 204
+      } else {
+        for _ in 0..3 { expect post_checks(sender, [check_a()]).int_at("added") == 0 }
+      }
+    })
+
+    expect report().int_at("services") == 0
+  })
+}
+
+test "a deleted check is skipped however it's spelled, and even once its prices have gone" {
+  with_a_deleted(cashier => {
+    respelled = check_a().replace("40000", `40000.00,"discount":0`)
+    set_price(1, december(10), 20_000)
+    expect delete_price(1, 1).status() == 204
+    expect post_checks(cashier, [check_a(), respelled]).body == receipt(0, 0, 2)
+    expect send(owner(), [check_a()], restore: true).text_at("code") == "not_on_menu"
+  })
+}
