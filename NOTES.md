@@ -22,8 +22,6 @@ SPEC.md is a short brief. These are the guesses that most affect what the owner 
   own average, so any margin above nothing is high. The other way is `nothing_to_compare`.
 - **Who says what's a cut?** The buyer or the cook, at any time. So unmarking a cut that has no
   yield gives its dishes a class, with no waste, in every month. It could be the owner's alone.
-- **Should a deleted check stay deleted?** We free its number for a corrected one. So a till that
-  sends the day again brings it back. The other way is to remember what was deleted.
 
 ## Rules that must always hold
 1. The parts of a check add up to what the table paid, to the centavo, whatever its platters and
@@ -36,6 +34,7 @@ SPEC.md is a short brief. These are the guesses that most affect what the owner 
 6. A check is counted once, however often it's uploaded.
 7. Only I see the earnings, and each of my staff changes only their own kind of record.
 8. The same checks and menu prices give the same parts, in whatever order they were entered.
+9. A check that I deleted never counts again unless an owner restores it.
 
 ## Other rules
 - A night is the date on which its service began, and the cashier says which it is. A service is a
@@ -61,6 +60,10 @@ SPEC.md is a short brief. These are the guesses that most affect what the owner 
   the cover charge as dishes in sections of their own. A dish on the house still counts as sold.
 - A check's number is unique across all tills and dates. The same check again is skipped, and a
   different one with that number gets 409.
+- An upload skips a check that's the very same as any version that was deleted, and counts it as
+  `deleted`, even if a corrected check now has its number. A different check may take a free number.
+- With `"restore": true`, an upload's deleted checks are treated as new ones, with the usual
+  refusals. Anyone but an owner who sends that gets 403, and nothing is saved.
 - A check's number has up to 64 ASCII characters and no spaces. It has to fit in a path, so no part
   of it, split at `/`, `\` or `;`, may be just `.` or `..`.
 - An upload is saved whole or not at all. It may have 1 MiB, 1,000 checks and 20,000 parts.

@@ -47,7 +47,7 @@ pub type Stocking {}
 pub Stocking is Duty { roles = [:buyer, :cook] }
 
 // A caller who may do the duty `D`.
-pub check OnDuty<D> {}
+pub check OnDuty<D> { role: Role }
 
 pub OnDuty<D: Duty> is verbs.Caller<Bearer> {
   // These are the roles that it refuses.
@@ -55,12 +55,20 @@ pub OnDuty<D: Duty> is verbs.Caller<Bearer> {
 
   fn admit(take by: SignedIn<Bearer>, _given: (), edit tx: Tx) -> OnDuty<D> {
     confirm_token(edit tx, by)
-    if not may_do(Role.all[by.role], D.roles) { fail error.forbidden() }
-    OnDuty {}
+    role = Role.all[by.role]
+    if not may_do(role, D.roles) { fail error.forbidden() }
+    OnDuty { role }
   }
 }
 
 fn may_do(role: Role, roles: [Role]) -> Bool { role == :owner or roles.has(role) }
+
+// For the part of a duty that's the owner's alone. Anyone else gets 403.
+pub fn must_be_owner<D>(caller: OnDuty<D>) {
+  claim succeeds == (caller.role is :owner)
+
+  if caller.role != :owner { fail error.forbidden() }
+}
 
 pub check Owner { staff: Staff<Bearer> }
 
@@ -211,6 +219,12 @@ Checks is tables.Shared { name = "guest_check" }
 
 pub fn checks(_: Cashier) -> Editable<Checks> { Checks.rows() }
 pub fn all_checks(_: Owner) -> Editable<Checks> { Checks.rows() }
+
+pub type DeletedChecks {}
+DeletedChecks is tables.Shared { name = "deleted_check" }
+
+pub fn deleted_checks(_: Cashier) -> sql.Rows<DeletedChecks> { DeletedChecks.rows().read_only() }
+pub fn edit_deleted_checks(_: Owner) -> Editable<DeletedChecks> { DeletedChecks.rows() }
 
 pub type Sales {}
 Sales is tables.Shared { name = "sale" }

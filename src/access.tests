@@ -148,6 +148,8 @@ fn open_restaurant(name: Str) -> Customer {
       "lines":[\{"platter_id":{platter},"quantity":1,"unit_price":150,"discount":20}]}
     """
   expect post_checks(cashier, [check]).status() == 200
+  expect owner().delete("/checks/{name}-2").status() == 204
+  expect owner().post("/checks", "\{\"checks\":[{check}],\"restore\":true}").int_at("added") == 1
 
   Customer {
     people: [owner(), buyer, cook, cashier],
@@ -158,6 +160,7 @@ fn open_restaurant(name: Str) -> Customer {
           select t::text from account t union all select t::text from section t
           union all select t::text from dish t union all select t::text from menu_price t
           union all select t::text from platter t union all select t::text from platter_part t
+          union all select t::text from deleted_check t
           """,
       ),
       ([cook, cashier], "select * from purchase"),

@@ -98,46 +98,76 @@ fn show_check(cashier: Cashier, edit tx: Tx, number: http.WithSlashes) -> Spread
   SpreadCheck { check, parts }
 }
 
-// Its parts go with it, and its number is then free for a corrected check.
+// Its parts go with it, and its number is then free for a corrected check. A copy is kept for good,
+// so that an upload can recognize it.
 fn delete_check(owner: Owner, edit tx: Tx, number: http.WithSlashes) {
-  tx.must_change("delete from {access.all_checks(owner)} where number = {number.text}")
+  stored = access.all_checks(owner)
+  tx.execute("""
+    insert into {access.edit_deleted_checks(owner)} (number, night, shift, lines, discount, total)
+    select c.number, c.night, c.shift, c.lines, c.discount, c.total
+    from {stored} c where c.number = {number.text}
+    """)
+  tx.must_change("delete from {stored} where number = {number.text}")
 }
 
 // ## Uploading
 
 type Checks = List<Check> where 1 <= it.size <= 1_000
-data Upload is Json { checks: Checks }
-data Receipt is Json { added: Int, already_stored: Int }
+data Upload is Json { checks: Checks, restore: Bool = false }
+data Receipt is Json { added: Int, already_stored: Int, deleted: Int }
 
 // Platters multiply an upload's rows, so its size in bytes isn't limit enough.
 const max_parts = 20_000
 
 // Either all of an upload is saved, or none of it is.
 fn upload(cashier: Cashier, edit tx: Tx, sent: Upload) -> Receipt {
+  if sent.restore { access.must_be_owner(cashier) }
+
   numbers = sent.checks.map(check => check.number)
   stored = tx.all<Check>("select * from {access.checks(cashier)} where number = any({numbers})")
+  deleted = if sent.restore {
+    List<Check>()
+  } else {
+    tx.all<Check>("select * from {access.deleted_checks(cashier)} where number = any({numbers})")
+  }
+
   nights = sent.checks.map(check => check.night).sorted()
   menu = load_menu(edit tx, nights[0], nights[nights.size - 1])
-  var batch = menu.batch_of(sent.checks, stored)
+  var batch = menu.batch_of(sent.checks, stored, deleted)
 
   // In order, so that two uploads that overlap can't deadlock.
   batch.checks.sort_by(check => check.number[..])
   _ = tx.insert_all(access.checks(cashier), batch.checks)
   _ = tx.insert_all(access.sales(cashier), batch.sales)
-  Receipt { added: batch.checks.size, already_stored: sent.checks.size - batch.checks.size }
+  Receipt {
+    added: batch.checks.size,
+    already_stored: sent.checks.size - batch.checks.size - batch.deleted,
+    deleted: batch.deleted,
+  }
 }
 
-// The rows that an upload adds.
-type Batch { checks: List<Check>, sales: List<SaleRow> }
+// The rows that an upload adds, and how many of its checks it skips because they were deleted.
+type Batch { checks: List<Check>, sales: List<SaleRow>, deleted: Int }
 
 spec fn numbered_rows(rows: [SaleRow], number: Str) -> [SaleRow] {
   rows.filter(row => row.check_number == number)
 }
 
-fn Menu.batch_of(self, sent: [Check], stored: [Check]) -> Batch {
-  // No check is dropped, unless the very same one is kept.
+fn Menu.batch_of(self, sent: [Check], stored: [Check], deleted: [Check]) -> Batch {
+  // No check is dropped, unless the very same one is kept or was deleted.
   claim if succeeds {
-    every check in sent { stored.has(check) or result.checks.has(check) }
+    every check in sent {
+      stored.has(check) or result.checks.has(check) or deleted.has(check)
+    }
+  }
+
+  // None that was deleted comes back, and the till is told of each.
+  claim if succeeds {
+    every check in result.checks { not deleted.has(check) }
+  }
+
+  claim if succeeds {
+    result.deleted == sent.count(check => deleted.has(check) and not stored.has(check))
   }
 
   // None is made up, and no number is counted twice.
@@ -167,7 +197,7 @@ fn Menu.batch_of(self, sent: [Check], stored: [Check]) -> Batch {
   }
 
   var seen = Map.of(stored, check => (check.number, check))
-  var added = List<Check>(), sales = List<SaleRow>()
+  var added = List<Check>(), sales = List<SaleRow>(), skipped = 0
   for at, check in sent {
     invariant every _, kept in seen { stored.has(kept) or added.has(kept) }
     invariant every kept in stored { seen.has(kept.number) }
@@ -175,6 +205,12 @@ fn Menu.batch_of(self, sent: [Check], stored: [Check]) -> Batch {
     invariant every row in sales { added.any(kept => kept.number == row.check_number) }
     invariant every kept in added {
       @accepts(kept) and @are_sales_of(kept, numbered_rows(sales, kept.number))
+    }
+
+    // One that's both deleted and stored has been restored.
+    if deleted.has(check) and not stored.has(check) {
+      skipped += 1
+      continue
     }
 
     path = "checks[{at}]"
@@ -194,7 +230,7 @@ fn Menu.batch_of(self, sent: [Check], stored: [Check]) -> Batch {
     added.push(check)
   }
 
-  Batch { checks: added, sales }
+  Batch { checks: added, sales, deleted: skipped }
 }
 
 // ## Spreading a check over its dishes

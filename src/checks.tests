@@ -40,7 +40,8 @@ fn saved_sales() -> List<Text> {
 test "a platter is spread by the menu prices of its own night" {
   with_menu(() => {
     later = numbered("A-2").replace("02-14", "02-15")
-    expect post_checks(hire("cashier"), [later, dinner]).body == `{"added":2,"already_stored":0}`
+    expect post_checks(hire("cashier"), [later, dinner]).body
+      == `{"added":2,"already_stored":0,"deleted":0}`
     expect saved_sales() == [
       "A-1 0 1 0.50 39.71",
       "A-1 0 2 2.00 39.70",
@@ -55,9 +56,11 @@ test "a platter is spread by the menu prices of its own night" {
 test "a check that's sent again is counted once, and another can't take its number" {
   with_menu(() => {
     cashier = hire("cashier")
-    expect post_checks(cashier, [dinner, dinner]).body == `{"added":1,"already_stored":1}`
-    expect post_checks(cashier, [dinner]).body == `{"added":0,"already_stored":1}`
-    expect post_checks(cashier, [numbered("A-2"), dinner]).body == `{"added":1,"already_stored":1}`
+    expect post_checks(cashier, [dinner, dinner]).body
+      == `{"added":1,"already_stored":1,"deleted":0}`
+    expect post_checks(cashier, [dinner]).body == `{"added":0,"already_stored":1,"deleted":0}`
+    expect post_checks(cashier, [numbered("A-2"), dinner]).body
+      == `{"added":1,"already_stored":1,"deleted":0}`
 
     clash = post_checks(cashier, [numbered("A-3"), dinner.replace("dinner", "lunch")])
     expect clash.status() == 409 and clash.text_at("field") == "checks[1].number"
@@ -154,13 +157,26 @@ test "the database refuses parts that don't add up to their check" {
   })
 }
 
+test "the database refuses to delete a check without remembering that very version" {
+  with_menu(() => {
+    _ = post_checks(owner(), [dinner])
+    _ = owner().delete("/checks/A-1")
+    _ = post_checks(owner(), [dinner.replace("dinner", "lunch")])
+    with db.Pool = db.new_pool(), db.Db = test_db.of_scene() {
+      expect db.execute("delete from guest_check") fails error.Error { status: 500, .. }
+    }
+
+    expect saved_sales().size == 3
+  })
+}
+
 test "a check that's sent again after its prices were corrected isn't saved again" {
   with_menu(() => {
     _ = post_checks(owner(), [dinner])
     before = saved_sales()
     set_price(1, "2027-01-01", 900)
     expect owner().delete("/dishes/2/prices/2027-01-01").status() == 409
-    expect post_checks(owner(), [dinner]).body == `{"added":0,"already_stored":1}`
+    expect post_checks(owner(), [dinner]).body == `{"added":0,"already_stored":1,"deleted":0}`
     expect saved_sales() == before and before.size == 3
   })
 }

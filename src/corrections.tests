@@ -86,7 +86,8 @@ test "a corrected menu price reaches stored platters" {
     set_price(1, december(1), 20_000)
     expect parts("A") == "16000.00 24000.00" and parts("B") == "16000.00 24000.00"
     expect reported("class") == "plowhorse star" and reported("revenue") == "32000.00 48000.00"
-    expect post_checks(owner(), [check_a(), check_b()]).body == `{"added":0,"already_stored":2}`
+    expect post_checks(owner(), [check_a(), check_b()]).body
+      == `{"added":0,"already_stored":2,"deleted":0}`
   })
 }
 

@@ -173,5 +173,22 @@ pub Migrations is db.Schema {
         where guest_check.number = renamed.was
         """,
     ).ignorable(),
+    // An older build would let deleted checks come back, so it mustn't start.
+    db.step(
+      "create_deleted_check",
+      """
+        create table deleted_check (like guest_check);
+        create index deleted_check_by_number on deleted_check (number)
+        """,
+    ).block_rollback(),
+    db_rules.on_delete(
+      "deleted_check_is_remembered",
+      "guest_check",
+      """
+        exists (select 1 from deleted_check
+          where number = old.number and night = old.night and shift = old.shift
+            and lines = old.lines and discount = old.discount and total = old.total)
+        """,
+    ),
   ]
 }

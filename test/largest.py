@@ -60,6 +60,14 @@ def largest_requests(dishes, cuts):
     with timed("the upload with the most checks"):
         ok("POST", "/checks", {"checks": long})
     assert ok("POST", "/checks", {"checks": long})["already_stored"] == 1_000
+    for each in long:
+        ok("DELETE", "/checks/" + each["number"])
+    with timed("the upload with the most deleted checks"):
+        assert ok("POST", "/checks", {"checks": long})["deleted"] == 1_000
+    with timed("restoring them"):
+        assert ok("POST", "/checks", {"checks": long, "restore": True})["added"] == 1_000
+    with timed("sending them again"):
+        assert ok("POST", "/checks", {"checks": long})["already_stored"] == 1_000
 
     listed = dishes_in("2025-06")
     assert [dish["gap"]["reason"] for dish in listed[:3]] == ["too_large", "too_large", "no_recipe"]
