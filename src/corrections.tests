@@ -402,3 +402,22 @@ test "a deleted check is skipped however it's spelled, and even once its prices 
     expect send(owner(), [check_a()], restore: true).text_at("code") == "not_on_menu"
   })
 }
+
+// ## Cuts
+
+test "the buyer and the cook can't give a dish a class by unmarking its cut" {
+  with_menu(() => {
+    expect owner().put("/ingredients/1", `{"name":"Vacío","is_cut":true}`).status() == 200
+    _ = post_checks(owner(), [check_a()])
+    (buyer, cook, unmarked) = (hire("buyer"), hire("cook"), `{"name":"Flank","is_cut":false}`)
+    for who in [buyer, cook] {
+      expect who.put("/ingredients/1", unmarked).status() == 403
+      expect who.get("/ingredients").text_at("items.0.name") == "Vacío"
+      expect reported("unclassified") == "uncosted null"
+    }
+
+    expect buyer.put("/ingredients/1", `{"name":"Flank","is_cut":true}`).status() == 200
+    expect owner().put("/ingredients/1", unmarked).status() == 200
+    expect reported("class") == "plowhorse star"
+  })
+}
