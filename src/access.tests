@@ -139,7 +139,7 @@ test "a cashier learns nothing of purchases, yields, recipes or earnings" {
 
 fn open_restaurant(name: Str) -> Customer {
   (buyer, cook, cashier) = (hire("buyer"), hire("cook"), hire("cashier"))
-  (dish, _) = add_a_star(name)
+  (dish, cut) = add_a_star(name)
 
   // The tests can't make up a check whose discounts add up, so they copy this one.
   platter = post_platter([(dish, 1.5)]).int_at("id")
@@ -173,6 +173,7 @@ fn open_restaurant(name: Str) -> Customer {
       ),
       ([buyer, cook], "select t::text from guest_check t union all select t::text from sale t"),
       ([cashier], "select * from ingredient"),
+      ([buyer, cook], "select id from ingredient where id = {cut} and is_cut"),
     ],
   }
 }

@@ -1,6 +1,7 @@
+import json
 import keys
 import server/scenarios
-import ./scenes { hire, with_server }
+import ./scenes { hire, new_ingredient, owner, with_server }
 
 with scenarios, Keys, keys.KeyChecks = scenes.test_keys()
 
@@ -21,5 +22,24 @@ test "the buyer and the cook keep the list of ingredients" {
 test "an ingredient has to say whether it's a cut" {
   with_server(() => {
     expect hire("buyer").post("/ingredients", `{"name":"Lomo","unit":"kg"}`).status() == 400
+  })
+}
+
+test "only an owner unmarks a cut, and a correction that's refused changes nothing" {
+  with_server(() => {
+    role = each("owner", "buyer", "cook", "cashier")
+    (was_cut, is_cut, name) = (each(false, true), each(false, true), each("Lomo", "Ojo"))
+    id = new_ingredient("Lomo", was_cut)
+    is_allowed = match role {
+      "owner" => true
+      "cashier" => false
+      else => is_cut >= was_cut
+    }
+
+    body = json.object().put("name", name).put("is_cut", is_cut).finish()
+    expect hire(role).put("/ingredients/{id}", body).status() == if is_allowed { 200 } else { 403 }
+    listed = owner().get("/ingredients")
+    expect "{listed.text_at("items.0.name")} {listed.json_at("items.0.is_cut")}"
+      == if is_allowed { "{name} {is_cut}" } else { "Lomo {was_cut}" }
   })
 }
