@@ -20,8 +20,6 @@ SPEC.md is a short brief. These are the guesses that most affect what the owner 
   The other way is to also test today's cost against what it last really fetched.
 - **Should a dish with no rival get a class?** We say yes. The only costed dish in a section is its
   own average, so any margin above nothing is high. The other way is `nothing_to_compare`.
-- **Who says what's a cut?** The buyer or the cook, at any time. So unmarking a cut that has no
-  yield gives its dishes a class, with no waste, in every month. It could be the owner's alone.
 
 ## Rules that must always hold
 1. The parts of a check add up to what the table paid, to the centavo, whatever its platters and
@@ -41,6 +39,8 @@ SPEC.md is a short brief. These are the guesses that most affect what the owner 
   lunch or a dinner with at least one check.
 - Several purchases of an ingredient on one day are pooled by quantity, and so are several yields.
 - An ingredient that isn't a cut is used whole, unless the cook has recorded a yield for it.
+- Only an owner may change `is_cut` from true to false. The buyer or cook gets 403, and nothing
+  changes. They may add ingredients, rename them and mark cuts.
 - Purchases, yields and checks can't be dated after today in Buenos Aires. Menu prices, recipes and
   absences can.
 - No month is ever closed. A late or corrected record changes the reports from its own date on, and

@@ -42,6 +42,10 @@ fn add_ingredient(caller: Kitchen, edit tx: Tx, new: NewIngredient) -> Created<I
 data Correction is Json { name: Name, is_cut: Bool }
 
 fn correct_ingredient(caller: Kitchen, edit tx: Tx, id: Int, new: Correction) -> Ingredient {
+  // Unmarking a cut that has no yield would class its dishes as if nothing were wasted.
+  stored = error.found(tx.find<Ingredient>(access.ingredients(), id))
+  if stored.is_cut and not new.is_cut { access.must_be_owner(caller) }
+
   error.found(tx.execute_one<Ingredient>("""
     update {access.edit_ingredients(caller)}
     set name = {new.name}, name_key = {names.key(new.name)}, is_cut = {new.is_cut}
