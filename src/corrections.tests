@@ -421,3 +421,23 @@ test "the buyer and the cook can't give a dish a class by unmarking its cut" {
     expect reported("class") == "plowhorse star"
   })
 }
+
+// ## Rising costs
+
+test "a dish isn't kept once its cost overtakes its share of a platter" {
+  cases: List<(Pesos, Str, Str)> = [
+    (17_000, "plowhorse", "9800.00 4000.00"),
+    (16_000, "plowhorse", "9900.00 4000.00"),
+    (15_999.99, "star", "9900.00 4000.00"),
+  ]
+  with_menu(() => {
+    (late_cost, class, margins) = cases[each(0..cases.size)]
+    _ = buy(owner(), 2, december(2), 1, 20_000)
+    _ = buy(owner(), 1, december(20), 1, late_cost)
+    _ = post_checks(owner(), [platter_check("A", 5, quantity: 9), check_b()])
+    expect reported("margin_per_portion") == margins
+    expect report().json_at("sections.0.average_margin")
+      == if late_cost == 17_000 { "6900.00" } else { "6950.00" }
+    expect reported("class") == "{class} plowhorse"
+  })
+}
