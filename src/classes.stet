@@ -242,6 +242,17 @@ pub fn rank(book: Book, section: [Dish], services: [Service]) -> Standings {
     }
   }
 
+  // Nor one whose latest plate cost as much as its portions fetched on average, as in a platter.
+  claim every each in result.dishes {
+    if each.verdict is :classed(class)
+        and (class.advice is :keep | :promote)
+        and not each.figures.dish.sales.is_empty() {
+      book.plate_cost(each.figures.dish.id, each.figures.latest.night) is :known(cost)
+        and cost.units * each.figures.dish.sales.sum(sold => sold.portions.units)
+          < 100 * takings(each.figures.dish)
+    }
+  }
+
   measured = measure_section(book, section, services)
   average = average_of(measured)
   Standings {

@@ -53,6 +53,24 @@ test "a best seller whose cost has just overtaken its price is to be repriced" {
   }
 }
 
+// Three portions for 100 fetched 33.333… each, and for 200 they fetched 66.666….
+test "what a portion fetched is compared with its latest cost unrounded, popular or not" {
+  cases: List<(Pesos, Price, Bool)> = [
+    (100, 33.33, true),
+    (100, 33.34, false),
+    (99.99, 33.33, false),
+    (200, 66.66, true),
+    (200, 66.67, false),
+  ]
+  rival_portions: Portions = each(3, 90)
+  for (revenue, late_cost, earns_well) in cases {
+    book = book_of([(1, 1, 1), (1, 2, late_cost), (2, 1, 50)])
+    section = [dish(1, 3, revenue), dish(2, rival_portions, 150)]
+    verdict = rank(book, section, [dinner(2), dinner(1)]).dishes[0].verdict
+    expect verdict.class()?.earns_well == some(earns_well)
+  }
+}
+
 test "a dish that sold nothing is judged by its menu price" {
   section = [dish(1, 10, 1_000), dish(2, 0, 0), dish(3, 0, 0)]
   expect verdicts([50, 20, 80], section) == "star puzzle dog"
