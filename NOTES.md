@@ -14,10 +14,6 @@ SPEC.md is a short brief. These are the guesses that most affect what the owner 
   have VAT or both leave it out. Each month is judged in its own pesos.
 - **Are the takings "earnings"?** We say that only costs of plates, margins and classes are. So any
   cashier can read every stored check and its parts, and could add up a dish's revenue.
-- **When does a dish "lose money"?** We say when its month's sales don't cover their cost, or its
-  menu price doesn't cover its cost on its latest night. So it can still be kept after a rise that
-  no check has followed yet, or one that overtakes its share of a platter but not its menu price.
-  The other way is to also test today's cost against what it last really fetched.
 - **Should a dish with no rival get a class?** We say yes. The only costed dish in a section is its
   own average, so any margin above nothing is high. The other way is `nothing_to_compare`.
 
@@ -28,7 +24,9 @@ SPEC.md is a short brief. These are the guesses that most affect what the owner 
    butchered later never changes that.
 3. A dish with an uncosted ingredient gets no class, and is never treated as cheap.
 4. A dish isn't blamed for a service when nobody could order it.
-5. I'm never told to keep or promote a dish that loses money.
+5. I'm never told to keep or promote a dish that loses money: one whose month's sales don't cover
+   their cost, or whose latest plate costs as much as its menu price, or as much as its portions
+   fetched on average that month.
 6. A check is counted once, however often it's uploaded.
 7. Only I see the earnings, and each of my staff changes only their own kind of record.
 8. The same checks and menu prices give the same parts, in whatever order they were entered.

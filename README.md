@@ -71,7 +71,8 @@ Purchases and yields can be filtered by `ingredient_id`, absences by `dish_id`, 
 - `popularity` is a dish's sales as a percentage of an even share of its section's, over the
   services when it was available. From 70 up it's popular.
 - A margin is high if `margin_per_portion` is positive and at least the section's `average_margin`,
-  and the menu price still exceeded the plate's cost on the dish's `latest` night.
+  and the menu price still exceeded the plate's cost on the dish's `latest` night. If the dish
+  sold, its month's revenue per portion, unrounded, has to exceed that cost too.
 - A dish with no class says why in `unclassified`: `uncosted` (its `gap` names the first missing
   recipe, price or yield), `never_available` or `nothing_to_compare`.
 - `changes` lists the dishes whose class differs from the month before. A null is unclassified.

@@ -159,6 +159,15 @@ fn average_of(section: [Figures]) -> Average {
   }
 }
 
+// Whether its latest plate cost as much as its portions fetched on average. Platters and discounts
+// can put that well below the menu price.
+fn Figures.is_underpaid(self) -> Bool {
+  not @dish.sales.is_empty()
+    and @latest.plate_cost is some(cost)
+    and i128(earnings.revenue(@dish).units) * 100
+      <= i128(earnings.portions(@dish).units) * cost.units
+}
+
 pub fn judge(figures: Figures, average: Average) -> Verdict {
   claim (result is :classed(_))
     == (figures.earnings is :costed(_)
@@ -173,6 +182,9 @@ pub fn judge(figures: Figures, average: Average) -> Verdict {
           and not (figures.latest.menu_price is some(price)
             and figures.latest.plate_cost is some(cost)
             and price <= cost)
+          and not (not figures.dish.sales.is_empty()
+            and figures.latest.plate_cost is some(plate)
+            and 100 * takings(figures.dish) <= plate.units * hundredths_sold(figures.dish))
           and margin.pesos.units * average.portions >= average.margin * margin.portions.units)
   }
 
@@ -181,9 +193,10 @@ pub fn judge(figures: Figures, average: Average) -> Verdict {
   if figures.demand.even <= 0 or average.portions <= 0 { return :unclassified(:nothing_to_compare) }
 
   // Beating the average isn't enough if the whole section loses money, or if a late rise in costs
-  // has overtaken the dish's price.
+  // has overtaken the dish's price or what it really fetched.
   earns_well = margin.pesos > 0
     and not figures.latest.is_losing()
+    and not figures.is_underpaid()
     and average.portions * margin.pesos.units >= average.margin * margin.portions.units
   :classed(match (figures.demand.is_high(), earns_well) {
     (true, true) => :star
@@ -248,8 +261,7 @@ pub fn rank(book: Book, section: [Dish], services: [Service]) -> Standings {
         and (class.advice is :keep | :promote)
         and not each.figures.dish.sales.is_empty() {
       book.plate_cost(each.figures.dish.id, each.figures.latest.night) is :known(cost)
-        and cost.units * each.figures.dish.sales.sum(sold => sold.portions.units)
-          < 100 * takings(each.figures.dish)
+        and cost.units * hundredths_sold(each.figures.dish) < 100 * takings(each.figures.dish)
     }
   }
 
@@ -270,3 +282,4 @@ pub proof fn takings_are_all_listed(book: Book, section: [Dish], services: [Serv
 }
 
 spec fn takings(dish: Dish) -> Int { dish.sales.sum(sold => sold.revenue.units) }
+spec fn hundredths_sold(dish: Dish) -> Int { dish.sales.sum(sold => sold.portions.units) }

@@ -193,6 +193,8 @@ def expected(month):
             today = row["latest"]["menu_price"] - row["latest"]["plate_cost"]
             margin = (row["revenue"] - row["cost"]) / row["portions"] if row["portions"] else today
             earns = margin >= average and margin > 0 and today > 0
+            if row["portions"]:
+                earns = earns and row["revenue"] / row["portions"] > row["latest"]["plate_cost"]
             row["class"] = [["dog", "puzzle"], ["plowhorse", "star"]][row["share"] >= F(7, 10)][earns]
     return rows, sum(check["total"] for check in in_month)
 
