@@ -60,7 +60,7 @@ fn Tally.add(edit self, dish_id: Int, more: Sold) {
 }
 
 // Few enough that even the largest are spread before the database ends an idle snapshot.
-const checks_per_read = 500
+const checks_per_read = 250
 
 data SoldRow is Row { dish_id: Int, night: Date, shift: Shift, portions: Portions, revenue: Pesos }
 
