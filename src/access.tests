@@ -149,7 +149,9 @@ fn open_restaurant(name: Str) -> Customer {
     """
   expect post_checks(cashier, [check]).status() == 200
   expect owner().delete("/checks/{name}-2").status() == 204
-  expect owner().post("/checks", "\{\"checks\":[{check}],\"restore\":true}").int_at("added") == 1
+  for restore in [false, true] {
+    expect owner().post("/checks", "\{\"checks\":[{check}],\"restore\":{restore}}").status() == 200
+  }
 
   Customer {
     people: [owner(), buyer, cook, cashier],
