@@ -1,21 +1,7 @@
 # Notes
 
 ## Open questions
-SPEC.md is a short brief. These are the guesses that most affect what the owner is told.
-
-- **Which price is "in force"?** We take the latest day's purchases on or before the night of the
-  sale, and not the stock that was really cooked. A price never expires. Yields work the same way.
-- **Where are the lines between the classes?** We use the usual ones of menu engineering: 70% of an
-  even share of the section's sales, and the section's average margin in pesos a portion.
-- **Does a portion in a platter count toward a dish's popularity?** We say yes.
-- **What of a dish that runs out during a service?** If the cook marks it absent, that whole service
-  is left out of its popularity. What it sold still counts toward its margin.
-- **VAT and inflation?** Amounts are taken as they're entered, so purchases and checks must both
-  have VAT or both leave it out. Each month is judged in its own pesos.
-- **Are the takings "earnings"?** We say that only costs of plates, margins and classes are. So any
-  cashier can read every stored check and its parts, and could add up a dish's revenue.
-- **Should a dish with no rival get a class?** We say yes. The only costed dish in a section is its
-  own average, so any margin above nothing is high. The other way is `nothing_to_compare`.
+None. The owner has settled them all.
 
 ## Rules that must always hold
 1. The parts of a check add up to what the table paid, to the centavo, whatever its platters and
@@ -33,6 +19,17 @@ SPEC.md is a short brief. These are the guesses that most affect what the owner 
 9. A check that I deleted never counts again unless an owner restores it.
 
 ## Other rules
+- The price and the yield in force on a night are those of the latest day that has any, up to that
+  night. They don't expire.
+- The lines between the classes are 70% of an even share of the section's sales, and the section's
+  average margin in pesos a portion.
+- A portion in a platter counts toward popularity. A service in which a dish has an absence is left
+  out of its popularity whole, though what it sold still counts toward its margin.
+- Amounts are taken as they're entered, so purchases and checks must both have VAT or both leave it
+  out. Each month is judged in its own pesos.
+- Cashiers may read every check and its parts, but never costs, margins or classes.
+- A rise that no check has followed doesn't change a month's report.
+- A section's only costed dish gets a class.
 - A night is the date on which its service began, and the cashier says which it is. A service is a
   lunch or a dinner with at least one check.
 - Several purchases of an ingredient on one day are pooled by quantity, and so are several yields.
@@ -60,16 +57,17 @@ SPEC.md is a short brief. These are the guesses that most affect what the owner 
   different one with that number gets 409.
 - An upload skips a check that's the very same as any version that was deleted, and counts it as
   `deleted`, even if a corrected check now has its number. A different check may take a free number.
+- Two checks are the very same if all their values are, with their lines in the same order.
 - With `"restore": true`, an upload's deleted checks are treated as new ones, with the usual
-  refusals. Anyone but an owner who sends that gets 403, and nothing is saved.
+  refusals. Anyone but an owner who sends that gets 403, and nothing is saved. A body that can't be
+  read gets 400 first.
 - A check's number has up to 64 ASCII characters and no spaces. It has to fit in a path, so no part
   of it, split at `/`, `\` or `;`, may be just `.` or `..`.
 - An upload is saved whole or not at all. It may have 1 MiB, 1,000 checks and 20,000 parts.
 - A check may have 200 lines of up to 999 each, a platter 30 parts, and a recipe 100 ingredients. No
   amount may be over 1,000,000,000 pesos. An ingredient that would cost more than that on one plate,
   or a month's cost that's too large to add up, leaves the dish uncosted as `too_large`.
-- A dish's latest night is that of the month's last service in which it was available or sold. So a
-  rise in prices doesn't change its class until there's a check from that day or later.
+- A dish's latest night is that of the month's last service in which it was available or sold.
 - A dish has to be costed on each night that it sold, and on its latest night, to get a class.
 - An uncosted dish still counts in the popularity of the others.
 - A dish that sold nothing is judged by its menu price less its cost on its latest night.
