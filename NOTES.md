@@ -1,7 +1,11 @@
 # Notes
 
 ## Open questions
-None. The owner has settled them all.
+- A check from an older build may have a dish with no menu price that night, so its line has no list
+  value. For now it's left out of both sides of the paid share, since its revenue would hide the
+  other lines' discounts. It still counts in `sold` and `past_margin`.
+- A price just under 1,000,000,000 may reach a target when the next multiple of `step` is over that
+  limit. For now the row is `out_of_reach`, since no menu could have that multiple.
 
 ## Rules that must always hold
 1. The parts of a check add up to what the table paid, to the centavo, whatever its platters and
@@ -17,6 +21,11 @@ None. The owner has settled them all.
 7. Only I see the earnings, and each of my staff changes only their own kind of record.
 8. The same checks and menu prices give the same parts, in whatever order they were entered.
 9. A check that I deleted never counts again unless an owner restores it.
+10. A suggested price always exceeds its cost, reaches its target, and is never below the current
+    price.
+11. Nothing uncosted gets a suggestion or counts in a plan's totals of money.
+12. A new menu is saved whole or not at all, and neither it nor a plan changes a stored check's parts
+    or any report.
 
 ## Other rules
 - The price and the yield in force on a night are those of the latest day that has any, up to that
@@ -66,7 +75,7 @@ None. The owner has settled them all.
 - An upload is saved whole or not at all. It may have 1 MiB, 1,000 checks and 20,000 parts.
 - A check may have 200 lines of up to 999 each, a platter 30 parts, and a recipe 100 ingredients. No
   amount may be over 1,000,000,000 pesos. An ingredient that would cost more than that on one plate,
-  or a month's cost that's too large to add up, leaves the dish uncosted as `too_large`.
+  or in a report a month's cost that's too large to add up, leaves the dish uncosted as `too_large`.
 - A dish's latest night is that of the month's last service in which it was available or sold.
 - A dish has to be costed on each night that it sold, and on its latest night, to get a class.
 - An uncosted dish still counts in the popularity of the others.
@@ -77,3 +86,12 @@ None. The owner has settled them all.
 - Account 1's only token is `OWNER_TOKEN`, so replacing or withdrawing it gets 409. Change the
   setting instead. If it was stolen, replace every other account's token too.
 - A request that's still arriving when its token is replaced or withdrawn is refused.
+- A plan's assumptions never reach its past margins or its month's report, even if its night is in
+  that month. A `percent` doesn't supply a missing price, or make an old one fresh.
+- A platter's `price` in a plan is from the last night it sold, even if that's after the plan's night.
+- An uncosted platter's `gap` on a night is that of its uncosted part with the lowest dish id.
+- `stale` covers the recipes of a platter's parts, even those with no row of their own. An ingredient
+  with no price at all isn't stale.
+- A new menu also gets `not_future` if a stored check is dated on or after its `since`, as can happen
+  at midnight or when a clock is wrong.
+- A request for a plan or a new menu may have 1 MiB.
