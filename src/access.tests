@@ -5,8 +5,8 @@ import server/scenarios { Reply, anonymous, fill_in_path, served_routes }
 import server/test_db
 import server/two_worlds
 import ./scenes {
-  butcher, buy, hire, new_dish, new_ingredient, new_section, owner, post_checks, post_platter,
-  put_recipe, set_price, with_server,
+  butcher, buy, hire, new_dish, new_ingredient, new_section, owner, post_checks, post_menu,
+  post_platter, put_recipe, set_price, with_server,
 }
 
 with scenarios, Keys, keys.KeyChecks = scenes.test_keys()
@@ -152,6 +152,9 @@ fn open_restaurant(name: Str) -> Customer {
   for restore in [false, true] {
     expect owner().post("/checks", "\{\"checks\":[{check}],\"restore\":{restore}}").status() == 200
   }
+
+  side = new_dish(new_section("{name}'s sides"), name, 10)
+  expect post_menu("2027-05-01", [(dish, 120), (side, 12)]).status() == 204
 
   Customer {
     people: [owner(), buyer, cook, cashier],

@@ -11,6 +11,7 @@ import server/row_ids { Id }
 import server/verbs { Verbs }
 import ./access { Dishes, Employee, Owner }
 import ./amounts { Price }
+import ./calendar
 import ./history { Dated }
 import ./names { Name }
 import ./sections
@@ -22,6 +23,7 @@ pub fn add_routes(edit router: http.Router<access.Bearer>) {
   router.query("GET /dishes/:id/prices", list_prices)
   router.change("PUT /dishes/:id/prices/:since", set_price)
   router.change("DELETE /dishes/:id/prices/:since", delete_price)
+  router.with(http.Options { max_body: 1 << 20 }, group => group.change("POST /prices", set_menu))
 }
 
 pub data Dish is Json, Row { id: Id<Dishes>, section_id: Int, name: Text }
@@ -73,6 +75,43 @@ fn set_price(owner: Owner, edit tx: Tx, id: Int, since: Date, new: NewPrice) {
   tx.execute("""
     insert into {access.edit_menu_prices(owner)} (dish_id, since, price)
     values ({id}, {since}, {new.price})
+    on conflict (dish_id, since) do update set price = excluded.price
+    """)
+}
+
+data MenuEntry is Json { dish_id: Int, price: Price }
+type MenuEntries = List<MenuEntry> where 1 <= it.size <= 1_000
+data NewMenu is Json { since: Date, prices: MenuEntries }
+
+// Sets many prices at once, from a night that no check has, so that no parts or reports change.
+fn set_menu(owner: Owner, edit tx: Tx, new: NewMenu) {
+  // The date alone isn't enough, since that night may begin before this commits.
+  reached = access.all_checks(owner).read_only().where("night >= {new.since}")
+  if new.since <= calendar.today() or tx.one<Int>("select 1 from {reached} limit 1") is not none {
+    fail error.with_field(error.bad_request("isn't after today", code: "not_future"), "since")
+  }
+
+  known = Set.of(tx.all<Int>("select id from {access.dishes()}"))
+  var listed = Set<Int>()
+  for at, entry in new.prices {
+    field = "prices[{at}].dish_id"
+    if not known.has(entry.dish_id) {
+      fail error.with_field(error.bad_request("isn't a dish"), field)
+    }
+
+    if listed.has(entry.dish_id) {
+      fail error.with_field(error.bad_request("is listed twice"), field)
+    }
+
+    listed.add(entry.dish_id)
+  }
+
+  // In order, so that two menus that overlap can't deadlock.
+  (ids, prices) = (new.prices.map(entry => entry.dish_id), new.prices.map(entry => entry.price))
+  tx.execute("""
+    insert into {access.edit_menu_prices(owner)} (dish_id, since, price)
+    select e.id, {new.since}::date, e.price
+    from unnest({ids}::bigint[], {prices}::numeric[]) e (id, price) order by e.id
     on conflict (dish_id, since) do update set price = excluded.price
     """)
 }

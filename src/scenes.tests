@@ -61,6 +61,11 @@ pub fn set_price(dish_id: Int, since: Str, price: Pesos) {
   expect owner().put("/dishes/{dish_id}/prices/{since}", body).status() == 204
 }
 
+pub fn post_menu(since: Str, prices: [(Int, Pesos)]) -> Reply {
+  items = prices.map(((id, price)) => json.object().put("dish_id", id).put("price", price).finish())
+  owner().post("/prices", "\{\"since\":\"{since}\",\"prices\":[{items.join(",")}]}")
+}
+
 // The dish is on the menu from the start of 2027.
 pub fn new_dish(section_id: Int, name: Str, price: Pesos) -> Int {
   body = json.object().put("section_id", section_id).put("name", name).finish()
