@@ -19,19 +19,26 @@ import ./dishes
 import ./ingredients
 import ./plates
 import ./platters
+import ./price_plan
 import ./purchases
 import ./recipes
 import ./report
 import ./sections
 import ./yields
 
-// Only these two handlers work out a cost, and so a margin or a class.
-claim never uses costing.Book.use_cost except [report.show_report, plates.show_cost]
+// Only these three handlers work out a cost, and so a margin or a class.
+claim never uses costing.Book.use_cost except [
+  report.show_report,
+  plates.show_cost,
+  price_plan.show_plan,
+]
 
 fn add_routes(edit router: http.Router<access.Bearer>) {
-  // Every route but the health check needs a token, and those two need an owner's.
+  // Every route but the health check needs a token, and those three need an owner's.
   claim before http.Router.adds(_, route, _) {
-    if route.text == "GET /report" or route.text == "GET /dishes/:id/cost" {
+    if route.text == "GET /report"
+        or route.text == "GET /dishes/:id/cost"
+        or route.text == "POST /price-plan" {
       route.entry is :staff
     } else {
       route.text == "GET /healthz" or route.entry is :staff | :credential
@@ -50,6 +57,7 @@ fn add_routes(edit router: http.Router<access.Bearer>) {
   platters.add_routes(edit router)
   checks.add_routes(edit router)
   report.add_routes(edit router)
+  price_plan.add_routes(edit router)
   router.health("/healthz", () => true)
 }
 

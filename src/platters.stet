@@ -34,7 +34,7 @@ pub fn load_parts(edit tx: Tx) -> Map<Int, List<Part>> {
   parts
 }
 
-data PlatterRow is Row { id: Id<Platters>, name: Text }
+pub data PlatterRow is Row { id: Id<Platters>, name: Text }
 data Platter is Json { id: Id<Platters>, name: Text, parts: List<Part> }
 data Listing is Json { items: List<Platter> }
 

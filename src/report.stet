@@ -125,6 +125,23 @@ fn Facts.section_view(self, month: Month, section: Section) -> SectionView {
   }
 }
 
+// Returns its section's average margin as it's shown, for each dish that the month's report says to
+// reprice.
+pub fn averages_to_reach(month: Month, dishes: [Dish]) -> Map<Int, Pesos> {
+  var averages = Map<Int, Pesos>()
+  for _, section in dishes.group_by(dish => dish.section_id) {
+    standings = month.rank(section.map(dish => dish.id.value))
+    for judged in standings.dishes {
+      if judged.verdict.class()?.advice is not some(:reprice) { continue }
+      averages[judged.figures.dish.id] = per_portion(
+        standings.average.margin, standings.average.portions,
+      ) else panic("a section with a class has an average")
+    }
+  }
+
+  averages
+}
+
 // A dish that's in only one of the two months has come or gone, and hasn't changed.
 fn changes(before: [DishView], now: [DishView]) -> List<Change> {
   // Each change really happened, and in that direction.

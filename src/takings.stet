@@ -102,3 +102,47 @@ pub fn load_sold(owner: Owner, edit tx: Tx, first: Date, last: Date) -> Map<(Int
 
   tally.sold
 }
+
+// ## Whole lines
+// No menu price moves a line's share of its check, so its saved parts always add up to that.
+
+// All of one night's lines for one dish, or for one platter. `charged` is before any discount.
+pub data LineTotals is Row {
+  dish_id: Int?,
+  platter_id: Int?,
+  night: Date,
+  quantity: Int,
+  charged: Pesos,
+  revenue: Pesos,
+}
+
+// Returns those of the nights from `first` to `last`, earliest first.
+pub fn load_lines(owner: Owner, edit tx: Tx, first: Date, last: Date) -> List<LineTotals> {
+  tx.all<LineTotals>("""
+    select l.dish_id, l.platter_id, c.night, sum(l.quantity) as quantity,
+      sum(l.quantity * l.unit_price) as charged, sum(parts.revenue) as revenue
+    from {access.all_checks(owner).read_only()} c,
+      jsonb_array_elements(c.lines) with ordinality e (line, place),
+      jsonb_to_record(e.line)
+        as l (dish_id bigint, platter_id bigint, quantity integer, unit_price numeric),
+      lateral (select sum(s.revenue) as revenue from {access.all_sales(owner)} s
+        where s.check_number = c.number and s.line = e.place - 1 group by s.line) parts
+    where c.night between {first} and {last}
+    group by l.dish_id, l.platter_id, c.night order by c.night
+    """)
+}
+
+data PlatterPrice is Row { platter_id: Int, unit_price: Amount }
+
+// Returns the highest price on its last night, of each platter that has sold since `first`.
+pub fn load_platter_prices(owner: Owner, edit tx: Tx, first: Date) -> Map<Int, Amount> {
+  rows = tx.all<PlatterPrice>("""
+    select distinct on (l.platter_id) l.platter_id, max(l.unit_price) as unit_price
+    from {access.all_checks(owner).read_only()} c,
+      jsonb_to_recordset(c.lines) as l (platter_id bigint, unit_price numeric)
+    where c.night >= {first} and jsonb_path_exists(c.lines, '$[*].platter_id')
+      and l.platter_id is not null
+    group by l.platter_id, c.night order by l.platter_id, c.night desc
+    """)
+  Map.of(rows, row => (row.platter_id, row.unit_price))
+}

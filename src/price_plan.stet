@@ -1,0 +1,182 @@
+// The owner's price plan. It saves nothing, and is only a POST because its request can be long.
+import decimal
+import error
+import json { Json, RawJson }
+import time { Date, YearMonth }
+import server/db { Tx }
+import server/http
+import server/verbs { Verbs }
+import ./access { Owner }
+import ./amounts { Amount, Price }
+import ./books
+import ./calendar
+import ./checks { LineTotals }
+import ./costing { Book }
+import ./dishes { Dish }
+import ./history { Dated, in_force }
+import ./months { Month }
+import ./plans { Item, Lines, Row, Terms }
+import ./platters { Part, PlatterRow }
+import ./pricing { Inflation, Step }
+import ./report
+
+pub fn add_routes(edit router: http.Router<access.Bearer>) {
+  router.with(http.Options { max_body: 1 << 20, cpu: 5s }, group => {
+    group.read("POST /price-plan", show_plan)
+  })
+}
+
+data Wanted is Json {
+  night: Date? = none,
+  month: YearMonth? = none,
+  step: Step = 100,
+  inflation: Inflation = 0,
+}
+
+// These are pesos, but may be more than a Pesos can hold.
+data Totals { past: RawJson, now: RawJson, suggested: RawJson, left_out: Int }
+
+data Plan is Json {
+  night: Date,
+  month: YearMonth,
+  dishes: List<Row>,
+  platters: List<Row>,
+  totals: Totals,
+}
+
+fn show_plan(
+  owner: Owner,
+  request: http.Request,
+  body: http.Body,
+  sent: http.Later<Wanted>,
+) -> Plan {
+  wanted = if body.bytes.is_empty() { Wanted {} } else { sent.read() }
+  night = wanted.night else calendar.today()
+  refuse_year_zero("night", night.year_month())
+  month = wanted.month else (night.year_month().plus_months(-1) else panic("it's after year 0"))
+  refuse_year_zero("month", month)
+  facts = db.snapshot(tx => load(owner, edit tx, night, month))
+  request.compute(() => facts.plan(wanted))
+}
+
+// The database's calendar has no such year.
+fn refuse_year_zero(field: Str, month: YearMonth) {
+  if month.year == 0 {
+    fail error.with_field(error.bad_request("is before the year 1"), field)
+  }
+}
+
+type Facts {
+  night: Date,
+  month: YearMonth,
+  dishes: List<Dish>,
+  platters: List<PlatterRow>,
+  parts: Map<Int, List<Part>>,
+
+  // Of the month.
+  past: Month,
+  lines: List<LineTotals>,
+
+  // Of the night. `dropped` has the dishes that are off the menu for good.
+  book: Book,
+  menu_prices: Map<Int, List<Dated<Price>>>,
+  platter_prices: Map<Int, Amount>,
+  dropped: Set<Int>,
+}
+
+fn load(owner: Owner, edit tx: Tx, night: Date, month: YearMonth) -> Facts {
+  Facts {
+    night,
+    month,
+    dishes: tx.all<Dish>("select * from {access.dishes()} order by id"),
+    platters: tx.all<PlatterRow>("select * from {access.platters()} order by id"),
+    parts: platters.load_parts(edit tx),
+    past: months.load(owner, edit tx, month),
+    lines: checks.load_lines(owner, edit tx, month.first_day(), month.last_day()),
+    book: books.load(owner, edit tx, night, night),
+    menu_prices: dishes.load_prices(edit tx, night, night),
+    platter_prices: checks.load_platter_prices(owner, edit tx, month.first_day()),
+    dropped: Set.of(tx.all<Int>("""
+      select dish_id from {access.absences()}
+      where first_night <= {night} and last_night is null and shift is null
+      """)),
+  }
+}
+
+fn Facts.plan(self, wanted: Wanted) -> Plan {
+  terms = Terms {
+    night: @night,
+    step: wanted.step,
+    inflation: wanted.inflation,
+    month: @past.book,
+    tonight: @book,
+  }
+
+  dish_rows = @dish_items().map(item => terms.row(item))
+  platter_rows = @platter_items().map(item => terms.row(item))
+  totals = plans.totals(dish_rows + platter_rows)
+  Plan {
+    night: @night,
+    month: @month,
+    dishes: dish_rows,
+    platters: platter_rows,
+    totals: Totals {
+      past: in_pesos(totals.past),
+      now: in_pesos(totals.now),
+      suggested: in_pesos(totals.suggested),
+      left_out: totals.left_out,
+    },
+  }
+}
+
+fn in_pesos(centavos: i128) -> RawJson {
+  RawJson.read_json(decimal.text(centavos, 2)) else panic("a decimal is JSON")
+}
+
+fn Facts.dish_items(self) -> List<Item> {
+  var sales = Map<Int, List<Lines>>()
+  for each in @lines {
+    id = each.dish_id else continue
+    dish = @past.dishes.get(id) else panic("a month has every dish")
+    listed = in_force(dish.prices, each.night).map(price => i128(price.value.units) * each.quantity)
+    sales.get_or_insert(id, []).push(lines_of(each, listed))
+  }
+
+  averages = report.averages_to_reach(@past, @dishes)
+  @dishes.filter(dish => not @dropped.has(dish.id.value)).filter_map(dish => {
+    id = dish.id.value
+    price = try in_force(try @menu_prices.get(id), @night)
+    Item {
+      id,
+      name: dish.name,
+      parts: [Part { dish_id: id, portions: 1 }],
+      price: price.value,
+      sales: sales.get(id) else [],
+      average: averages.get(id),
+    }
+  })
+}
+
+fn Facts.platter_items(self) -> List<Item> {
+  var sales = Map<Int, List<Lines>>()
+  for each in @lines {
+    id = each.platter_id else continue
+    sales.get_or_insert(id, []).push(lines_of(each, i128(each.charged.units)))
+  }
+
+  @platters.filter_map(platter => {
+    id = platter.id.value
+    sold = try sales.get(id)
+    Item {
+      id,
+      name: platter.name,
+      parts: @parts.get(id) else panic("a platter is saved with its parts"),
+      price: @platter_prices.get(id) else panic("it sold in the month"),
+      sales: sold,
+    }
+  })
+}
+
+fn lines_of(totals: LineTotals, list_value: i128?) -> Lines {
+  Lines { night: totals.night, quantity: totals.quantity, revenue: totals.revenue, list_value }
+}

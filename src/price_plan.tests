@@ -1,0 +1,223 @@
+import keys
+import server/scenarios { Reply }
+import ./amounts { Pesos }
+import ./scenes {
+  butcher, buy, hire, new_ingredient, new_section, owner, post_checks, post_menu, post_platter,
+  put_recipe, set_price, with_server,
+}
+
+with scenarios, Keys, keys.KeyChecks = scenes.test_keys()
+
+// From 1 December, it's `quantity` of one ingredient.
+fn add_dish(section: Int, name: Str, price: Pesos, ingredient: Int, quantity: amounts.Quantity) {
+  body = json.object().put("section_id", section).put("name", name).finish()
+  id = owner().post("/dishes", body).int_at("id")
+  set_price(id, "2026-12-01", price)
+  expect put_recipe(owner(), id, "2026-12-01", [(ingredient, quantity)]).status() == 204
+}
+
+// Uploads a check with one line, for a "dish" or a "platter".
+fn sell(night: Str, kind: Str, id: Int, quantity: Int, price: Pesos, discount: Pesos = 0) {
+  check = """
+    \{"number":"{night}-{kind}-{id}-{price}","night":"{night}","shift":"dinner",
+      "discount":{discount},"total":{price * quantity - discount},
+      "lines":[\{"{kind}_id":{id},"quantity":{quantity},"unit_price":{price}}]}
+    """
+  expect post_checks(owner(), [check]).int_at("added") == 1
+}
+
+// Bife is dish 1, and is made of beef, which is ingredient 1. Pollo and chicken are both 2.
+fn with_december(scene: fn()) {
+  with_server(() => {
+    (grill, beef, chicken) =
+      (new_section("Parrilla"), new_ingredient("Beef", true), new_ingredient("Chicken"))
+    add_dish(grill, "Bife", 30_000, beef, 0.4)
+    add_dish(grill, "Pollo", 17_000, chicken, 0.5)
+    expect butcher(owner(), beef, "2026-12-01", 20, 16).status() == 201
+    expect buy(owner(), beef, "2026-12-01", 1, 20_000).status() == 201
+    expect buy(owner(), chicken, "2026-12-01", 1, 4_000).status() == 201
+    expect buy(owner(), beef, "2027-01-02", 1, 26_000).status() == 201
+    expect post_platter([(1, 1.5), (2, 1)]).status() == 201
+    sell("2026-12-05", "dish", 1, 10, 30_000)
+    sell("2026-12-05", "dish", 2, 10, 17_000)
+    sell("2026-12-05", "platter", 1, 2, 50_000, 10_000)
+    scene()
+  })
+}
+
+// `more` has the request's other fields.
+fn plan(more: Str = "", night: Str = "2027-01-05") -> Reply {
+  comma = if more.is_empty() { "" } else { "," }
+  owner().post("/price-plan", "\{\"night\":\"{night}\"{comma}{more}}")
+}
+
+const december: Str = `"month":"2026-12"`
+
+fn tidy(json_text: Str) -> Text { json_text.replace("\"", "").replace(".00", "") }
+
+// Returns one field of each dish, and then of each platter.
+fn column(reply: Reply, field: Str) -> Text {
+  ["dishes", "platters"]
+    .flat_map(
+      list => List.filled_by(
+        reply.int_at("{list}.size"),
+        at => tidy(reply.json_at("{list}.{at}.{field}")),
+      )
+    )
+    .join(" ")
+}
+
+fn totals(reply: Reply) -> Text {
+  ["past", "now", "suggested", "left_out"]
+    .map(field => tidy(reply.json_at("totals.{field}")))
+    .join(" ")
+}
+
+fn report_body() -> Text { owner().get("/report?month=2026-12").body }
+
+test "a plan says what to charge, to earn what the month before did" {
+  with_december(() => {
+    reply = plan()
+    expect reply.text_at("night") == "2027-01-05" and reply.text_at("month") == "2026-12"
+    expect totals(reply) == "406000 367000 419000 0"
+    for (field, values) in [
+      ("id", "1 2 1"),
+      ("name", "Bife Pollo Parrillada"),
+      ("sold", "10 10 2"),
+      ("past_margin", "20000 15000 28000"),
+      ("price", "30000 17000 50000"),
+      ("cost", "13000 2000 21500"),
+      ("margin", "17000 15000 23500"),
+      ("target", "20000 16240 28000"),
+      ("suggested_price", "33000 18300 55000"),
+      ("suggested_margin", "20000 16300 28000"),
+      ("reason", "null null null"),
+      ("gap", "null null null"),
+    ] {
+      expect column(reply, field) == values
+    }
+  })
+}
+
+test "a plan is for today unless it's told a night, which may be any date" {
+  with_december(() => {
+    today = owner().post("/price-plan", "\{}")
+    expect today.text_at("night") == "2027-03-01" and today.text_at("month") == "2027-02"
+    expect owner().post("/price-plan", "").body == today.body
+    expect column(today, "reason") == "not_sold not_sold" and totals(today) == "0 0 0 2"
+    expect column(plan(december, "9999-12-31"), "suggested_price") == "33000 18300 55000"
+    expect column(plan(december, "2026-11-30"), "gap") == `{reason:no_recipe,night:2026-11-30}`
+    expect column(plan(december, "0001-01-01"), "cost") == "null"
+    expect column(plan(night: "0001-02-01"), "id") == ""
+  })
+}
+
+test "a platter's price is its highest on the last night that it ever sold" {
+  with_december(() => {
+    expect column(plan(december, "2026-12-31"), "suggested_price") == "30000 18300 50000"
+    sell("2027-01-02", "platter", 1, 1, 60_000)
+    sell("2027-01-03", "platter", 1, 1, 55_050)
+    sell("2027-01-03", "platter", 1, 1, 52_000)
+
+    reply = plan()
+    expect column(reply, "sold") == "10 10 2" and column(reply, "margin") == "17000 15000 28045"
+    expect column(reply, "price") == "30000 17000 55050"
+    expect column(reply, "suggested_price") == "33000 18300 55050"
+    expect column(plan(december, "2026-12-31"), "price") == "30000 17000 55050"
+  })
+}
+
+test "an uncosted dish and its platter get no suggestion, and are left out of the totals" {
+  with_december(() => {
+    _ = put_recipe(owner(), 2, "2027-01-04", [(new_ingredient("Matambre", true), 0.5)])
+    reply = plan()
+    gap = `{reason:no_price,night:2027-01-05,ingredient_id:3}`
+    expect column(reply, "reason") == "null uncosted uncosted"
+    expect column(reply, "gap") == "null {gap} {gap}"
+    expect column(reply, "past_margin") == "20000 15000 28000"
+    expect column(reply, "price") == "30000 17000 50000"
+    for field in ["cost", "margin", "target", "suggested_price", "suggested_margin"] {
+      expect column(reply, field).ends_with("000 null null")
+    }
+
+    expect totals(reply) == "200000 170000 200000 2"
+  })
+}
+
+test "dishes that lost money, were given away or didn't sell" {
+  with_december(() => {
+    sides = new_section("Guarniciones")
+    for name in ["Papas", "Puré", "Ensalada"] { add_dish(sides, name, 1_500, 2, 0.5) }
+    sell("2026-12-05", "dish", 3, 4, 1_500)
+    sell("2026-12-05", "dish", 4, 1, 1_500, 1_500)
+
+    reply = plan()
+    expect column(reply, "past_margin") == "20000 15000 -500 -2000 null 28000"
+    expect column(reply, "margin") == "17000 15000 -500 -2000 -500 23500"
+    expect column(reply, "target") == "20000 16240 0.01 0.01 null 28000"
+    expect column(reply, "suggested_price") == "33000 18300 2100 null null 55000"
+    expect column(reply, "reason") == "null null null out_of_reach not_sold null"
+    expect totals(reply) == "404000 365000 419400 2"
+
+    // Only the last of these has dropped its dish by the 5th.
+    for absence in [
+      `{"dish_id":2,"first_night":"2027-01-05","last_night":"2099-01-01"}`,
+      `{"dish_id":3,"first_night":"2027-01-05","last_night":null,"shift":"lunch"}`,
+      `{"dish_id":4,"first_night":"2027-01-06","last_night":null}`,
+      `{"dish_id":5,"first_night":"2027-01-05","last_night":null}`,
+    ] {
+      expect owner().post("/absences", absence).status() == 201
+    }
+
+    expect column(plan(), "name") == "Bife Pollo Papas Puré Parrillada"
+  })
+}
+
+test "a plan's prices can be set as a new menu, which changes no check or report" {
+  with_december(() => {
+    platter_check = "/checks/2026-12-05-platter-1-50000.00"
+    before = (owner().get(platter_check).json_at("parts"), report_body())
+    for _ in 0..2 {
+      expect post_menu("2099-01-01", [(1, 33_000), (2, 18_300)]).status() == 204
+    }
+
+    for id in [1, 2] {
+      expect owner().get("/dishes/{id}/prices").int_at("items.size") == 2
+    }
+
+    expect (owner().get(platter_check).json_at("parts"), report_body()) == before
+
+    reply = plan(december, "2099-01-01")
+    expect column(reply, "price") == "33000 18300 50000"
+    expect column(reply, "suggested_price") == "33000 18300 55000"
+    expect totals(reply) == "406000 410000 419000 0"
+  })
+}
+
+test "the staff can't make a plan or set a menu" {
+  with_december(() => {
+    menu = `{"since":"2099-01-01","prices":[{"dish_id":1,"price":1}]}`
+    for role in ["buyer", "cook", "cashier"] {
+      client = hire(role)
+      expect client.post("/price-plan", "\{}").status() == 403
+      expect client.post("/prices", menu).status() == 403
+    }
+  })
+}
+
+fn expect_refused(reply: Reply, field: Str) {
+  expect reply.status() == 400 and reply.text_at("field") == field
+}
+
+test "a plan's bad input is named" {
+  with_december(() => {
+    for value in ["0", "0.001", "10000.01"] { expect_refused(plan("\"step\":{value}"), "step") }
+    for value in ["-1", "0.001", "1000.01"] {
+      expect_refused(plan("\"inflation\":{value}"), "inflation")
+    }
+
+    for month in ["2026-13", "0000-12"] { expect_refused(plan("\"month\":\"{month}\""), "month") }
+    for night in ["2027-02-30", "0000-01-01"] { expect_refused(plan(december, night), "night") }
+    expect_refused(plan(night: "0001-01-31"), "month")
+  })
+}
