@@ -155,6 +155,12 @@ fn open_restaurant(name: Str) -> Customer {
 
   side = new_dish(new_section("{name}'s sides"), name, 10)
   expect post_menu("2027-05-01", [(dish, 120), (side, 12)]).status() == 204
+  plan = """
+    \{"night":"2027-03-01","month":"2027-02","step":5,"inflation":2,
+      "assume":[\{"ingredient_id":{cut},"percent":10},
+        \{"ingredient_id":{new_ingredient("{name}'s salt")},"unit_price":3}]}
+    """
+  expect owner().post("/price-plan", plan).status() == 200
 
   Customer {
     people: [owner(), buyer, cook, cashier],

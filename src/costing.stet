@@ -4,8 +4,11 @@ import time { Date }
 import ./amounts { Amount, Pesos, PlateQuantity, Quantity }
 import ./history { Dated, in_force }
 
-// All of one day's purchases of an ingredient.
-pub data Bought { quantity: Quantity, paid: Pesos } where quantity > 0 and paid > 0
+// A rise or a fall in a price, in percent.
+pub type Rise = Decimal(2) where -99 <= it <= 1_000
+
+// All of one day's purchases of an ingredient. Only a price plan assumes a rise since then.
+pub data Bought { quantity: Quantity, paid: Pesos, rise: Rise = 0 } where quantity > 0 and paid > 0
 
 // All of one day's butchering of a cut.
 pub data Butchered { raw: Quantity, usable: Quantity } where 0 < usable <= raw
@@ -55,15 +58,17 @@ pub fn Ingredient.yield_on(self, night: Date) -> Butchered? {
 spec fn exact_centavos(quantity: PlateQuantity, bought: Bought, butchered: Butchered) -> Int {
   claim result >= 0
 
-  got = bought.quantity.units * butchered.usable.units
-  (quantity.units * bought.paid.units * butchered.raw.units + got - 1) / got
+  price = bought.paid.units * (10_000 + bought.rise.units)
+  got = bought.quantity.units * butchered.usable.units * 10_000
+  (quantity.units * price * butchered.raw.units + got - 1) / got
 }
 
 // Returns the cost of `quantity` of usable product, rounded up to a centavo, or none if that's
 // more than any Amount.
 fn usable_cost(quantity: PlateQuantity, bought: Bought, butchered: Butchered) -> Amount? {
-  spec paid = quantity.units * bought.paid.units * butchered.raw.units
-  spec got = bought.quantity.units * butchered.usable.units
+  spec price = bought.paid.units * (10_000 + bought.rise.units)
+  spec paid = quantity.units * price * butchered.raw.units
+  spec got = bought.quantity.units * butchered.usable.units * 10_000
   claim (result is none) == (paid > 100_000_000_000 * got)
   claim if result is some(cost) { (cost.units - 1) * got < paid <= cost.units * got }
 
@@ -72,11 +77,12 @@ fn usable_cost(quantity: PlateQuantity, bought: Bought, butchered: Butchered) ->
 
   // Waste never makes meat cheaper than it was bought for, and nothing is free.
   claim if result is some(cost) {
-    cost > 0 and cost.units * bought.quantity.units >= quantity.units * bought.paid.units
+    cost > 0 and cost.units * bought.quantity.units * 10_000 >= quantity.units * price
   }
 
-  numerator = i128(quantity.units) * bought.paid.units * butchered.raw.units
-  denominator = i128(bought.quantity.units) * butchered.usable.units
+  risen = i128(bought.paid.units) * (10_000 + bought.rise.units)
+  numerator = risen * quantity.units * butchered.raw.units
+  denominator = i128(bought.quantity.units) * butchered.usable.units * 10_000
   Amount.of(Pesos.units(try Int.of((numerator + denominator - 1) / denominator)))
 }
 

@@ -8,10 +8,11 @@ import server/http
 import server/verbs { Verbs }
 import ./access { Owner }
 import ./amounts { Amount, Price }
+import ./assumptions { Assumption }
 import ./books
 import ./calendar
 import ./checks { LineTotals }
-import ./costing { Book }
+import ./costing { Book, Rise }
 import ./dishes { Dish }
 import ./history { Dated, in_force }
 import ./months { Month }
@@ -31,7 +32,11 @@ data Wanted is Json {
   month: YearMonth? = none,
   step: Step = 100,
   inflation: Inflation = 0,
+  assume: Guesses = [],
 }
+
+data Guess { ingredient_id: Int, percent: Rise? = none, unit_price: Price? = none }
+type Guesses = List<Guess> where it.size <= 500
 
 // These are pesos, but may be more than a Pesos can hold.
 data Totals { past: RawJson, now: RawJson, suggested: RawJson, left_out: Int }
@@ -42,6 +47,7 @@ data Plan is Json {
   dishes: List<Row>,
   platters: List<Row>,
   totals: Totals,
+  stale: List<Int>,
 }
 
 fn show_plan(
@@ -56,7 +62,31 @@ fn show_plan(
   month = wanted.month else (night.year_month().plus_months(-1) else panic("it's after year 0"))
   refuse_year_zero("month", month)
   facts = db.snapshot(tx => load(owner, edit tx, night, month))
-  request.compute(() => facts.plan(wanted))
+  assumed = read_assumptions(wanted.assume, facts.book)
+  request.compute(() => facts.plan(wanted, assumed))
+}
+
+// Returns them by ingredient.
+fn read_assumptions(guesses: [Guess], book: Book) -> Map<Int, Assumption> {
+  var assumed = Map<Int, Assumption>()
+  for at, guess in guesses {
+    field = "assume[{at}].ingredient_id"
+    _ = error.check_field(field, book.ingredients.get(guess.ingredient_id), "isn't an ingredient")
+    if assumed.has(guess.ingredient_id) {
+      fail error.with_field(error.bad_request("is listed twice"), field)
+    }
+
+    assumed[guess.ingredient_id] = match (guess.percent, guess.unit_price) {
+      (some(percent), none) => :rise(percent)
+      (none, some(price)) => :unit_price(price)
+      else => fail error.with_field(
+        error.bad_request("needs either a percent or a unit_price"),
+        "assume[{at}]",
+      )
+    }
+  }
+
+  assumed
 }
 
 // The database's calendar has no such year.
@@ -103,17 +133,18 @@ fn load(owner: Owner, edit tx: Tx, night: Date, month: YearMonth) -> Facts {
   }
 }
 
-fn Facts.plan(self, wanted: Wanted) -> Plan {
+fn Facts.plan(self, wanted: Wanted, assumed: Map<Int, Assumption>) -> Plan {
   terms = Terms {
     night: @night,
     step: wanted.step,
     inflation: wanted.inflation,
     month: @past.book,
-    tonight: @book,
+    tonight: assumptions.apply(@book, assumed, @night),
   }
 
-  dish_rows = @dish_items().map(item => terms.row(item))
-  platter_rows = @platter_items().map(item => terms.row(item))
+  (dish_items, platter_items) = (@dish_items(), @platter_items())
+  dish_rows = dish_items.map(item => terms.row(item))
+  platter_rows = platter_items.map(item => terms.row(item))
   totals = plans.totals(dish_rows + platter_rows)
   Plan {
     night: @night,
@@ -126,6 +157,7 @@ fn Facts.plan(self, wanted: Wanted) -> Plan {
       suggested: in_pesos(totals.suggested),
       left_out: totals.left_out,
     },
+    stale: terms.stale(dish_items + platter_items),
   }
 }
 

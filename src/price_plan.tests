@@ -79,7 +79,7 @@ test "a plan says what to charge, to earn what the month before did" {
   with_december(() => {
     reply = plan()
     expect reply.text_at("night") == "2027-01-05" and reply.text_at("month") == "2026-12"
-    expect totals(reply) == "406000 367000 419000 0"
+    expect totals(reply) == "406000 367000 419000 0" and reply.json_at("stale") == "[2]"
     for (field, values) in [
       ("id", "1 2 1"),
       ("name", "Bife Pollo Parrillada"),
@@ -112,6 +112,49 @@ test "a plan is for today unless it's told a night, which may be any date" {
   })
 }
 
+test "a plan can assume other prices, and saves nothing" {
+  with_december(() => {
+    before = (report_body(), plan().body)
+    dearer = plan(`"step":500,"inflation":10,"assume":[{"ingredient_id":1,"percent":15}]`)
+    expect column(dearer, "cost") == "14950 2000 24425"
+    expect column(dearer, "target") == "22000 17864 30800"
+    expect column(dearer, "suggested_price") == "37000 20000 61500"
+    expect totals(dearer) == "406000 341650 462350 0"
+
+    cheaper = plan(
+      `"assume":[{"ingredient_id":1,"unit_price":18000},{"ingredient_id":2,"unit_price":4000}]`
+    )
+    expect column(cheaper, "cost") == "9000 2000 15500"
+    expect column(cheaper, "suggested_price") == "30000 18300 50000"
+    expect cheaper.json_at("stale") == "[]"
+    expect (report_body(), plan().body) == before
+  })
+}
+
+test "a plan's assumptions don't reach the past, even on a night that had sales" {
+  with_december(() => {
+    guess = each(`"percent":100`, `"unit_price":40000`)
+    reply = plan("{december},\"assume\":[\{\"ingredient_id\":1,{guess}}]", "2026-12-05")
+    expect column(reply, "cost") == "20000 2000 32000"
+    expect column(reply, "past_margin") == "20000 15000 28000"
+    expect column(reply, "target") == "20000 16240 28000"
+  })
+}
+
+test "a plan lists the prices that its rows use and that are over 30 days old" {
+  with_december(() => {
+    _ = buy(owner(), new_ingredient("Unused"), "2026-01-01", 1, 1)
+    expect plan(december, "2026-12-31").json_at("stale") == "[]"
+    expect plan(december, "2027-01-01").json_at("stale") == "[1,2]"
+    expect plan(`"assume":[{"ingredient_id":2,"percent":0}]`).json_at("stale") == "[2]"
+
+    // Once Pollo is dropped, only December's platter has chicken.
+    dropped = `{"dish_id":2,"first_night":"2027-01-01","last_night":null}`
+    expect owner().post("/absences", dropped).status() == 201
+    expect plan().json_at("stale") == "[2]" and plan(`"month":"2026-11"`).json_at("stale") == "[]"
+  })
+}
+
 test "a platter's price is its highest on the last night that it ever sold" {
   with_december(() => {
     expect column(plan(december, "2026-12-31"), "suggested_price") == "30000 18300 50000"
@@ -141,6 +184,14 @@ test "an uncosted dish and its platter get no suggestion, and are left out of th
     }
 
     expect totals(reply) == "200000 170000 200000 2"
+
+    // Only a unit price supplies a price, and nothing supplies a yield.
+    expect column(plan(`"assume":[{"ingredient_id":3,"percent":5}]`), "gap") == "null {gap} {gap}"
+    priced = `"assume":[{"ingredient_id":3,"unit_price":8000}]`
+    expect column(plan(priced), "gap") == "null {gap} {gap}".replace("no_price", "no_yield")
+    _ = butcher(owner(), 3, "2027-01-04", 10, 8)
+    expect column(plan(priced), "cost") == "13000 5000 24500"
+    expect column(plan(priced), "suggested_price") == "33000 21300 58400"
   })
 }
 
@@ -219,5 +270,21 @@ test "a plan's bad input is named" {
     for month in ["2026-13", "0000-12"] { expect_refused(plan("\"month\":\"{month}\""), "month") }
     for night in ["2027-02-30", "0000-01-01"] { expect_refused(plan(december, night), "night") }
     expect_refused(plan(night: "0001-01-31"), "month")
+
+    beef = `{"ingredient_id":1,"percent":1}`
+    for (guess, field) in [
+      (`{"ingredient_id":2,"percent":-100}`, ".percent"),
+      (`{"ingredient_id":2,"percent":1000.01}`, ".percent"),
+      (`{"ingredient_id":2,"percent":1.001}`, ".percent"),
+      (`{"ingredient_id":2,"unit_price":0}`, ".unit_price"),
+      (`{"ingredient_id":99,"percent":1}`, ".ingredient_id"),
+      (`{"ingredient_id":1,"unit_price":1}`, ".ingredient_id"),
+      (`{"ingredient_id":2,"percent":1,"unit_price":1}`, ""),
+      (`{"ingredient_id":2}`, ""),
+    ] {
+      expect_refused(plan("\"assume\":[{beef},{guess}]"), "assume[1]{field}")
+    }
+
+    expect_refused(plan("\"assume\":[{"{beef},".repeat(500)}{beef}]"), "assume")
   })
 }
