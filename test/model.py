@@ -1,8 +1,10 @@
 #!/usr/bin/env python3
-"""Runs an untidy restaurant for three months, and compares the server's reports with a slow model
-that follows the rules in exact fractions and shares nothing with the server."""
+"""Runs an untidy restaurant for three months, and compares the server's reports and price plans
+with a slow model that follows the rules in exact fractions and shares nothing with the server."""
+import bisect
 import math
 import random
+from collections import defaultdict
 from concurrent.futures import ThreadPoolExecutor
 from datetime import date, timedelta
 from fractions import Fraction as F
@@ -187,9 +189,10 @@ def expected(month):
 
     for row in rows.values():
         peers = [r for r in rows.values() if r["section"] == row["section"] and r["cost"] is not None and r["portions"]]
-        row["class"] = None
+        row["class"] = row["average"] = None
         if row["cost"] is not None and row["share"] is not None and peers:
             average = sum(r["revenue"] - r["cost"] for r in peers) / sum(r["portions"] for r in peers)
+            row["average"] = average
             today = row["latest"]["menu_price"] - row["latest"]["plate_cost"]
             margin = (row["revenue"] - row["cost"]) / row["portions"] if row["portions"] else today
             earns = margin >= average and margin > 0 and today > 0
@@ -199,22 +202,137 @@ def expected(month):
     return rows, sum(check["total"] for check in in_month)
 
 
+def round_down(amount):
+    return F(math.floor(amount * 100), 100)
+
+
+def uses_of(dish, night):
+    return [use for recipe in latest(recipes, "dish", dish, night) for use in recipe["uses"]]
+
+
+def item_cost(parts, night, assumed):
+    """Returns the cost and the gap, one of which is None."""
+    total = 0
+    for part in parts:
+        uses = sorted(uses_of(part["dish_id"], night), key=lambda use: use["ingredient_id"])
+        if not uses:
+            return None, dict(reason="no_recipe", night=str(night))
+        for use in uses:
+            id = use["ingredient_id"]
+            bought, cut = latest(purchases, "ingredient_id", id, night), latest(yields, "ingredient_id", id, night)
+            guess = assumed.get(id, {})
+            price = guess.get("unit_price") or (bought and sum(r["paid"] for r in bought) / sum(r["quantity"] for r in bought))
+            if not price or (cuts[id] and not cut):
+                return None, dict(reason="no_yield" if price else "no_price", night=str(night), ingredient_id=id)
+            usable = sum(r["usable"] for r in cut) / sum(r["raw"] for r in cut) if cut else 1
+            total += part["portions"] * round_up(use["quantity"] / usable * price * (1 + F(guess.get("percent", 0)) / 100))
+    return round_up(total), None
+
+
+def plan_row(parts, price, lines, floor, night, step, inflation, assumed):
+    """Each of `lines` is a night, a quantity, a revenue and a list price."""
+    sold, revenue = sum(n for _, n, _, _ in lines), sum(paid for _, _, paid, _ in lines)
+    listed = sum(n * each for _, n, _, each in lines)
+    share = min(revenue / listed, 1) if listed else 1
+    past = {day: item_cost(parts, day, {}) for day in sorted({line[0] for line in lines})}
+    past_gap = next((gap for _, gap in past.values() if gap), None)
+    cost, gap = item_cost(parts, night, assumed)
+
+    def margin(at):
+        return None if gap else round_down(at * share) - cost
+
+    row = dict(sold=sold, past_margin=None, price=price, cost=cost, margin=margin(price), target=None,
+               suggested_price=None, suggested_margin=None, reason=None, gap=gap or past_gap)
+    if sold and not past_gap:
+        row["past_margin"] = round_down((revenue - sum(n * past[day][0] for day, n, _, _ in lines)) / sold)
+    if row["gap"] or not sold:
+        return dict(row, reason="uncosted" if row["gap"] else "not_sold")
+
+    row["target"] = round_up(max(row["past_margin"], F(1, 100), floor) * (1 + F(inflation) / 100))
+    if row["margin"] < row["target"]:
+        steps = range(int(1_000_000_000 / step) + 1)
+        lowest = bisect.bisect_left(steps, row["target"], key=lambda n: margin(n * step))
+        if lowest == len(steps):
+            return dict(row, reason="out_of_reach")
+        price = lowest * step
+    return dict(row, suggested_price=price, suggested_margin=margin(price))
+
+
+def expected_plan(report, night, month, step, inflation, assume):
+    assumed = {guess["ingredient_id"]: guess for guess in assume}
+    terms, own, served = (night, step, inflation, assumed), defaultdict(list), set()
+    for check in [check for check in checks if str(check["night"]).startswith(month)]:
+        for line, paid in zip(check["lines"], apportion(check["total"], list(map(charged, check["lines"])))):
+            each = menu_price(line["dish_id"], check["night"]) if "dish_id" in line else line["unit_price"]
+            own[line.get("dish_id"), line.get("platter_id")].append((check["night"], line["quantity"], paid, each))
+
+    plan = dict(night=str(night), month=month, dishes=[], platters=[])
+    dropped = {a["dish_id"] for a in absences if a["first_night"] <= night and not a["last_night"] and not a["shift"]}
+    for id in [id for id in section_of if menu_price(id, night) and id not in dropped]:
+        is_repriced = id in report and report[id]["class"] == "plowhorse"
+        floor = round_down(report[id]["average"] + F(1, 200)) if is_repriced else 0
+        row = plan_row([dict(dish_id=id, portions=1)], menu_price(id, night), own[id, None], floor, *terms)
+        plan["dishes"].append(dict(row, id=id, name=f"dish {id - 1}"))
+        served.add(id)
+    for id in [id for id in platters if own[None, id]]:
+        _, price = max((c["night"], line["unit_price"]) for c in checks for line in c["lines"] if line.get("platter_id") == id)
+        plan["platters"].append(dict(plan_row(platters[id], price, own[None, id], 0, *terms), id=id, name=f"platter {id - 1}"))
+        served |= {part["dish_id"] for part in platters[id]}
+
+    rows = plan["dishes"] + plan["platters"]
+    margins = dict(past="past_margin", now="margin", suggested="suggested_margin")
+    plan["totals"] = {name: sum(r["sold"] * r[field] for r in rows if not r["reason"]) for name, field in margins.items()}
+    plan["totals"]["left_out"] = sum(1 for row in rows if row["reason"])
+    plan["stale"] = [
+        id
+        for id in sorted({use["ingredient_id"] for dish in served for use in uses_of(dish, night)})
+        if "unit_price" not in assumed.get(id, {})
+        and any((night - r["day"]).days > 30 for r in latest(purchases, "ingredient_id", id, night))
+    ]
+    return plan
+
+
+def compare_plans(month, report):
+    """Returns the reasons that it saw."""
+    reasons = set()
+    for night in rng.sample(DAYS, 6) + [LONG_AGO, date(2026, 2, 20), date(2099, 1, 1)]:
+        guesses = [rng.choice([dict(percent=pesos(-99, 200)), dict(unit_price=pesos(1, 20_000))]) for _ in range(rng.randint(0, 8))]
+        wanted = dict(
+            night=night, month=month, step=rng.choice([F(1, 100), 100, pesos(1, 10_000)]), inflation=rng.choice([0, pesos(0, 50)]),
+            assume=[dict(guess, ingredient_id=id) for guess, id in zip(guesses, rng.sample(list(cuts), 8))],
+        )
+        plan, model = ok("POST", "/price-plan", wanted), expected_plan(report, **wanted)
+        for row, right in zip(plan["dishes"] + plan["platters"], model["dishes"] + model["platters"]):
+            assert row == right, (wanted, row, right)
+            reasons.add(row["reason"])
+        assert plan == model, (wanted, plan, model)
+    return reasons
+
+
+def set_a_new_menu():
+    day = date(2099, 1, 1)
+    menu = [dict(dish_id=id, price=pesos(6_000, 25_000)) for id in rng.sample(list(section_of), 25)]
+    prices.extend(dict(dish=entry["dish_id"], day=day, price=entry["price"]) for entry in menu)
+    ok("POST", "/prices", dict(since=day, prices=menu))
+
+
 with server():
     stock_the_kitchen()
     write_the_menu()
     open_the_doors()
     correct_the_menu()
+    set_a_new_menu()
 
 # The first server was killed, so this also shows that what it answered for was saved.
 with server():
-    before, seen = {}, set()
+    before, seen, reasons = {}, set(), set()
     for month in ["2025-11", "2025-12", "2026-01"]:
         report, (rows, takings) = ok("GET", f"/report?month={month}"), expected(month)
         dishes = {d["id"]: dict(d, section=s["id"]) for s in report["sections"] for d in s["dishes"]}
         assert dishes.keys() == rows.keys()
         assert sum(dish["revenue"] for dish in dishes.values()) == takings
         for id, row in rows.items():
-            for field in row.keys() - {"share"}:
+            for field in row.keys() - {"share", "average"}:
                 assert dishes[id][field] == row[field], (month, field, dishes[id], row)
 
         now = {id: row["class"] for id, row in rows.items()}
@@ -222,5 +340,7 @@ with server():
         assert {c["dish_id"]: (c["from"], c["to"]) for c in report["changes"]} == changes
         before = now
         seen |= set(now.values())
+        reasons |= compare_plans(month, rows)
 
     assert changes and seen == {"star", "plowhorse", "puzzle", "dog", None}, "the data is too tame"
+    assert reasons >= {None, "uncosted", "not_sold"}, "the data is too tame"
