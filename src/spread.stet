@@ -98,7 +98,7 @@ fn settle_line(line: Line, centavos: Int) -> List<Sale> {
 
 // Unlike the library's, this can split nothing among weights of nothing, as on a check where every
 // line is on the house.
-fn split(total: Int, weights: [Int]) -> List<Int> {
+pub fn split(total: Int, weights: [Int]) -> List<Int> {
   proved require total >= 0 and weights.all(weight => weight >= 0)
   proved require total == 0 or weights.sum() > 0
 

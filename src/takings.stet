@@ -104,32 +104,54 @@ pub fn load_sold(owner: Owner, edit tx: Tx, first: Date, last: Date) -> Map<(Int
 }
 
 // ## Whole lines
-// No menu price moves a line's share of its check, so its saved parts always add up to that.
 
 // All of one night's lines for one dish, or for one platter. `charged` is before any discount.
-pub data LineTotals is Row {
+pub data LineTotals {
   dish_id: Int?,
   platter_id: Int?,
   night: Date,
-  quantity: Int,
-  charged: Pesos,
-  revenue: Pesos,
+  quantity: Int = 0,
+  charged: Pesos = 0,
+  revenue: Pesos = 0,
+}
+
+// Returns each line's share of the total in centavos, as `spread.settle` has it. No menu price
+// moves those.
+fn Check.line_shares(self) -> List<Int> {
+  claim result.size == @lines.value.size and result.sum() == @total.units
+
+  charges = @lines.value.map(line => line.quantity * line.unit_price.units - line.discount.units)
+  if charges.any(charge => charge < 0) or charges.sum() < @total.units {
+    panic("a stored check's arithmetic is right")
+  }
+
+  spread.split(@total.units, charges)
 }
 
 // Returns those of the nights from `first` to `last`, earliest first.
 pub fn load_lines(owner: Owner, edit tx: Tx, first: Date, last: Date) -> List<LineTotals> {
-  tx.all<LineTotals>("""
-    select l.dish_id, l.platter_id, c.night, sum(l.quantity) as quantity,
-      sum(l.quantity * l.unit_price) as charged, sum(parts.revenue) as revenue
-    from {access.all_checks(owner).read_only()} c,
-      jsonb_array_elements(c.lines) with ordinality e (line, place),
-      jsonb_to_record(e.line)
-        as l (dish_id bigint, platter_id bigint, quantity integer, unit_price numeric),
-      lateral (select sum(s.revenue) as revenue from {access.all_sales(owner)} s
-        where s.check_number = c.number and s.line = e.place - 1 group by s.line) parts
-    where c.night between {first} and {last}
-    group by l.dish_id, l.platter_id, c.night order by c.night
-    """)
+  stored = access.all_checks(owner).read_only()
+  in_range = tx.all<Text>("select number from {stored} where night between {first} and {last}")
+
+  var found = Map<(Int?, Int?, Date), LineTotals>()
+  for numbers in in_range.chunks(checks_per_read) {
+    for check in tx.all<Check>("select * from {stored} where number = any({numbers})") {
+      shares = check.line_shares()
+      for at, line in check.lines.value {
+        edit totals = found.get_or_insert((line.dish_id, line.platter_id, check.night), LineTotals {
+          dish_id: line.dish_id,
+          platter_id: line.platter_id,
+          night: check.night,
+        })
+
+        totals.quantity += line.quantity
+        totals.charged += line.unit_price * line.quantity
+        totals.revenue += Pesos.units(shares[at])
+      }
+    }
+  }
+
+  found.values().sorted_by(totals => totals.night)
 }
 
 data PlatterPrice is Row { platter_id: Int, unit_price: Amount }
