@@ -57,3 +57,15 @@ def add(path, **fields):
 
 def hire(role):
     return ok("POST", f"/accounts/{add('/accounts', name=role, role=role)}/token")["token"]
+
+
+@contextlib.contextmanager
+def timed(what):
+    began = time.monotonic()
+    yield
+    print(f"{what}: {time.monotonic() - began:.2f} s", flush=True)
+
+
+def check(number, night, lines, shift="dinner"):
+    total = sum(line["quantity"] * line["unit_price"] for line in lines)
+    return dict(number=number, night=night, shift=shift, lines=lines, total=total)

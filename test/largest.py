@@ -1,34 +1,26 @@
 #!/usr/bin/env python3
 """Sends the largest requests that the limits allow and the oddest values, and then reports on two
-busy months of a very long menu, and corrects a price under 25,000 platters. It prints how long each
-step took."""
-import contextlib
+busy months of a very long menu, and corrects a price under 25,000 platters. It makes a price plan of
+each, and prints how long each step took."""
 import random
-import time
 from concurrent.futures import ThreadPoolExecutor
 from datetime import date, timedelta
+from fractions import Fraction
 
-from harness import add, call, ok, server
+from harness import add, call, check, ok, server, timed
 
 BILLION = 1_000_000_000
 DAYS = [date(2025, 12, 1) + timedelta(n) for n in range(62)]
 rng = random.Random(1)
 
 
-@contextlib.contextmanager
-def timed(what):
-    began = time.monotonic()
-    yield
-    print(f"{what}: {time.monotonic() - began:.2f} s", flush=True)
-
-
-def check(number, night, lines, shift="dinner"):
-    total = sum(line["quantity"] * line["unit_price"] for line in lines)
-    return dict(number=number, night=night, shift=shift, lines=lines, total=total)
-
-
 def dishes_in(month):
     return [dish for section in ok("GET", f"/report?month={month}")["sections"] for dish in section["dishes"]]
+
+
+def plan_for(what, **wanted):
+    with timed(f"the plan for {what}"):
+        return ok("POST", "/price-plan", wanted)
 
 
 def largest_requests(dishes, cuts):
@@ -72,6 +64,17 @@ def largest_requests(dishes, cuts):
     listed = dishes_in("2025-06")
     assert [dish["gap"]["reason"] for dish in listed[:3]] == ["too_large", "too_large", "no_recipe"]
     assert sum(dish["revenue"] for dish in listed) == sum(c["total"] for c in feasts + long)
+    plan = plan_for("the largest checks", night=night, month="2025-06")
+    assert [row["reason"] for row in plan["dishes"][:3] + plan["platters"]] == ["not_sold"] * 2 + ["uncosted"] * 2
+
+    # The dearest plate is given away, and then its cuts cost next to nothing.
+    given = [dict(dish_id=dishes[0], quantity=999, unit_price=0)] * 199
+    gifts = [check(f"gift-{n}", "2025-07-01", given + [dict(given[0], unit_price=1_000_000)]) for n in range(5)]
+    ok("POST", "/checks", {"checks": gifts})
+    cheap = [dict(ingredient_id=id, unit_price=0.01) for id in cuts[:100]]
+    plan = plan_for("totals that overflow 64 bits", night="2025-08-01", assume=cheap, step=10_000, inflation=1_000)
+    assert plan["dishes"][0]["suggested_price"] == 1_000_000_000 and plan["dishes"][0]["target"] == Fraction(11, 100)
+    assert plan["totals"]["past"] == 999_000 * (5_000 - 100 * BILLION)
 
 
 def odd_values(dish, cut):
@@ -118,6 +121,8 @@ def busy_months(dishes, cuts):
         listed = dishes_in("2026-01")
     assert all(dish["class"] for dish in listed)
     assert sum(dish["revenue"] for dish in listed) == 31 * 400 * 6 * 30_000
+    plan = plan_for("that month", night="2026-02-01")
+    assert sum(row["sold"] for row in plan["dishes"]) == 31 * 400 * 6 and plan["totals"]["left_out"] == 0
 
 
 def corrected_price(dishes):
@@ -149,6 +154,8 @@ def corrected_price(dishes):
     with timed("refusing to delete that price"):
         assert call("DELETE", f"/dishes/{flank}/prices/{nights[0]}")[0] == 409
     assert revenues() == [4 * fifth, fifth, 25_000 * 5_000]
+    [row] = plan_for("25,000 platters", night="2025-09-01")["platters"]
+    assert (row["sold"], row["price"]) == (25_000, 44_995)
 
 
 with server():
