@@ -2,8 +2,9 @@
 import json { Json }
 import time { Date }
 import ./amounts { Amount, Pesos }
-import ./costing { Book, Cost, Gap, centavos }
+import ./costing { Cost, Gap, centavos }
 import ./history { in_force }
+import ./plate_costs { PlateCosts }
 import ./platters { Part }
 import ./pricing { Inflation, Share, Step }
 
@@ -25,26 +26,31 @@ pub data Item {
 
 // ## Costs
 
-spec fn is_costed(book: Book, parts: [Part], night: Date) -> Bool {
-  parts.all(part => book.plate_cost(part.dish_id, night) is :known(_))
+spec fn is_costed(plates: PlateCosts, parts: [Part], night: Date) -> Bool {
+  parts.all(part => plates.book.plate_cost(part.dish_id, night) is :known(_))
 }
 
 // If several parts are uncosted, the gap is the first one's.
-fn cost_of(book: Book, parts: [Part], night: Date) -> Cost {
+fn cost_of(plates: PlateCosts, parts: [Part], night: Date) -> Cost {
   spec hundredths =
-    parts.sum(part => part.portions.units * centavos(book.plate_cost(part.dish_id, night)))
-  claim (result is :known(_)) == is_costed(book, parts, night)
+    parts.sum(part => part.portions.units * centavos(plates.book.plate_cost(part.dish_id, night)))
+  claim (result is :known(_)) == is_costed(plates, parts, night)
   claim if result is :known(cost) {
     cost >= 0 and (cost.units - 1) * 100 < hundredths <= cost.units * 100
   }
 
   claim if result is :unknown(_) {
-    parts.any(part => book.plate_cost(part.dish_id, night) == result)
+    parts.any(part => plates.book.plate_cost(part.dish_id, night) == result)
   }
 
   var total = 0
-  for part in parts {
-    match book.plate_cost(part.dish_id, night) {
+  for at, part in parts {
+    invariant total >= 0
+      and total == parts[..at].sum(
+        done => done.portions.units * centavos(plates.book.plate_cost(done.dish_id, night))
+      )
+
+    match plates.get(part.dish_id, night) {
       :known(plate) => total += part.portions.units * plate.units
       :unknown(gap) => return :unknown(gap)
     }
@@ -57,31 +63,35 @@ fn cost_of(book: Book, parts: [Part], night: Date) -> Cost {
 
 type Past = earned(Pesos) | not_sold | uncosted(Gap)
 
-spec fn Item.was_costed(self, book: Book) -> Bool {
-  @sales.all(lines => is_costed(book, @parts, lines.night))
+spec fn Item.was_costed(self, plates: PlateCosts) -> Bool {
+  @sales.all(lines => is_costed(plates, @parts, lines.night))
 }
 
 spec fn Item.quantity(self) -> Int { @sales.sum(lines => lines.quantity) }
 
 // `margin` is what one earned over its cost on its own night, on average and rounded down.
-spec fn Item.earned(self, book: Book, margin: Pesos) -> Bool {
+spec fn Item.earned(self, plates: PlateCosts, margin: Pesos) -> Bool {
   left = @sales.sum(
-    lines => lines.revenue.units - lines.quantity * centavos(cost_of(book, @parts, lines.night))
+    lines => lines.revenue.units - lines.quantity * centavos(cost_of(plates, @parts, lines.night))
   )
   margin.units * @quantity() <= left < (margin.units + 1) * @quantity()
 }
 
 // An uncosted item's gap is its earliest, if its sales are in order.
-fn Item.past(self, book: Book) -> Past {
+fn Item.past(self, plates: PlateCosts) -> Past {
   claim (result is :not_sold) == @sales.is_empty()
-  claim (result is :uncosted(_)) == not @was_costed(book)
-  claim if result is :earned(margin) { @earned(book, margin) }
+  claim (result is :uncosted(_)) == not @was_costed(plates)
+  claim if result is :earned(margin) { @earned(plates, margin) }
 
   if @sales.is_empty() { return :not_sold }
 
   var left: i128 = 0
-  for lines in @sales {
-    match cost_of(book, @parts, lines.night) {
+  for at, lines in @sales {
+    invariant left == @sales[..at].sum(
+      done => done.revenue.units - done.quantity * centavos(cost_of(plates, @parts, done.night))
+    )
+
+    match cost_of(plates, @parts, lines.night) {
       :known(cost) => left += i128(lines.revenue.units) - i128(lines.quantity) * cost.units
       :unknown(gap) => return :uncosted(gap)
     }
@@ -92,6 +102,15 @@ fn Item.past(self, book: Book) -> Past {
 
 // Lines with no list value are left out, since their revenue would hide the others' discounts.
 fn Item.paid_share(self) -> Share {
+  spec counted = @sales.filter(lines => lines.list_value is not none)
+  spec revenue = counted.sum(lines => lines.revenue.units)
+  spec list_value = counted.sum(lines => lines.list_value else 0)
+  claim if revenue < list_value {
+    result.paid == revenue and result.listed == list_value
+  } else {
+    result.paid == result.listed
+  }
+
   listed = @sales.filter(lines => lines.list_value is not none)
   pricing.paid_share(
     listed.sum(lines => i128(lines.revenue.units)),
@@ -123,7 +142,13 @@ pub data Row {
 pub Row is Json { writes_null = true }
 
 // `month` costs the month's sales, and `tonight` costs the plan's night.
-pub data Terms { night: Date, step: Step, inflation: Inflation, month: Book, tonight: Book }
+pub data Terms {
+  night: Date,
+  step: Step,
+  inflation: Inflation,
+  month: PlateCosts,
+  tonight: PlateCosts,
+}
 
 pub fn Terms.row(self, item: Item) -> Row {
   claim result.id == item.id and result.price == item.price and result.sold == item.quantity()
@@ -195,12 +220,13 @@ pub fn Terms.row(self, item: Item) -> Row {
 // Returns the ids of the items' ingredients whose price is over 30 days old, in order.
 pub fn Terms.stale(self, items: [Item]) -> List<Int> {
   served = Set.of(items.flat_map(item => item.parts.map(part => part.dish_id)))
-  used = served.keys().flat_map(id => @tonight.recipe_on(id, @night).map(use => use.ingredient_id))
+  used =
+    served.keys().flat_map(id => @tonight.book.recipe_on(id, @night).map(use => use.ingredient_id))
   Set.of(used).keys().filter(id => @is_stale(id)).sorted()
 }
 
 fn Terms.is_stale(self, ingredient_id: Int) -> Bool {
-  ingredient = @tonight.ingredients.get(ingredient_id) else panic("a foreign key keeps it")
+  ingredient = @tonight.book.ingredients.get(ingredient_id) else panic("a foreign key keeps it")
   in_force(ingredient.purchases, @night) is some(bought)
     and time.days_between(bought.since, @night) > 30
 }

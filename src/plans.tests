@@ -7,8 +7,8 @@ fn terms(costs: [(Int, Int, Price)]) -> Terms {
     night: january(31),
     step: 1,
     inflation: 0,
-    month: book_of(costs),
-    tonight: book_of(costs),
+    month: PlateCosts(book_of(costs), [january(2), january(9)]),
+    tonight: PlateCosts(book_of(costs), [january(31)]),
   }
 }
 

@@ -17,6 +17,7 @@ import ./dishes { Dish }
 import ./history { Dated, in_force }
 import ./months { Month }
 import ./plans { Item, Lines, Row, Terms }
+import ./plate_costs { PlateCosts }
 import ./platters { Part, PlatterRow }
 import ./pricing { Inflation, Step }
 import ./report
@@ -138,8 +139,8 @@ fn Facts.plan(self, wanted: Wanted, assumed: Map<Int, Assumption>) -> Plan {
     night: @night,
     step: wanted.step,
     inflation: wanted.inflation,
-    month: @past.book,
-    tonight: assumptions.apply(@book, assumed, @night),
+    month: PlateCosts(@past.book, Set.of(@lines.map(each => each.night)).keys()),
+    tonight: PlateCosts(assumptions.apply(@book, assumed, @night), [@night]),
   }
 
   (dish_items, platter_items) = (@dish_items(), @platter_items())
