@@ -1,4 +1,5 @@
 import keys
+import tasks
 import server/scenarios { Reply }
 import ./amounts { Pesos }
 import ./scenes {
@@ -242,6 +243,22 @@ test "a plan's prices can be set as a new menu, which changes no check or report
     expect column(reply, "price") == "33000 18300 50000"
     expect column(reply, "suggested_price") == "33000 18300 55000"
     expect totals(reply) == "406000 410000 419000 0"
+  })
+}
+
+test "a plan that overlaps a new menu and an upload sees all of the menu or none of it" {
+  with_december(() => {
+    first = each(0..3)
+    tasks.each_index(3, task => match (task + first) % 3 {
+      0 => {
+        expect post_menu("2099-01-01", [(1, 33_000), (2, 18_300)]).status() == 204
+      }
+      1 => sell("2027-03-01", "dish", 1, 1, 30_000)
+      else => for _ in 0..3 {
+        expect column(plan(december, "2099-01-01"), "price") is "30000 17000 50000"
+          | "33000 18300 50000"
+      }
+    })
   })
 }
 

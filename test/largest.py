@@ -146,6 +146,8 @@ def corrected_price(dishes):
         uploads[20].result()
         with timed("correcting a price while its platters are uploaded"):
             ok("PUT", f"/dishes/{flank}/prices/{nights[0]}", {"price": 20_000})
+        with timed("setting a new menu while they're uploaded"):
+            ok("POST", "/prices", dict(since="2099-01-01", prices=[dict(dish_id=id, price=1) for id in dishes]))
         assert all(each.result()["added"] == 1_000 for each in uploads)
     fifth = 25 * sum(8_000 + n for n in range(1_000))
     assert revenues() == [2 * fifth, 3 * fifth, 25_000 * 5_000]
