@@ -1,9 +1,9 @@
 # Steakhouse Menu Earnings
 
 An HTTP service on Postgres that tells a restaurant's owner which dishes to keep, reprice, promote
-or drop. The buyer enters purchases, the cook records yields and recipes, and cashiers upload
-checks. Each plate is costed at the prices of the night it was sold, and each dish is compared with
-the others in its menu section. SPEC.md is the brief, and NOTES.md has the rules.
+or drop, and what to charge. The buyer enters purchases, the cook records yields and recipes, and
+cashiers upload checks. Each plate is costed at the prices of the night it was sold, and each dish is
+compared with the others in its menu section. SPEC.md is the brief, and NOTES.md has the rules.
 
 ## Running it
 
@@ -37,8 +37,10 @@ The owner may do everything, so one token is enough to try it:
       "lines": [{"platter_id": 1, "quantity": 1, "unit_price": 40000}, {"dish_id": 1, "quantity": 1, "unit_price": 24000}],
       "discount": 6400, "total": 57600}]}'
     api GET '/report?month=2026-12'
+    api POST /price-plan '{"night": "2027-01-05", "assume": [{"ingredient_id": 1, "percent": 20}]}'
 
-Vacío costs 7,000 pesos a plate and is a star. Chorizo has no recipe yet, so it's unclassified.
+Vacío costs 7,000 pesos a plate and is a star. Chorizo has no recipe yet, so it's unclassified. If
+its meat rose 20%, Vacío would have to go up to 25,600 to earn what it did.
 
 ## Routes
 
@@ -51,6 +53,7 @@ lists are paged by `after` and `limit`. An error has an `error`, and often a `fi
 | | `GET POST /sections`, `PUT /sections/:id` † | `name` |
 | | `GET POST /dishes`, `PUT /dishes/:id` † | `section_id`, `name` |
 | | `GET /dishes/:id/prices`, `PUT DELETE /dishes/:id/prices/:since` † | `price` |
+| | `POST /prices` | `since`, and `prices`, each a `dish_id` and a `price` |
 | | `GET POST /platters` † | `name`, `parts` |
 | Buyer, cook | `GET POST /ingredients`, `PUT /ingredients/:id` † | `name`, `is_cut`, and at first `unit` (kg, liter, piece) |
 | Buyer | `GET POST /purchases`, `DELETE /purchases/:id` | `ingredient_id`, `day`, `quantity`, `paid` for it all |
@@ -61,6 +64,7 @@ lists are paged by `after` and `limit`. An error has an `error`, and often a `fi
 | | `DELETE /checks/:number` | |
 | | `GET /dishes/:id/cost?night=` | Shows the purchases and yields behind a plate's cost, today by default |
 | | `GET /report?month=` | This month by default |
+| | `POST /price-plan` | `night`, `month`, `step`, `inflation`, `assume`, all optional |
 
 Purchases and yields can be filtered by `ingredient_id`, absences by `dish_id`, and checks by `night`.
 
@@ -92,8 +96,51 @@ Purchases and yields can be filtered by `ingredient_id`, absences by `dish_id`, 
 It has two limits:
 
 - A rise that no check has followed doesn't change a month's report. `GET /dishes/:id/cost` shows
-  what a plate costs today.
+  what a plate costs today, and a price plan shows what it leaves.
 - A section's only costed dish gets a class. It's its own average, so even a tiny margin can be high.
+
+## Planning prices
+
+`POST /price-plan` says what to charge on one night, to earn what you did in one month. It saves
+nothing. **A plan assumes the same sales at any price,** and the same discounts, so it can't tell you
+how many fewer you'd sell.
+
+| Field | What it is | By default |
+|-|-|-|
+| `night` | Whose costs and menu to use, on any date | Today |
+| `month` | Whose sales to use | The one before `night`'s |
+| `step` | A new price is a multiple of this, from 0.01 to 10,000 | 100 |
+| `inflation` | A percent to raise the targets by, from 0 to 1,000 | 0 |
+| `assume` | Up to 500 ingredients, each an `ingredient_id` with either a `percent` change in its price (-99 to 1,000) or a `unit_price` per unit bought | None |
+
+Percents may have two decimals. Assumptions only change `night`'s costs. A `unit_price` can supply a
+missing price, but never a yield.
+
+`dishes` has a row for each dish with a menu price that night, unless an absence with no end and no
+shift has begun. `platters` has one for each platter that sold in the month. A row uses only its own
+check lines, so a dish's leaves out its portions in platters. What isn't known is null.
+
+- `sold` is its quantity in the month, and `past_margin` is what one earned after all discounts and
+  its cost on its own night, rounded down.
+- `price` is a dish's menu price that night, or a platter's highest on the last night it ever sold.
+- `cost` is that night's. A platter's is the sum of its parts', rounded up.
+- `margin` is `price` times the paid share, rounded down, less `cost`. The paid share is the lines'
+  revenue over their list value, which is each night's menu price for a dish and `unit_price` for a
+  platter. It's at most 1, and is 1 with no list value.
+- `target` is the greatest of `past_margin`, 0.01 and, for a dish that the month's report says to
+  reprice, its section's `average_margin`. That's raised by `inflation`, and rounded up.
+- `suggested_price` is `price` if `margin` reaches `target`, or else the lowest multiple of `step`
+  whose margin does. `suggested_margin` is its margin.
+- A row with no suggestion has a `reason`: `uncosted` (its `gap` is the night's, or else its lines'
+  earliest), `not_sold`, or `out_of_reach` (no price up to 1,000,000,000 would do).
+
+In `totals`, `past`, `now` and `suggested` are `sold` times each of the three margins, over the rows
+with a suggestion, and `left_out` counts the others. `stale` lists the rows' ingredients whose price
+is over 30 days old that night, unless you assumed a `unit_price`.
+
+`POST /prices` sets a new menu, of 1 to 1,000 different dishes. It replaces their prices of that date
+and leaves all others, and is saved whole or not at all. A `since` that isn't after today gets 400
+`not_future`. A platter has no menu price, so change that at the till.
 
 ## What's proved, and what isn't
 
@@ -123,10 +170,17 @@ panic, such as an overflow, which fails the request and gives no answer.
 - The portions, revenue, cost, margins and popularity that are shown are those that the dish was
   judged by. Margins are rounded to the nearest centavo, and popularity is rounded down.
 - `changes` has each dish that's in both months with different classes, once, and no other.
+- A plan's suggested price exceeds its cost, reaches its target, and is never below the current
+  price. Given a row's lines, price and section average, its margins, cost, target, suggestion and
+  reason are as described above. Which gap it shows is only tested.
+- A row that's uncosted on the plan's night, or on a night of its lines, has no target or suggestion.
+  Only rows with a suggestion count in the totals' money.
+- An assumption changes only its own ingredient's price, before any rounding. A percent never
+  supplies a price, and no assumption supplies a yield.
 
 These are proved of the routes, including any that's added: all but `/healthz` need a token, only
-the handlers of `GET /report` and `GET /dishes/:id/cost` call the code that costs a plate, and those
-routes need the library's staff role. That only an owner has that role is tested.
+the handlers of `GET /report`, `GET /dishes/:id/cost` and `POST /price-plan` call the code that costs
+a plate, and those routes need the library's staff role. That only an owner has that role is tested.
 
 Checked at run time: the database refuses a check whose saved parts don't equal its total, a
 second check with the same number, the deletion of a check that it has no copy of, and a stored
@@ -143,6 +197,10 @@ The proofs stop at SQL and at JSON, so these are only tested:
   checks that have platters, adding up their parts, and keeping each price that a check needs.
 - Finding an upload's deleted checks, and that only an owner restores one or unmarks a cut.
 - The names and reasons in the report, and the breakdown of a plate's cost.
+- Which rows a plan has, and finding their lines, prices and section averages. That assumptions don't
+  reach the past, the list of `stale` prices, and writing out the totals. test/model.py compares 27
+  plans with its model.
+- That a new menu is saved whole or not at all, and changes no stored check's parts or report.
 - Who may do what. These tests take their routes from the server, so they cover new ones. Each route
   has to refuse any role that it wasn't granted to, and none may let one of the staff change
   another's records. Their replies have to be the same with and without the other roles' purchases,
@@ -150,4 +208,6 @@ The proofs stop at SQL and at JSON, so these are only tested:
   withdrawn while the request arrived.
 - That requests don't cause a panic or a 500, by generated ones. test/largest.py sends the largest,
   and reports on 300 dishes and 25,000 checks, which takes under a second. It also corrects a price
-  under 25,000 platters while they're being uploaded.
+  under 25,000 platters while they're being uploaded. A plan for such a month takes about a second.
+  test/largest_plan.py makes one for 25,000 checks with the longest recipes and 300 platters, which
+  takes about 3 s, and sets the longest menu.
