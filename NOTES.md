@@ -1,11 +1,11 @@
 # Notes
 
 ## Open questions
-- A check from an older build may have a dish with no menu price that night, so its line has no list
-  value. For now it's left out of both sides of the paid share, since its revenue would hide the
-  other lines' discounts. It still counts in `sold` and `past_margin`.
-- A price just under 1,000,000,000 may reach a target when the next multiple of `step` is over that
-  limit. For now the row is `out_of_reach`, since no menu could have that multiple.
+- After A-17 is renumbered, the real A-17 may happen to have the very same night, shift, lines and
+  amounts. Nothing tells that from a till sending the first one again, so for now it's skipped, to
+  keep rule 6. To enter it, upload it under a spare number and renumber that as A-17.
+- A check that was renumbered and then deleted can be restored by any number that it has had. For now
+  it comes back under the number that it's sent with, even if that's the mistaken one.
 
 ## Rules that must always hold
 1. The parts of a check add up to what the table paid, to the centavo, whatever its platters and
@@ -17,7 +17,7 @@
 5. I'm never told to keep or promote a dish that loses money: one whose month's sales don't cover
    their cost, or whose latest plate costs as much as its menu price, or as much as its portions
    fetched on average that month.
-6. A check is counted once, however often it's uploaded.
+6. A check is counted once, however often it's uploaded, and under whichever of its numbers.
 7. Only I see the earnings, and each of my staff changes only their own kind of record.
 8. The same checks and menu prices give the same parts, in whatever order they were entered.
 9. A check that I deleted never counts again unless an owner restores it.
@@ -26,6 +26,9 @@
 11. Nothing uncosted gets a suggestion or counts in a plan's totals of money.
 12. A new menu is saved whole or not at all, and neither it nor a plan changes a stored check's parts
     or any report.
+13. Renumbering changes nothing of a check but its number. Its parts, and every report and plan, are
+    as they were.
+14. No two stored checks have the same number, and a refused request changes nothing.
 
 ## Other rules
 - The price and the yield in force on a night are those of the latest day that has any, up to that
@@ -64,12 +67,18 @@
   the cover charge as dishes in sections of their own. A dish on the house still counts as sold.
 - A check's number is unique across all tills and dates. The same check again is skipped, and a
   different one with that number gets 409.
+- Only an owner may renumber a check. A body that can't be read gets 400 before a path's unknown
+  number gets 404. A deleted check's number is free to take.
+- A renumbered check is still the same check under each number that it has had. An upload skips it
+  as `already_stored`, or as `deleted` once it's deleted, even if another check now has that number.
+- If two checks that differ only in their numbers have both had some number, an upload under that
+  number is taken for the one that had it last.
 - An upload skips a check that's the very same as any version that was deleted, and counts it as
   `deleted`, even if a corrected check now has its number. A different check may take a free number.
 - Two checks are the very same if all their values are, with their lines in the same order.
 - With `"restore": true`, an upload's deleted checks are treated as new ones, with the usual
-  refusals. Anyone but an owner who sends that gets 403, and nothing is saved. A body that can't be
-  read gets 400 first.
+  refusals. One that's sent under several of its numbers comes back once, under the first. Anyone but
+  an owner who sends that gets 403, and nothing is saved. A body that can't be read gets 400 first.
 - A check's number has up to 64 ASCII characters and no spaces. It has to fit in a path, so no part
   of it, split at `/`, `\` or `;`, may be just `.` or `..`.
 - An upload is saved whole or not at all. It may have 1 MiB, 1,000 checks and 20,000 parts.
@@ -88,6 +97,10 @@
 - A request that's still arriving when its token is replaced or withdrawn is refused.
 - A plan's assumptions never reach its past margins or its month's report, even if its night is in
   that month. A `percent` doesn't supply a missing price, or make an old one fresh.
+- A line with no list value is left out of both sides of a plan's paid share. It still counts in
+  `sold` and `past_margin`.
+- A row is `out_of_reach` when the multiple of `step` that it needs is over 1,000,000,000, even if a
+  price between two steps would do.
 - A platter's `price` in a plan is from the last night it sold, even if that's after the plan's night.
 - An uncosted platter's `gap` on a night is that of its uncosted part with the lowest dish id.
 - `stale` covers the recipes of a platter's parts, even those with no row of their own. An ingredient
