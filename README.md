@@ -126,13 +126,15 @@ check lines, so a dish's leaves out its portions in platters. What isn't known i
 - `cost` is that night's. A platter's is the sum of its parts', rounded up.
 - `margin` is `price` times the paid share, rounded down, less `cost`. The paid share is the lines'
   revenue over their list value, which is each night's menu price for a dish and `unit_price` for a
-  platter. It's at most 1, and is 1 with no list value.
+  platter. A line with no list value, as when an older build let its dish lose that night's price, is
+  left out of both sides. The share is at most 1, and is 1 if there's no list value at all.
 - `target` is the greatest of `past_margin`, 0.01 and, for a dish that the month's report says to
   reprice, its section's `average_margin`. That's raised by `inflation`, and rounded up.
 - `suggested_price` is `price` if `margin` reaches `target`, or else the lowest multiple of `step`
   whose margin does. `suggested_margin` is its margin.
 - A row with no suggestion has a `reason`: `uncosted` (its `gap` is the night's, or else its lines'
-  earliest), `not_sold`, or `out_of_reach` (no price up to 1,000,000,000 would do).
+  earliest), `not_sold`, or `out_of_reach` (the multiple of `step` that it needs is over
+  1,000,000,000, even if a price between two steps would do, or nothing was paid).
 
 In `totals`, `past`, `now` and `suggested` are `sold` times each of the three margins, over the rows
 with a suggestion, and `left_out` counts the others. `stale` lists the rows' ingredients whose price
