@@ -153,6 +153,12 @@ fn open_restaurant(name: Str) -> Customer {
     expect owner().post("/checks", "\{\"checks\":[{check}],\"restore\":{restore}}").status() == 200
   }
 
+  expect owner().patch("/checks/{name}-2", "\{\"number\":\"{name}-3\"}").status() == 204
+
+  // The search may not find a recipe to delete by itself.
+  expect put_recipe(cook, dish, "2027-06-01", [(cut, 1)]).status() == 204
+  expect cook.delete("/dishes/{dish}/recipes/2027-06-01").status() == 204
+
   side = new_dish(new_section("{name}'s sides"), name, 10)
   expect post_menu("2027-05-01", [(dish, 120), (side, 12)]).status() == 204
   plan = """

@@ -1,5 +1,5 @@
 // Cashiers upload checks. Each is spread over its dishes as it comes in, and saved with its parts.
-part takings
+part renumbering, takings
 
 import error
 import json { Json }
@@ -25,6 +25,7 @@ pub fn add_routes(edit router: http.Router<access.Bearer>) {
 
   router.read("GET /checks", list_checks)
   router.query("GET /checks/:number*", show_check)
+  router.change("PATCH /checks/:number*", renumber_check)
   router.change("DELETE /checks/:number*", delete_check)
 }
 
@@ -38,6 +39,10 @@ const path_separators = ascii_set("/\\;")
 // The server refuses a path that has such a part, even escaped, so nobody could delete the check.
 fn fits_in_path(number: Str) -> Bool {
   not number.split_in(path_separators).any(part => part == "." or part == "..")
+}
+
+fn number_taken(field: Str) -> error.Error {
+  error.with_field(error.conflict("belongs to a different check", code: "number_taken"), field)
 }
 
 // A line has a dish or a platter. Its discount is off the whole line.
@@ -216,8 +221,7 @@ fn Menu.batch_of(self, sent: [Check], stored: [Check], deleted: [Check]) -> Batc
     path = "checks[{at}]"
     if seen.get(check.number) is some(earlier) {
       if earlier == check { continue }
-      taken = error.conflict("belongs to a different check", code: "number_taken")
-      fail error.with_field(taken, "{path}.number")
+      fail number_taken("{path}.number")
     }
 
     calendar.refuse_future("{path}.night", check.night)

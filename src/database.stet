@@ -190,5 +190,23 @@ pub Migrations is db.Schema {
             and lines = old.lines and discount = old.discount and total = old.total)
         """,
     ),
+    db.step(
+      "sale_follows_its_check",
+      """
+        alter table sale drop constraint sale_check_number_fkey,
+          add constraint sale_check_number_fkey foreign key (check_number) references guest_check
+            on update cascade on delete cascade not valid
+        """,
+    ).ignorable(),
+    db.step("validate_sale_check", "alter table sale validate constraint sale_check_number_fkey")
+      .ignorable(),
+    db_rules.on_update(
+      "only_check_number_changes",
+      "guest_check",
+      """
+        new.night = old.night and new.shift = old.shift and new.lines = old.lines
+          and new.discount = old.discount and new.total = old.total
+        """,
+    ).ignorable(),
   ]
 }

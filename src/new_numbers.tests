@@ -1,0 +1,198 @@
+// What the owner and the tills see once a check's number has been corrected.
+import error
+import json
+import keys
+import tasks
+import server/db
+import server/scenarios { Reply, TestClient }
+import server/test_db
+import ./amounts { Pesos }
+import ./scenes {
+  buy, hire, new_ingredient, new_section, owner, post_checks, post_platter, put_recipe, set_price,
+  with_server,
+}
+
+with scenarios, Keys, keys.KeyChecks = scenes.test_keys()
+
+fn platter(number: Str) -> Text {
+  """
+    \{"number":"{number}","night":"2026-12-05","shift":"dinner","discount":400,"total":49600,
+      "lines":[\{"platter_id":1,"quantity":1,"unit_price":50000}]}
+    """
+}
+
+fn two_bifes(number: Str) -> Text {
+  """
+    \{"number":"{number}","night":"2026-12-05","shift":"dinner","total":60000,
+      "lines":[\{"dish_id":1,"quantity":2,"unit_price":30000}]}
+    """
+}
+
+fn pollo(number: Str) -> Text {
+  """
+    \{"number":"{number}","night":"2026-12-06","shift":"dinner","total":17000,
+      "lines":[\{"dish_id":2,"quantity":1,"unit_price":17000}]}
+    """
+}
+
+// Bife is dish 1 and Pollo is dish 2. Both are costed, so that a plan has figures.
+fn with_menu(scene: fn()) {
+  with_server(() => {
+    _ = new_section("Parrilla")
+    menu: List<(Str, Pesos)> = [("Bife", 30_000), ("Pollo", 17_000)]
+    for (name, price) in menu {
+      dish = owner().post("/dishes", "\{\"section_id\":1,\"name\":\"{name}\"}").int_at("id")
+      set_price(dish, "2026-12-01", price)
+      meat = new_ingredient(name)
+      expect put_recipe(owner(), dish, "2026-12-01", [(meat, 1)]).status() == 204
+      expect buy(owner(), meat, "2026-12-01", 1, 5_000).status() == 201
+    }
+
+    expect post_platter([(1, 1.5), (2, 1)]).status() == 201
+    scene()
+  })
+}
+
+// The scene is given the cashier who uploaded A-17 and A-18.
+fn with_dinner(scene: fn(TestClient)) {
+  with_menu(() => {
+    cashier = hire("cashier")
+    expect post_checks(cashier, [platter("A-17"), two_bifes("A-18")]).int_at("added") == 2
+    expect takings() == at_first
+    scene(cashier)
+  })
+}
+
+fn renumber(number: Str, new_number: Str, who: TestClient = owner()) -> Reply {
+  who.patch("/checks/{number.percent_encode()}", json.object().put("number", new_number).finish())
+}
+
+fn show(number: Str) -> Reply { owner().get("/checks/{number.percent_encode()}") }
+fn report() -> Reply { owner().get("/report?month=2026-12") }
+
+// Returns some fields of each item of a list in the reply.
+fn columns(reply: Reply, list: Str, fields: Str) -> Text {
+  List
+    .filled_by(
+      reply.int_at("{list}.size"),
+      at => fields.words().map(field => reply.json_at("{list}.{at}.{field}")).join(" "),
+    )
+    .join(", ")
+    .replace("\"", "")
+    .replace(".00", "")
+}
+
+fn numbers() -> Text {
+  columns(owner().get("/checks?night=2026-12-05"), "items", "number")
+}
+
+fn takings() -> Text { columns(report(), "sections.0.dishes", "portions revenue") }
+
+const at_first: Str = "3.50 96000, 1 13600"
+
+fn saved_rows() -> List<List<Text?>> {
+  test_db.rows("select t::text from guest_check t union all select t::text from sale t order by 1")
+}
+
+// ## The new number
+
+test "renumbering changes nothing of a check but its number" {
+  with_dinner(_ => {
+    plan_for = `{"night":"2027-01-05"}`
+    (check, earnings, plan) = (show("A-17"), report(), owner().post("/price-plan", plan_for))
+    expect columns(check, "parts", "revenue") == "36000, 13600"
+    expect plan.int_at("totals.left_out") == 1 and plan.int_at("platters.0.sold") == 1
+
+    expect renumber("A-17", "A-71").status() == 204
+    expect show("A-71").body == check.body.replace("A-17", "A-71")
+    expect show("A-17").status() == 404 and numbers() == "A-71, A-18"
+    expect report().body == earnings.body
+    expect owner().post("/price-plan", plan_for).body == plan.body
+  })
+}
+
+test "a different check may take a renumbered check's old number" {
+  with_dinner(cashier => {
+    expect post_checks(cashier, [pollo("A-17")]).status() == 409
+    expect renumber("A-17", "A-71").status() == 204
+    expect post_checks(cashier, [pollo("A-17")]).int_at("added") == 1
+    expect takings() == "3.50 96000, 2 30600"
+  })
+}
+
+test "a number that's taken, bad or the check's own changes nothing" {
+  with_dinner(_ => {
+    before = saved_rows()
+    taken = renumber("A-17", "A-18")
+    expect taken.status() == 409 and taken.text_at("code") == "number_taken"
+    expect renumber("A-17", "A-17").status() == 204
+    for number in ["A-71", "A-18", "A-99"] { expect renumber("A-99", number).status() == 404 }
+
+    bad = ["", "A 71", "..", "3/../77", "Ñ-1", "a".repeat(65)]
+    bodies = bad.map(number => json.object().put("number", number).finish())
+    for body in bodies + ["\{}", `{"number":null}`, `{"number":71}`] {
+      reply = owner().patch("/checks/A-17", body)
+      expect reply.status() == 400 and reply.text_at("field") == "number"
+    }
+
+    expect owner().patch("/checks/A-17", `{"number":"A-71","total":1}`).status() == 400
+    expect saved_rows() == before
+  })
+}
+
+test "only an owner renumbers a check" {
+  with_dinner(cashier => {
+    for who in [hire("buyer"), hire("cook"), cashier] {
+      expect renumber("A-17", "A-71", who).status() == 403
+    }
+
+    expect numbers() == "A-18, A-17"
+    expect renumber("A-17", "A-71", hire("owner")).status() == 204
+  })
+}
+
+test "a renumbered check still follows its menu prices, and still needs them" {
+  with_dinner(_ => {
+    expect renumber("A-17", "A-71").status() == 204
+    set_price(2, "2026-12-01", 5_000)
+    expect columns(show("A-71"), "parts", "revenue") == "44640, 4960"
+
+    refused = owner().delete("/dishes/2/prices/2026-12-01")
+    expect refused.status() == 409 and refused.text_at("code") == "price_in_use"
+  })
+}
+
+test "a check can be renumbered twice, and is deleted by its last number" {
+  with_dinner(_ => {
+    between = each("B-1", "3/77", "a?b#c%d", "a".repeat(64))
+    expect renumber("A-18", between).status() == 204 and renumber(between, "B-2").status() == 204
+    expect show("A-18").status() == 404 and show(between).status() == 404
+    expect columns(show("B-2"), "parts", "dish_id portions revenue") == "1 2 60000"
+
+    expect owner().delete("/checks/A-18").status() == 404
+    expect owner().delete("/checks/B-2").status() == 204
+    expect takings() == "1.50 36000, 1 13600"
+  })
+}
+
+test "of two checks that are given one number at once, exactly one gets it" {
+  with_dinner(_ => {
+    statuses = tasks.map_index(2, at => renumber("A-{17 + at}", "A-71").status())
+    expect statuses.sorted() == [204, 409] and takings() == at_first
+    expect numbers() == if statuses[0] == 204 { "A-71, A-18" } else { "A-71, A-17" }
+  })
+}
+
+test "the database refuses any other change to a check" {
+  with_dinner(_ => {
+    before = saved_rows()
+    with db.Pool = db.new_pool(), db.Db = test_db.of_scene() {
+      expect db.execute("update guest_check set shift = 'lunch'") fails error.Error {
+        status: 500,
+        ..,
+      }
+    }
+
+    expect saved_rows() == before
+  })
+}
