@@ -226,6 +226,12 @@ DeletedChecks is tables.Shared { name = "deleted_check" }
 pub fn deleted_checks(_: Cashier) -> sql.Rows<DeletedChecks> { DeletedChecks.rows().read_only() }
 pub fn edit_deleted_checks(_: Owner) -> Editable<DeletedChecks> { DeletedChecks.rows() }
 
+pub type CheckAliases {}
+CheckAliases is tables.Shared { name = "check_alias" }
+
+pub fn check_aliases(_: Cashier) -> sql.Rows<CheckAliases> { CheckAliases.rows().read_only() }
+pub fn edit_check_aliases(_: Owner) -> Editable<CheckAliases> { CheckAliases.rows() }
+
 pub type Sales {}
 Sales is tables.Shared { name = "sale" }
 

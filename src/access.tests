@@ -155,7 +155,10 @@ fn open_restaurant(name: Str) -> Customer {
 
   expect owner().patch("/checks/{name}-2", "\{\"number\":\"{name}-3\"}").status() == 204
 
-  // The search may not find a recipe to delete by itself.
+  // The search may not find a token or a recipe to delete by itself.
+  leaver = owner().post("/accounts", `{"name":"Leaver","role":"cook"}`).int_at("id")
+  _ = owner().post("/accounts/{leaver}/token", "")
+  expect owner().delete("/accounts/{leaver}/token").status() == 204
   expect put_recipe(cook, dish, "2027-06-01", [(cut, 1)]).status() == 204
   expect cook.delete("/dishes/{dish}/recipes/2027-06-01").status() == 204
 
@@ -177,7 +180,7 @@ fn open_restaurant(name: Str) -> Customer {
           select t::text from account t union all select t::text from section t
           union all select t::text from dish t union all select t::text from menu_price t
           union all select t::text from platter t union all select t::text from platter_part t
-          union all select t::text from deleted_check t
+          union all select t::text from deleted_check t union all select t::text from check_alias t
           """,
       ),
       ([cook, cashier], "select * from purchase"),

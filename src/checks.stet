@@ -8,6 +8,7 @@ import time { Date }
 import server/db { Page, Tx }
 import server/http
 import server/owned
+import server/row as sql_row
 import server/verbs { Verbs }
 import ./access { Cashier, Owner }
 import ./amounts { Amount, PartPortions, Pesos, Portions, Price }
@@ -129,16 +130,21 @@ fn upload(cashier: Cashier, edit tx: Tx, sent: Upload) -> Receipt {
   if sent.restore { access.must_be_owner(cashier) }
 
   numbers = sent.checks.map(check => check.number)
-  stored = tx.all<Check>("select * from {access.checks(cashier)} where number = any({numbers})")
+  aliases = load_aliases(cashier, edit tx, numbers)
+  wanted = numbers + aliases.map(alias => alias.check.number)
+  stored = tx.all<Check>("select * from {access.checks(cashier)} where number = any({wanted})")
+
+  // A renumbered check that isn't stored under any of its numbers has been deleted.
   deleted = if sent.restore {
     List<Check>()
   } else {
     tx.all<Check>("select * from {access.deleted_checks(cashier)} where number = any({numbers})")
+      + aliases.map(alias => alias.check)
   }
 
   nights = sent.checks.map(check => check.night).sorted()
   menu = load_menu(edit tx, nights[0], nights[nights.size - 1])
-  var batch = menu.batch_of(sent.checks, stored, deleted)
+  var batch = menu.batch_of(sent.checks, stored, deleted, aliases)
 
   // In order, so that two uploads that overlap can't deadlock.
   batch.checks.sort_by(check => check.number[..])
@@ -158,11 +164,22 @@ spec fn numbered_rows(rows: [SaleRow], number: Str) -> [SaleRow] {
   rows.filter(row => row.check_number == number)
 }
 
-fn Menu.batch_of(self, sent: [Check], stored: [Check], deleted: [Check]) -> Batch {
-  // No check is dropped, unless the very same one is kept or was deleted.
+fn Menu.batch_of(
+  self,
+  sent: [Check],
+  stored: [Check],
+  deleted: [Check],
+  aliases: [Alias],
+) -> Batch {
+  // No check is dropped, unless the very same one is kept, under any of its numbers, or was
+  // deleted.
   claim if succeeds {
     every check in sent {
-      stored.has(check) or result.checks.has(check) or deleted.has(check)
+      stored.has(check)
+        or result.checks.has(check)
+        or deleted.has(check)
+        or has_alias_in(stored, check, aliases)
+        or has_alias_in(result.checks, check, aliases)
     }
   }
 
@@ -172,7 +189,21 @@ fn Menu.batch_of(self, sent: [Check], stored: [Check], deleted: [Check]) -> Batc
   }
 
   claim if succeeds {
-    result.deleted == sent.count(check => deleted.has(check) and not stored.has(check))
+    result.deleted == sent.count(
+      check => deleted.has(check)
+        and not stored.has(check)
+        and not has_alias_in(stored, check, aliases)
+    )
+  }
+
+  // No check comes to count under two of its numbers.
+  claim if succeeds {
+    every one in aliases, other in aliases {
+      if one.check_id == other.check_id and result.checks.has(one.check) {
+        not stored.has(other.check)
+          and (one.check == other.check or not result.checks.has(other.check))
+      }
+    }
   }
 
   // None is made up, and no number is counted twice.
@@ -212,11 +243,15 @@ fn Menu.batch_of(self, sent: [Check], stored: [Check], deleted: [Check]) -> Batc
       @accepts(kept) and @are_sales_of(kept, numbered_rows(sales, kept.number))
     }
 
+    if has_alias_in(stored, check, aliases) { continue }
+
     // One that's both deleted and stored has been restored.
     if deleted.has(check) and not stored.has(check) {
       skipped += 1
       continue
     }
+
+    if has_alias_in(added, check, aliases) { continue }
 
     path = "checks[{at}]"
     if seen.get(check.number) is some(earlier) {

@@ -208,5 +208,24 @@ pub Migrations is db.Schema {
           and new.discount = old.discount and new.total = old.total
         """,
     ).ignorable(),
+    // An older build would count a renumbered check again under its old number, so it mustn't
+    // start.
+    db.step(
+      "create_check_alias",
+      """
+        create table check_alias (check_id bigserial, like guest_check, primary key (check_id, number));
+        create index check_alias_by_number on check_alias (number)
+        """,
+    ).block_rollback(),
+    db_rules.on_update(
+      "old_check_number_is_remembered",
+      "guest_check",
+      """
+        new.number = old.number or exists (select 1 from check_alias was
+          join check_alias became on became.check_id = was.check_id
+          where was.number = old.number and became.number = new.number
+            and was.night = old.night and was.shift = old.shift and was.total = old.total)
+        """,
+    ),
   ]
 }

@@ -4,7 +4,7 @@ import json
 import keys
 import tasks
 import server/db
-import server/scenarios { Reply, TestClient }
+import server/scenarios { Reply, TestClient, kill, start }
 import server/test_db
 import ./amounts { Pesos }
 import ./scenes {
@@ -91,7 +91,9 @@ fn takings() -> Text { columns(report(), "sections.0.dishes", "portions revenue"
 const at_first: Str = "3.50 96000, 1 13600"
 
 fn saved_rows() -> List<List<Text?>> {
-  test_db.rows("select t::text from guest_check t union all select t::text from sale t order by 1")
+  test_db.rows(
+    "select t::text from guest_check t union all select t::text from sale t union all select t::text from check_alias t order by 1"
+  )
 }
 
 // ## The new number
@@ -183,10 +185,15 @@ test "of two checks that are given one number at once, exactly one gets it" {
   })
 }
 
-test "the database refuses any other change to a check" {
+test "the database refuses any other change to a check, or to forget its old number" {
   with_dinner(_ => {
     before = saved_rows()
     with db.Pool = db.new_pool(), db.Db = test_db.of_scene() {
+      expect db.execute("update guest_check set number = number || '0'") fails error.Error {
+        status: 500,
+        ..,
+      }
+
       expect db.execute("update guest_check set shift = 'lunch'") fails error.Error {
         status: 500,
         ..,
@@ -194,5 +201,65 @@ test "the database refuses any other change to a check" {
     }
 
     expect saved_rows() == before
+  })
+}
+
+// ## The old number
+
+// Returns how many were added, already stored and deleted, or else the refusal's code.
+fn send(who: TestClient, checks: [Text], restore: Bool = false) -> Text {
+  reply = who.post("/checks", "\{\"checks\":[{checks.join(",")}],\"restore\":{restore}}")
+  if reply.status() != 200 { return reply.text_at("code") }
+  "{reply.int_at("added")} {reply.int_at("already_stored")} {reply.int_at("deleted")}"
+}
+
+test "a renumbered check isn't counted again when a till sends it under an old number" {
+  with_dinner(cashier => {
+    expect renumber("A-17", "B-1").status() == 204 and renumber("B-1", "A-71").status() == 204
+    kill()
+    start([])
+
+    each_number = ["A-17", "B-1", "A-71"].map(platter)
+    expect send(cashier, [platter("A-17"), two_bifes("A-18")]) == "0 2 0"
+    expect send(cashier, each_number) == "0 3 0"
+    expect send(owner(), each_number, restore: true) == "0 3 0"
+    expect numbers() == "A-71, A-18" and takings() == at_first
+  })
+}
+
+test "it doesn't clash with the check that took its old number" {
+  with_dinner(cashier => {
+    expect renumber("A-17", "A-71").status() == 204
+    expect send(cashier, [platter("A-17"), pollo("A-17")]) == "1 1 0"
+    expect send(cashier, [pollo("A-17"), platter("A-17")]) == "0 2 0"
+    expect send(cashier, [two_bifes("A-17")]) == "number_taken"
+    expect takings() == "3.50 96000, 2 30600"
+  })
+}
+
+test "once it's deleted it stays deleted under each number, and is restored only once" {
+  with_dinner(cashier => {
+    expect renumber("A-17", "A-71").status() == 204
+    expect owner().delete("/checks/A-71").status() == 204
+    (first, second) = each(("A-17", "A-71"), ("A-71", "A-17"))
+    both = [platter(first), platter(second)]
+    expect send(cashier, both) == "0 0 2" and numbers() == "A-18"
+
+    expect send(owner(), both, restore: true) == "1 1 0"
+    expect send(owner(), [platter(second)], restore: true) == "0 1 0"
+    expect send(cashier, both) == "0 2 0"
+    expect show(first).status() == 200 and takings() == at_first
+  })
+}
+
+test "another table's identical order can be given the old number, by way of a spare one" {
+  with_dinner(cashier => {
+    expect renumber("A-17", "A-71").status() == 204
+    expect send(cashier, [platter("spare")]) == "1 0 0"
+    expect renumber("spare", "A-17").status() == 204 and numbers() == "A-71, A-18, A-17"
+
+    expect owner().delete("/checks/A-17").status() == 204
+    expect send(cashier, [platter("A-17"), platter("A-71")]) == "0 1 1"
+    expect send(owner(), [platter("A-17")], restore: true) == "1 0 0"
   })
 }

@@ -1,4 +1,5 @@
-// An owner can correct the number of a stored check.
+// An owner can correct the number of a stored check. A till may still send it under the old one, so
+// each number that it has had is remembered for good.
 part of checks
 
 data NewNumber is Json { number: Number }
@@ -12,5 +13,47 @@ fn renumber_check(owner: Owner, edit tx: Tx, number: http.WithSlashes, new: NewN
     fail number_taken("number")
   }
 
+  add_alias(owner, edit tx, check, Check { ..check, number: new.number })
   tx.must_change("update {stored} set number = {new.number} where number = {check.number}")
+}
+
+// A renumbered check under one of its numbers, past or present. All of those share a `check_id`.
+data Alias is Row { check_id: Int, check: Check }
+
+fn add_alias(owner: Owner, edit tx: Tx, check: Check, renumbered: Check) {
+  aliases = access.edit_check_aliases(owner)
+  known =
+    tx.all<Alias>("select * from {aliases} where number in ({check.number}, {renumbered.number})")
+  check_id = known.first_where(alias => alias.check == check)?.check_id
+    else sql_row.required(tx.execute_one<Int>("""
+      insert into {aliases} (number, night, shift, lines, discount, total)
+      values ({check.number}, {check.night}, {check.shift}, {check.lines}, {check.discount}, {check.total})
+      returning check_id
+      """))
+
+  // Two tables may have ordered just the same. An alias stands for whichever check had it last.
+  if known.first_where(alias => alias.check == renumbered) is some(earlier) {
+    tx.must_change(
+      "delete from {aliases} where check_id = {earlier.check_id} and number = {renumbered.number}"
+    )
+  }
+
+  tx.insert(aliases, Alias { check_id, check: renumbered })
+}
+
+// Returns all the aliases of each renumbered check that has had one of `numbers`.
+fn load_aliases(cashier: Cashier, edit tx: Tx, numbers: [Number]) -> List<Alias> {
+  aliases = access.check_aliases(cashier)
+  tx.all<Alias>("""
+    select a.* from {aliases} a
+    where a.check_id in (select b.check_id from {aliases} b where b.number = any({numbers}))
+    """)
+}
+
+// Whether `check` has been renumbered, and is in `checks` under one of its numbers.
+fn has_alias_in(checks: [Check], check: Check, aliases: [Alias]) -> Bool {
+  aliases.any(
+    own => own.check == check
+      and aliases.any(other => other.check_id == own.check_id and checks.has(other.check))
+  )
 }
