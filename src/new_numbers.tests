@@ -2,11 +2,14 @@
 import error
 import json
 import keys
+import sql
 import tasks
-import server/db
+import server/db { Schema }
 import server/scenarios { Reply, TestClient, kill, start }
 import server/test_db
 import ./amounts { Pesos }
+import ./database
+import ./main
 import ./scenes {
   buy, hire, new_ingredient, new_section, owner, post_checks, post_platter, put_recipe, set_price,
   with_server,
@@ -261,5 +264,205 @@ test "another table's identical order can be given the old number, by way of a s
     expect owner().delete("/checks/A-17").status() == 204
     expect send(cashier, [platter("A-17"), platter("A-71")]) == "0 1 1"
     expect send(owner(), [platter("A-17")], restore: true) == "1 0 0"
+  })
+}
+
+// ## In any order
+
+type TillNumber = Int where 1 <= it <= 3
+type Order = platter | bifes
+data Slip { number: TillNumber, order: Order }
+
+type Step =
+  | upload([Slip; 2])
+  | restore([Slip; 2])
+  | renumber(TillNumber, TillNumber)
+  | delete(TillNumber)
+
+fn Slip.check(self) -> Text {
+  if @order is :platter { platter("{@number}") } else { two_bifes("{@number}") }
+}
+
+// One table's meal, which counts once or not at all. It has no number while it's deleted.
+type Meal { order: Order, number: Int?, known_as: List<Int> }
+
+// A plain model of the meals that the server has been told of.
+type Meals { all: List<Meal> = [] }
+
+fn Meals.find(self, number: Int) -> Int? { @all.find_where(meal => meal.number == number) }
+
+// Returns what `send` should.
+fn Meals.upload(edit self, slips: [Slip], restore: Bool) -> Text {
+  var next = copy self, added = 0, already_stored = 0, deleted = 0
+  for slip in slips {
+    known = next.all.find_where(meal => meal.order == slip.order and meal.known_as.has(slip.number))
+    if known is some(at) and next.all[at].number is not none {
+      already_stored += 1
+    } else if known is not none and not restore {
+      deleted += 1
+    } else if next.find(slip.number) is not none {
+      return "number_taken"
+    } else {
+      match known {
+        some(at) => next.all[at].number = slip.number
+        none =>
+          next.all.push(Meal { order: slip.order, number: slip.number, known_as: [slip.number] })
+      }
+
+      added += 1
+    }
+  }
+
+  self = next
+  "{added} {already_stored} {deleted}"
+}
+
+// Returns the status.
+fn Meals.renumber(edit self, number: Int, new_number: Int) -> Int {
+  at = @find(number) else return 404
+  if new_number != number and @find(new_number) is not none { return 409 }
+
+  order = @all[at].order
+  for edit meal in @all {
+    if meal.order == order { meal.known_as.retain(known => known != new_number) }
+  }
+
+  @all[at].known_as.push(new_number)
+  @all[at].number = new_number
+  204
+}
+
+// Returns the status.
+fn Meals.delete(edit self, number: Int) -> Int {
+  at = @find(number) else return 404
+  @all[at].number = none
+  204
+}
+
+fn Meals.listed(self) -> Text {
+  [3, 2, 1]
+    .filter_map(number => {
+      meal = @all[try @find(number)]
+      "{number} {if meal.order is :platter { 49_600 } else { 60_000 }}"
+    })
+    .join(", ")
+}
+
+test "each meal counts once, however it's renumbered, sent, deleted and restored" (
+  steps: [Step; 30],
+) {
+  set_time_limit(5m)
+  with_menu(() => {
+    cashier = hire("cashier")
+    var meals = Meals {}
+    for step in steps {
+      match step {
+        :upload(slips) => expect send(cashier, slips.map(slip => slip.check()))
+          == meals.upload(slips, restore: false)
+        :restore(slips) => expect send(owner(), slips.map(slip => slip.check()), restore: true)
+          == meals.upload(slips, restore: true)
+        :renumber(number, new_number) =>
+          expect renumber("{number}", "{new_number}").status() == meals.renumber(number, new_number)
+        :delete(number) =>
+          expect owner().delete("/checks/{number}").status() == meals.delete(number)
+      }
+
+      expect columns(owner().get("/checks"), "items", "number total") == meals.listed()
+    }
+  })
+}
+
+// ## At the same moment
+
+// A cashier's request takes longer to start, since their token is looked up.
+fn each_sender(cashier: TestClient) -> TestClient {
+  if each(true, false) { owner() } else { cashier }
+}
+
+test "a check counts once when tills send it again while it's being renumbered" {
+  with_dinner(cashier => {
+    (sender, owner_goes) = (each_sender(cashier), each(0..3))
+    tasks.each_index(3, task => {
+      if task == owner_goes {
+        expect renumber("A-17", "B-1").status() == 204 and renumber("B-1", "A-71").status() == 204
+      } else {
+        for _ in 0..3 {
+          expect send(sender, [platter("A-17")]) == "0 1 0" and takings() == at_first
+        }
+      }
+    })
+
+    expect numbers() == "A-71, A-18" and takings() == at_first
+  })
+}
+
+test "of an upload and a renumbering that want one number, exactly one gets it" {
+  with_dinner(cashier => {
+    (sender, owner_goes) = (each_sender(cashier), each(0, 1))
+    statuses = tasks.map_index(2, task => if task == owner_goes {
+      renumber("A-17", "A-71").status()
+    } else {
+      post_checks(sender, [two_bifes("A-71")]).status()
+    })
+
+    expect statuses.sorted() is [200, 409] | [204, 409]
+    expect numbers() == if statuses.has(204) { "A-71, A-18" } else { "A-71, A-18, A-17" }
+  })
+}
+
+test "of a deletion and a renumbering of one check, exactly one finds it" {
+  with_dinner(cashier => {
+    deletes = each(0, 1)
+    statuses = tasks.map_index(2, task => if task == deletes {
+      owner().delete("/checks/A-17").status()
+    } else {
+      renumber("A-17", "A-71").status()
+    })
+
+    expect statuses.sorted() == [204, 404]
+    expect send(cashier, [platter("A-17")])
+      == if statuses[deletes] == 204 { "0 0 1" } else { "0 1 0" }
+  })
+}
+
+test "a check that's restored under two numbers at once comes back once" {
+  with_dinner(_ => {
+    expect renumber("A-17", "A-71").status() == 204
+    expect owner().delete("/checks/A-71").status() == 204
+    both = [platter("A-17"), platter("A-71")]
+    receipts = tasks.map_index(2, at => send(owner(), [both[at]], restore: true))
+    expect receipts.sorted().join(", ") == "0 1 0, 1 0 0" and takings() == at_first
+  })
+}
+
+test "a renumbering is whole or not made at all, whatever fails" {
+  set_time_limit(5m)
+  with_dinner(cashier => {
+    reply = simulate(() => renumber("A-17", "A-71"))
+    expect numbers() == "A-71, A-18"
+      or (numbers() == "A-18, A-17" and reply.end is not :status(204))
+    expect send(cashier, [platter("A-17")]) == "0 1 0" and takings() == at_first
+  })
+}
+
+// ## After an upgrade
+
+// Its line doesn't spell out its discount, as this build would.
+test "an older build's check can be renumbered, and is then known by both numbers" {
+  stored: Sql = """
+    insert into section values (1, 'Parrilla', 'parrilla');
+    insert into dish values (1, 1, 'Bife', 'bife');
+    insert into menu_price values (1, '2026-12-01', 30000);
+    with added as (
+      insert into guest_check values
+        ('A-18', '2026-12-05', 'dinner', '[\{"dish_id":1,"quantity":2,"unit_price":30000}]', 0, 60000))
+    insert into sale values ('A-18', 0, 1, 2, 60000)
+    """
+  test_db.run(main.main, database.Migrations.steps[..17], inserts: [stored], () => {
+    both = [two_bifes("A-18"), two_bifes("B-1")]
+    expect renumber("A-18", "B-1").status() == 204
+    expect send(owner(), both) == "0 2 0" and takings() == "2 60000"
+    expect owner().delete("/checks/B-1").status() == 204
+    expect send(owner(), both) == "0 0 2"
   })
 }
