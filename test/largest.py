@@ -45,8 +45,11 @@ def largest_requests(dishes, cuts):
     assert call("POST", "/checks", {"checks": feasts + [check("extra", night, feast[:1])]})[0] == 413
     with timed("the upload with the most parts"):
         ok("POST", "/checks", {"checks": feasts})
+    with timed("renumbering the largest check"):
+        ok("PATCH", "/checks/" + "x" * 64, {"number": "y" * 64})
+    assert len(ok("GET", "/checks/" + "y" * 64)["parts"]) == 6_000
     with timed("deleting the largest check"):
-        ok("DELETE", "/checks/" + "x" * 64)
+        ok("DELETE", "/checks/" + "y" * 64)
 
     long = [check(f"long-{n}", night, [dict(dish_id=dishes[2], quantity=1, unit_price=1)] * 20) for n in range(1_000)]
     with timed("the upload with the most checks"):
@@ -60,6 +63,16 @@ def largest_requests(dishes, cuts):
         assert ok("POST", "/checks", {"checks": long, "restore": True})["added"] == 1_000
     with timed("sending them again"):
         assert ok("POST", "/checks", {"checks": long})["already_stored"] == 1_000
+    with timed("renumbering each of them twice"):
+        for each in long:
+            ok("PATCH", f"/checks/{each['number']}", {"number": each["number"] + "a"})
+            ok("PATCH", f"/checks/{each['number']}a", {"number": each["number"] + "b"})
+    with timed("the upload with the most renumbered checks"):
+        assert ok("POST", "/checks", {"checks": long})["already_stored"] == 1_000
+    for each in long:
+        ok("DELETE", f"/checks/{each['number']}b")
+    with timed("restoring them by their first numbers"):
+        assert ok("POST", "/checks", {"checks": long, "restore": True})["added"] == 1_000
 
     listed = dishes_in("2025-06")
     assert [dish["gap"]["reason"] for dish in listed[:3]] == ["too_large", "too_large", "no_recipe"]
@@ -82,6 +95,9 @@ def odd_values(dish, cut):
     for method, path, body, status in [
         ("POST", "/sections", {"name": "a\0b"}, 400),
         ("GET", "/checks/a%00b", None, 400),
+        ("PATCH", "/checks/a%00b", {"number": "a"}, 400),
+        ("PATCH", "/checks/feast-0", {"number": "a\0b"}, 400),
+        ("PATCH", "/checks/feast-0", None, 400),
         ("GET", "/report?month=0000-01", None, 400),
         ("GET", "/report?month=0001-01", None, 400),
         ("GET", f"/dishes/{dish}/cost?night=0000-01-01", None, 400),

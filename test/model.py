@@ -89,6 +89,17 @@ def open_the_doors():
         assert sum(receipt["added"] for receipt in receipts) == len(checks)
 
 
+def correct_the_numbers():
+    """Gives each tenth check the number that the one before has given up. The tills then send their
+    old copies again. The model has no use for a number, so it's told nothing."""
+    free = "spare"
+    for check in checks[::10]:
+        ok("PATCH", f"/checks/{check['number']}", {"number": free})
+        free = check["number"]
+    for batch in [checks[:600], checks[600:]]:
+        assert ok("POST", "/checks", {"checks": batch})["already_stored"] == len(batch)
+
+
 def correct_the_menu():
     """Replaces some prices, and moves others to an earlier day, now that the checks are in."""
     for entry in rng.sample(prices, len(prices) // 2):
@@ -320,6 +331,7 @@ with server():
     stock_the_kitchen()
     write_the_menu()
     open_the_doors()
+    correct_the_numbers()
     correct_the_menu()
     set_a_new_menu()
 
