@@ -178,8 +178,8 @@ fn Menu.batch_of(
       stored.has(check)
         or result.checks.has(check)
         or deleted.has(check)
-        or has_alias_in(stored, check, aliases)
-        or has_alias_in(result.checks, check, aliases)
+        or stored.any(kept => are_aliases(check, kept, aliases))
+        or result.checks.any(kept => are_aliases(check, kept, aliases))
     }
   }
 

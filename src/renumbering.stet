@@ -50,8 +50,16 @@ fn load_aliases(cashier: Cashier, edit tx: Tx, numbers: [Number]) -> List<Alias>
     """)
 }
 
+spec fn are_aliases(one: Check, other: Check, aliases: [Alias]) -> Bool {
+  aliases.any(
+    a => aliases.any(b => a.check == one and b.check == other and a.check_id == b.check_id)
+  )
+}
+
 // Whether `check` has been renumbered, and is in `checks` under one of its numbers.
 fn has_alias_in(checks: [Check], check: Check, aliases: [Alias]) -> Bool {
+  claim result == checks.any(other => are_aliases(check, other, aliases))
+
   aliases.any(
     own => own.check == check
       and aliases.any(other => other.check_id == own.check_id and checks.has(other.check))
