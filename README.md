@@ -14,8 +14,9 @@ compared with the others in its menu section. SPEC.md is the brief, and NOTES.md
     export OWNER_TOKEN=$(openssl rand -hex 16)
     sh kit/bin/with-database tmp/main &
 
-Stop any older copy before you upgrade, since it wouldn't skip deleted checks. Those that it deleted
-aren't remembered.
+Stop any older copy before you upgrade, since it would count a renumbered check again under its old
+number, and may not skip deleted ones. A build from before renumbering won't start on the upgraded
+database. Checks that were deleted before there was `restore` aren't remembered.
 
 The owner may do everything, so one token is enough to try it:
 
@@ -61,7 +62,7 @@ lists are paged by `after` and `limit`. An error has an `error`, and often a `fi
 | Cook | `GET /dishes/:id/recipes`, `PUT DELETE /dishes/:id/recipes/:since` | `ingredients`, in usable quantities for one portion |
 | Cook | `GET POST /absences`, `PUT DELETE /absences/:id` † | `dish_id`, `first_night`, `last_night` (null for no end), `shift` (optional) |
 | Cashier | `GET POST /checks`, `GET /checks/:number` | `checks`, and from an owner `restore`. A check and each line may have a `discount` |
-| | `DELETE /checks/:number` | |
+| | `PATCH DELETE /checks/:number` | `number`, to renumber it |
 | | `GET /dishes/:id/cost?night=` | Shows the purchases and yields behind a plate's cost, today by default |
 | | `GET /report?month=` | This month by default |
 | | `POST /price-plan` | `night`, `month`, `step`, `inflation`, `assume`, all optional |
@@ -75,6 +76,12 @@ Purchases and yields can be filtered by `ingredient_id`, absences by `dish_id`, 
 - A check that you delete stays deleted when a till sends it again. An upload's reply counts its
   checks as `added`, `already_stored` or `deleted`. To bring one back, upload it yourself with
   `"restore": true`.
+- To correct a check's number, send `PATCH /checks/A-17` with `{"number": "A-71"}`. Nothing else of
+  it changes, and a different check may then take A-17. A number that another stored check has gets
+  409 `number_taken`.
+- A till that sends a renumbered check under an old number doesn't add it again. It's counted as
+  `already_stored`, or as `deleted` if you've since deleted it. If the real A-17 has the very same
+  night, shift, lines and amounts, upload it under a spare number and renumber that.
 - Only an owner can change an ingredient's `is_cut` from true to false.
 
 ## Reading the report
@@ -155,9 +162,10 @@ panic, such as an overflow, which fails the request and gives no answer.
   platter is within a centavo of its proportion of that, by that night's menu prices.
 - A stored check that's spread again gets such parts by the menu prices that it's given, exactly when
   a new one would.
-- Given the stored and the deleted checks, an upload that's accepted adds each new check once, with
-  those parts and no others. It adds none of the deleted ones, and only skips a check if the very
-  same one is kept or was deleted.
+- Given the stored and the deleted checks, and the numbers that renumbered ones have had, an upload
+  that's accepted adds each new check once, with those parts and no others. It adds none of the
+  deleted ones, and no check under a second number. It only skips a check if the very same one is
+  kept, under any of its numbers, or was deleted.
 - A plate's cost is its recipe at the latest price and yield from that night or before, with each
   ingredient rounded up by less than a centavo. A missing recipe, price or cut's yield gives no cost.
   No purchase, yield or recipe that's dated later changes the cost, or the reason that there's none.
@@ -185,8 +193,9 @@ the handlers of `GET /report`, `GET /dishes/:id/cost` and `POST /price-plan` cal
 a plate, and those routes need the library's staff role. That only an owner has that role is tested.
 
 Checked at run time: the database refuses a check whose saved parts don't equal its total, a
-second check with the same number, the deletion of a check that it has no copy of, and a stored
-token for account 1.
+second check with the same number, the deletion of a check that it has no copy of, a change to a
+check's night, shift, lines, discount or total, a renumbering with no record of both numbers, and a
+stored token for account 1.
 
 The proofs stop at SQL and at JSON, so these are only tested:
 
@@ -198,6 +207,9 @@ The proofs stop at SQL and at JSON, so these are only tested:
 - That checks and menu prices give the same parts and reports in any order. That takes finding the
   checks that have platters, adding up their parts, and keeping each price that a check needs.
 - Finding an upload's deleted checks, and that only an owner restores one or unmarks a cut.
+- That renumbering leaves a check's parts and every report and plan as they were. Recording and
+  finding a check's old numbers, and that it stays deleted under each. Generated runs of uploads,
+  renumberings, deletions and restores are compared with a model.
 - The names and reasons in the report, and the breakdown of a plate's cost.
 - Which rows a plan has, and finding their lines, prices and section averages. That assumptions don't
   reach the past, the list of `stale` prices, and writing out the totals. test/model.py compares 27
