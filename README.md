@@ -156,41 +156,46 @@ and leaves all others, and is saved whole or not at all. A `since` that isn't af
 These are proved of the calculations, for any figures that they're given. They don't rule out a
 panic, such as an overflow, which fails the request and gives no answer.
 
-- A new check is spread exactly when its dishes had menu prices that night and its own arithmetic is
-  right. Its parts are its lines' own dishes and portions, and add up to its total exactly. Each
-  line's share is within a centavo of its proportion and never more than it charged. Each part of a
-  platter is within a centavo of its proportion of that, by that night's menu prices.
-- A stored check that's spread again gets such parts by the menu prices that it's given, exactly when
-  a new one would.
-- Given the stored and the deleted checks, and the numbers that renumbered ones have had, an upload
-  that's accepted adds each new check once, with those parts and no others. It adds none of the
-  deleted ones, and no check under a second number. It only skips a check if the very same one is
-  kept, under any of its numbers, or was deleted.
+- A check can be spread over its dishes if, and only if, they all had menu prices that night and its
+  own arithmetic is right. Its parts are its lines' own dishes and portions, and add up to its total
+  exactly.
+- A line's share of the total is in proportion to what it charged, to within a centavo, and is never
+  more than that. A platter's share goes to its dishes by their portions and that night's menu prices,
+  also to within a centavo.
+- The same holds when a stored check is spread again, as after a menu price is corrected.
+- An upload that's accepted adds each new check once, with those parts and no others. It only skips a
+  check that's already kept or was deleted.
+- An upload doesn't add a renumbered check again under another of its numbers, or bring back a deleted
+  one unless it's a restore. A check is recognized by a number that it has had and the very same
+  values, with the lines in the same order. So a copy that differs at all counts as a new check, and
+  another table's identical check under an old number is skipped.
 - A plate's cost is its recipe at the latest price and yield from that night or before, with each
   ingredient rounded up by less than a centavo. A missing recipe, price or cut's yield gives no cost.
   No purchase, yield or recipe that's dated later changes the cost, or the reason that there's none.
 - A section's report has each of its dishes that was available or sold, once, and no other.
 - A dish with an uncosted sale has no class, and is left out of its section's average margin.
 - A dish's popularity takes no account of services when it was unavailable.
-- Classes and advice follow the table and the two lines under it. No dish is marked keep or promote
-  if its sales didn't cover their cost, or if on its latest night its plate cost as much as its menu
-  price, or as much as its portions fetched on average. That's the night of the last service in
-  which it was available or sold. The price and cost that are shown for it are that night's, and an
-  uncosted plate is shown with no cost.
+- Classes and advice follow the rules for popularity and margin in "Reading the report".
+- No dish is marked keep or promote if its sales didn't cover their cost. Nor is one whose `latest`
+  plate cost as much as its menu price, or as much as its portions fetched on average.
+- A dish's `latest` has the night of the month's last service in which it was available or sold, and
+  that night's price and cost. An uncosted plate is shown with no cost.
 - The portions, revenue, cost, margins and popularity that are shown are those that the dish was
-  judged by. Margins are rounded to the nearest centavo, and popularity is rounded down.
+  judged by. Margins are then rounded to the nearest centavo, and popularity is rounded down.
 - `changes` has each dish that's in both months with different classes, once, and no other.
-- A plan's suggested price exceeds its cost, reaches its target, and is never below the current
-  price. Given a row's lines, price and section average, its margins, cost, target, suggestion and
-  reason are as described above. Which gap it shows is only tested.
+- A plan's suggested price exceeds its cost, reaches its target, and is never below the row's `price`.
+  For a platter that's only what it last sold for, so after a night when it was rung up cheap or at 0,
+  the suggestion can be below what you usually charge.
+- A row's margins, cost, target, suggestion and reason are worked out from its sales and `price` as
+  "Planning prices" says. Which gap it shows is only tested.
 - A row that's uncosted on the plan's night, or on a night of its lines, has no target or suggestion.
   Only rows with a suggestion count in the totals' money.
 - An assumption changes only its own ingredient's price, before any rounding. A percent never
   supplies a price, and no assumption supplies a yield.
 
-These are proved of the routes, including any that's added: all but `/healthz` need a token, only
-the handlers of `GET /report`, `GET /dishes/:id/cost` and `POST /price-plan` call the code that costs
-a plate, and those routes need the library's staff role. That only an owner has that role is tested.
+These are proved of the routes, including any that's added. All but `/healthz` need a token. Only the
+handlers of `GET /report`, `GET /dishes/:id/cost` and `POST /price-plan` cost a plate, and those
+routes need the highest role. Checking a token, and that only an owner has that role, are only tested.
 
 Checked at run time: the database refuses a check whose saved parts don't equal its total, a
 second check with the same number, the deletion of a check that it has no copy of, a change to a
@@ -206,14 +211,16 @@ The proofs stop at SQL and at JSON, so these are only tested:
   accepted can be seen and deleted by its number.
 - That checks and menu prices give the same parts and reports in any order. That takes finding the
   checks that have platters, adding up their parts, and keeping each price that a check needs.
-- Finding an upload's deleted checks, and that only an owner restores one or unmarks a cut.
+- Finding which of an upload's checks are stored or were deleted, and that only an owner restores one
+  or unmarks a cut.
 - That renumbering leaves a check's parts and every report and plan as they were. Recording and
   finding a check's old numbers, and that it stays deleted under each. Generated runs of uploads,
   renumberings, deletions and restores are compared with a model.
 - The names and reasons in the report, and the breakdown of a plate's cost.
-- Which rows a plan has, and finding their lines, prices and section averages. That assumptions don't
-  reach the past, the list of `stale` prices, and writing out the totals. test/model.py compares 27
-  plans with its model.
+- Which rows a plan has, and finding their sales, list values, prices and section averages. That
+  includes sharing a check's discount among its lines for a plan. Reading the assumptions and keeping
+  them from the past, the list of `stale` prices, and writing out the totals. test/model.py compares
+  27 plans with its model.
 - That a new menu is saved whole or not at all, and changes no stored check's parts or report.
 - Who may do what. These tests take their routes from the server, so they cover new ones. Each route
   has to refuse any role that it wasn't granted to, and none may let one of the staff change
