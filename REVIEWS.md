@@ -46,3 +46,53 @@ Each of these is what README.md or NOTES.md says, but could hurt. The worst is f
 7. **The report's two limits are as README.md gives them.** Bife stayed a star at 30,000 after a
    purchase put its plate at 40,000, since no check had followed. A section's only dish was a star on
    a margin of 1 peso.
+
+## 7 January 2027, at 21d9a1c
+
+**No bug found.** I read all of the program's code, and tried what the review above didn't, on the
+built server and Postgres 15.
+
+### What I tried
+- A database link that was cut at random, often at a commit, and went down for 5 s, while four callers
+  uploaded, renumbered, deleted and bought. Each failure was a 503. After retries, the report had
+  exactly the right revenue, and each of 240 purchases with an `Idempotency-Key` was saved once.
+- Races: an upload against deleting both of its dish's prices, two owners withdrawing each other's
+  tokens, and four callers replacing one recipe. Each ended as if they had taken turns.
+- An upgrade from the first build (bdca51c), by three copies starting at once. Its data had numbers
+  such as `..`, a dish that had lost its price, and a second token for account 1. The report was the
+  same afterward, and those checks could be renumbered.
+- `pg_dump` and `pg_restore`. The report and plan were the same, and deleted checks stayed deleted.
+- Paging each list by 1, 2 and 3, with ties and dates from year 1 to 9999. One check spelled five
+  ways (`3e4`, `"30000"`), which counted once. Null, repeated and unknown fields, a chunked plan
+  request, and one `Idempotency-Key` from several roles.
+- Five years entered through the API: 200 dishes, 24,000 menu prices and 456,500 checks. A report or
+  a plan took under 1.5 s, and 30 plans at once all succeeded. Tills that send one check after
+  another without a pause conflict with each other. The slowest upload took 4 s with 4 tills and 20 s
+  with 16, against 0.1 s alone. None was refused.
+
+### For the owner to decide
+These are new, and each follows README.md or NOTES.md. The worst is first. Bife is on the menu at
+30,000, and Pollo at 17,000 with a cost of 5,000.
+
+1. **One small or mistyped purchase sets the price until the next.** Buy 100 kg of Bife at 25,000 a
+   kilo on 1 December, for plates of 1 kg, and sell ten of each dish nightly from the 2nd to the 11th.
+   Bife is a plowhorse and Pollo a star. Add 1 kg for 10,000 on the 2nd. All 100 plates now cost
+   10,000, and the two swap classes with no warning. An invoice copied the Argentine way does the
+   same, since `"paid": 500.000`, with or without quotes, is taken as 500 pesos. Should a price far
+   from the last one be flagged, or three digits after the point be refused?
+2. **One mistyped line moves its whole section's advice.** A `unit_price` is never compared with the
+   menu. Sell ten of each, with Bife costing 10,000, and one more Pollo at 1,700,000, with a total to
+   match. Bife is now to be repriced, and the plan suggests 106,000 for it and 170,000 for Pollo.
+3. **A dish that sells out is judged only by the nights when it didn't.** Mollejas sell 20 a night,
+   against 10 for each of the others, and run out on nine nights of ten, each recorded as an absence.
+   On the tenth they sell 1. The section's best seller, with 181 portions, has a `popularity` of 14.2
+   and is a puzzle. Only `services_available`, which is 1, hints at why. Should a service count if
+   the dish sold in it?
+4. **An absence that's never ended hides a dish that's selling.** Give Mollejas an absence with no
+   end, and go on selling them. The uploads are accepted, the report shows 200 portions as
+   `never_available`, and the plan has no row for them and doesn't count them in `left_out`.
+5. **A plan prices some things that can't be ordered.** A platter still gets a suggestion, and counts
+   in the totals, after one of its dishes is dropped. So does a dish with one endless absence for
+   lunch and another for dinner.
+6. **`/healthz` answers 200 while the database is down** and other requests get 503. No page says
+   what it checks, so don't rely on it to learn that the tills can't upload.
