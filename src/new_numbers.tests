@@ -267,6 +267,62 @@ test "another table's identical order can be given the old number, by way of a s
   })
 }
 
+// ## Lines in another order
+
+// Each line is a dish and a quantity, at its menu price.
+fn dishes(number: Str, lines: [(Int, Int)]) -> Text {
+  prices = [30_000, 17_000]
+  items = lines.map(
+    ((id, count)) => "\{\"dish_id\":{id},\"quantity\":{count},\"unit_price\":{prices[id - 1]}}"
+  )
+  """
+    \{"number":"{number}","night":"2026-12-05","shift":"dinner",
+      "total":{lines.sum(((id, count)) => count * prices[id - 1])},"lines":[{items.join(",")}]}
+    """
+}
+
+fn bife_first(number: Str) -> Text { dishes(number, [(1, 1), (2, 1)]) }
+fn pollo_first(number: Str) -> Text { dishes(number, [(2, 1), (1, 1)]) }
+
+test "a check counts once, and stays deleted, when its lines come in another order" {
+  with_menu(() => {
+    expect send(owner(), [bife_first("C-17")]) == "1 0 0"
+    expect renumber("C-17", "C-71").status() == 204
+    for number in ["C-17", "C-71"] { expect send(owner(), [pollo_first(number)]) == "0 1 0" }
+    expect takings() == "1 30000, 1 17000"
+
+    expect owner().delete("/checks/C-71").status() == 204
+    for number in ["C-17", "C-71"] { expect send(owner(), [pollo_first(number)]) == "0 0 1" }
+    expect send(owner(), [pollo_first(each("C-17", "C-71"))], restore: true) == "1 0 0"
+    expect send(owner(), [bife_first("C-17"), bife_first("C-71")]) == "0 2 0"
+    expect takings() == "1 30000, 1 17000"
+  })
+}
+
+test "a check keeps the order that it first came in" {
+  with_menu(() => {
+    expect send(owner(), [bife_first("C-17")]) == "1 0 0"
+    expect send(owner(), [pollo_first("C-17")]) == "0 1 0"
+    expect send(owner(), [bife_first("C-18"), pollo_first("C-18")]) == "1 1 0"
+    for number in ["C-17", "C-18"] {
+      expect columns(show(number), "check.lines", "dish_id") == "1, 2"
+      expect columns(show(number), "parts", "line dish_id") == "0 1, 1 2"
+    }
+  })
+}
+
+test "any other difference in its lines makes a different check" {
+  with_menu(() => {
+    expect send(owner(), [dishes("C-19", [(1, 2)])]) == "1 0 0"
+    expect send(owner(), [dishes("C-19", [(1, 1), (1, 1)])]) == "number_taken"
+
+    // These only differ in how often each line is repeated.
+    expect send(owner(), [dishes("C-20", [1, 1, 2, 3, 3].map(count => (1, count)))]) == "1 0 0"
+    expect send(owner(), [dishes("C-20", [1, 2, 2, 2, 3].map(count => (1, count)))])
+      == "number_taken"
+  })
+}
+
 // ## In any order
 
 type TillNumber = Int where 1 <= it <= 3
@@ -464,5 +520,87 @@ test "an older build's check can be renumbered, and is then known by both number
     expect send(owner(), both) == "0 2 0" and takings() == "2 60000"
     expect owner().delete("/checks/B-1").status() == 204
     expect send(owner(), both) == "0 0 2"
+  })
+}
+
+// Runs the server on the last database in which the order of a check's lines mattered. Each check
+// in it is a Bife and a Pollo. `places` says how each is kept, its number, and which dish comes
+// first.
+fn with_older_checks(places: Sql, scene: fn()) {
+  stored: Sql = """
+    insert into section values (1, 'Parrilla', 'parrilla');
+    insert into dish values (1, 1, 'Bife', 'bife'), (2, 1, 'Pollo', 'pollo');
+    insert into menu_price values (1, '2026-12-01', 30000), (2, '2026-12-01', 17000);
+    with place (kept_as, number, first_dish) as (values {places}),
+    old_check as (
+      select kept_as, number, date '2026-12-05' as night, 'dinner'::text as shift,
+        (select jsonb_agg(
+            jsonb_build_object('dish_id', dish_id, 'quantity', 1, 'unit_price', price, 'discount', 0)
+            order by dish_id <> first_dish)
+          from menu_price) as lines
+      from place),
+    stored as (
+      insert into guest_check
+      select number, night, shift, lines, 0, 47000 from old_check where kept_as = 'stored'),
+    deleted as (
+      insert into deleted_check
+      select number, night, shift, lines, 0, 47000 from old_check where kept_as = 'deleted'),
+    aliased as (
+      insert into check_alias
+      select 100 + substr(kept_as, 7)::int, number, night, shift, lines, 0, 47000
+      from old_check where kept_as like 'alias %')
+    insert into sale select number, (dish_id <> first_dish)::int, dish_id, 1, price
+      from place, menu_price where kept_as = 'stored'
+    """
+  test_db.run(main.main, database.Migrations.steps[..22], inserts: [stored], scene)
+}
+
+test "an older build's stored, renumbered and deleted checks are known in any order" {
+  places: Sql = """
+    ('stored', 'C-1', 1), ('deleted', 'C-2', 1),
+    ('stored', 'C-71', 1), ('alias 1', 'C-17', 1), ('alias 1', 'C-71', 1)
+    """
+  with_older_checks(places, () => {
+    expect send(owner(), ["C-1", "C-2", "C-17", "C-71"].map(pollo_first)) == "0 3 1"
+    expect takings() == "2 60000, 2 34000"
+  })
+}
+
+test "a check that an older build counted twice counts once when either copy is deleted" {
+  places: Sql = """
+    ('stored', 'C-71', 1), ('alias 1', 'C-17', 1), ('alias 1', 'C-71', 1), ('stored', 'C-17', 2)
+    """
+  with_older_checks(places, () => {
+    expect takings() == "2 60000, 2 34000"
+    expect owner().delete("/checks/{each("C-17", "C-71")}").status() == 204
+    every_way = ["C-17", "C-71"].flat_map(number => [bife_first(number), pollo_first(number)])
+    expect send(owner(), every_way, restore: each(false, true)) == "0 4 0"
+    expect takings() == "1 30000, 1 17000"
+  })
+}
+
+test "two tables whose numbers an older build swapped are still two checks" {
+  places: Sql = """
+    ('stored', 'C-18', 1), ('alias 1', 'C-17', 1), ('alias 1', 'spare', 1), ('alias 1', 'C-18', 1),
+    ('stored', 'C-17', 2), ('alias 2', 'C-18', 2), ('alias 2', 'C-17', 2)
+    """
+  with_older_checks(places, () => {
+    number = each("C-17", "C-18")
+    expect owner().delete("/checks/{number}").status() == 204
+    expect send(owner(), [bife_first(number), pollo_first(number)]) == "0 0 2"
+    expect send(owner(), [bife_first(number), pollo_first(number)], restore: true) == "1 1 0"
+    expect takings() == "2 60000, 2 34000"
+  })
+}
+
+test "a number that two of an older build's checks gave up can be given to either" {
+  places: Sql = """
+    ('stored', 'C-71', 1), ('alias 1', 'C-17', 1), ('alias 1', 'C-71', 1),
+    ('stored', 'C-72', 2), ('alias 2', 'C-17', 2), ('alias 2', 'C-72', 2)
+    """
+  with_older_checks(places, () => {
+    expect renumber(each("C-71", "C-72"), "C-17").status() == 204
+    expect owner().delete("/checks/C-17").status() == 204
+    expect send(owner(), [bife_first("C-17"), pollo_first("C-17")]) == "0 0 2"
   })
 }
