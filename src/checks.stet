@@ -68,6 +68,16 @@ data Check is Json, Row {
   total: Amount,
 }
 
+// Two checks are the very same whatever the order of their lines.
+spec fn are_same(one: Check, other: Check) -> Bool {
+  Check { ..one, lines: other.lines } == other
+    and is_permutation(one.lines.value, other.lines.value)
+}
+
+spec fn is_among(check: Check, checks: [Check]) -> Bool {
+  checks.any(other => are_same(check, other))
+}
+
 data SaleRow is Row {
   check_number: Text,
   line: Int,
@@ -175,9 +185,9 @@ fn Menu.batch_of(
   // deleted.
   claim if succeeds {
     every check in sent {
-      stored.has(check)
-        or result.checks.has(check)
-        or deleted.has(check)
+      is_among(check, stored)
+        or is_among(check, result.checks)
+        or is_among(check, deleted)
         or stored.any(kept => are_aliases(check, kept, aliases))
         or result.checks.any(kept => are_aliases(check, kept, aliases))
     }
@@ -185,24 +195,22 @@ fn Menu.batch_of(
 
   // None that was deleted comes back, and the till is told of each.
   claim if succeeds {
-    every check in result.checks { not deleted.has(check) }
+    every check in result.checks { not is_among(check, deleted) }
   }
 
   claim if succeeds {
     result.deleted == sent.count(
-      check => deleted.has(check)
-        and not stored.has(check)
+      check => is_among(check, deleted)
+        and not is_among(check, stored)
         and not has_alias_in(stored, check, aliases)
     )
   }
 
   // No check comes to count under two of its numbers.
   claim if succeeds {
-    every one in aliases, other in aliases {
-      if one.check_id == other.check_id and result.checks.has(one.check) {
-        not stored.has(other.check)
-          and (one.check == other.check or not result.checks.has(other.check))
-      }
+    every check in result.checks {
+      not stored.any(kept => are_aliases(check, kept, aliases))
+        and not result.checks.any(kept => kept != check and are_aliases(check, kept, aliases))
     }
   }
 

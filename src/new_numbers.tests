@@ -326,8 +326,10 @@ test "any other difference in its lines makes a different check" {
 // ## In any order
 
 type TillNumber = Int where 1 <= it <= 3
-type Order = platter | bifes
-data Slip { number: TillNumber, order: Order }
+type Order = platter | dishes
+
+// A till sends a check's lines in any order, so each has a place to be sorted by.
+data Slip { number: TillNumber, order: Order, places: [u8; 4] }
 
 type Step =
   | upload([Slip; 2])
@@ -336,7 +338,10 @@ type Step =
   | delete(TillNumber)
 
 fn Slip.check(self) -> Text {
-  if @order is :platter { platter("{@number}") } else { two_bifes("{@number}") }
+  if @order is :platter { return platter("{@number}") }
+
+  lines = [(1, 1), (1, 1), (1, 2), (2, 1)]
+  dishes("{@number}", [0, 1, 2, 3].sorted_by(at => @places[at]).map(at => lines[at]))
 }
 
 // One table's meal, which counts once or not at all. It has no number while it's deleted.
@@ -399,7 +404,7 @@ fn Meals.listed(self) -> Text {
   [3, 2, 1]
     .filter_map(number => {
       meal = @all[try @find(number)]
-      "{number} {if meal.order is :platter { 49_600 } else { 60_000 }}"
+      "{number} {if meal.order is :platter { 49_600 } else { 137_000 }}"
     })
     .join(", ")
 }

@@ -52,7 +52,7 @@ fn load_aliases(cashier: Cashier, edit tx: Tx, numbers: [Number]) -> List<Alias>
 
 spec fn are_aliases(one: Check, other: Check, aliases: [Alias]) -> Bool {
   aliases.any(
-    a => aliases.any(b => a.check == one and b.check == other and a.check_id == b.check_id)
+    a => aliases.any(b => a.check_id == b.check_id and are_same(one, a.check) and are_same(other, b.check))
   )
 }
 
