@@ -17,10 +17,12 @@
 5. I'm never told to keep or promote a dish that loses money: one whose month's sales don't cover
    their cost, or whose latest plate costs as much as its menu price, or as much as its portions
    fetched on average that month.
-6. A check is counted once, however often it's uploaded, and under whichever of its numbers.
+6. A check is counted once, however often it's uploaded, under whichever of its numbers, and in
+   whatever order its lines are sent.
 7. Only I see the earnings, and each of my staff changes only their own kind of record.
 8. The same checks and menu prices give the same parts, in whatever order they were entered.
-9. A check that I deleted never counts again unless an owner restores it.
+9. A check that I deleted never counts again, in whatever order its lines are sent, unless an owner
+   restores it.
 10. A suggested price always exceeds its cost, reaches its target, and is never below the current
     price.
 11. Nothing uncosted gets a suggestion or counts in a plan's totals of money.
@@ -72,10 +74,12 @@
 - A renumbered check is still the same check under each number that it has had. An upload skips it
   as `already_stored`, or as `deleted` once it's deleted, even if another check now has that number.
 - If two checks that differ only in their numbers have both had some number, an upload under that
-  number is taken for the one that had it last.
+  number is taken for the one that had it last. If both gave it up under an older build, and their
+  lines are in different orders, it's taken for either one that's still stored.
 - An upload skips a check that's the very same as any version that was deleted, and counts it as
   `deleted`, even if a corrected check now has its number. A different check may take a free number.
-- Two checks are the very same if all their values are, with their lines in the same order.
+- Two checks are the very same if all their values are, whatever the order of their lines. A stored
+  check keeps the order that it was added in, which for a restored one is that of the restore.
 - With `"restore": true`, an upload's deleted checks are treated as new ones, with the usual
   refusals. One that's sent under several of its numbers comes back once, under the first. Anyone but
   an owner who sends that gets 403, and nothing is saved. A body that can't be read gets 400 first.

@@ -16,7 +16,8 @@ compared with the others in its menu section. SPEC.md is the brief, and NOTES.md
 
 Stop any older copy before you upgrade, since it would count a renumbered check again under its old
 number, and may not skip deleted ones. A build from before renumbering won't start on the upgraded
-database. Checks that were deleted before there was `restore` aren't remembered.
+database. Checks that were deleted before there was `restore` aren't remembered. If an older build
+added a check again because its lines came in another order, that copy stays until you delete it.
 
 The owner may do everything, so one token is enough to try it:
 
@@ -82,6 +83,9 @@ Purchases and yields can be filtered by `ingredient_id`, absences by `dish_id`, 
 - A till that sends a renumbered check under an old number doesn't add it again. It's counted as
   `already_stored`, or as `deleted` if you've since deleted it. If the real A-17 has the very same
   night, shift, lines and amounts, upload it under a spare number and renumber that.
+- A check is the same check whatever the order of its lines, and a stored one keeps its own order and
+  parts. Any other difference makes a different check, even splitting a line in two. So that gets 409
+  `number_taken` while its number is in use, and is added if you've renumbered or deleted the first.
 - Only an owner can change an ingredient's `is_cut` from true to false.
 
 ## Reading the report
@@ -167,8 +171,8 @@ panic, such as an overflow, which fails the request and gives no answer.
   check that's already kept or was deleted.
 - An upload doesn't add a renumbered check again under another of its numbers, or bring back a deleted
   one unless it's a restore. A check is recognized by a number that it has had and the very same
-  values, with the lines in the same order. So a copy that differs at all counts as a new check, and
-  another table's identical check under an old number is skipped.
+  values, with its lines in any order. So a copy that differs in any other way counts as a new check,
+  and another table's identical check under an old number is skipped.
 - A plate's cost is its recipe at the latest price and yield from that night or before, with each
   ingredient rounded up by less than a centavo. A missing recipe, price or cut's yield gives no cost.
   No purchase, yield or recipe that's dated later changes the cost, or the reason that there's none.

@@ -78,6 +78,30 @@ spec fn is_among(check: Check, checks: [Check]) -> Bool {
   checks.any(other => are_same(check, other))
 }
 
+// Use this to recognize a check, since `==` also compares the order of its lines.
+fn Check.is_same_as(self, other: Check) -> Bool {
+  claim result == are_same(self, other)
+
+  (own, others) = (@lines.value, other.lines.value)
+  @number == other.number
+    and @night == other.night
+    and @shift == other.shift
+    and @discount == other.discount
+    and @total == other.total
+    and (own == others or (has_as_many(own, others) and has_as_many(others, own)))
+}
+
+// Whether each of `lines` is in `others` just as often.
+fn has_as_many(lines: [Line], others: [Line]) -> Bool {
+  lines.all(line => lines.count(each => each == line) == others.count(each => each == line))
+}
+
+fn Check.is_in(self, checks: [Check]) -> Bool {
+  claim result == is_among(self, checks)
+
+  checks.any(other => @is_same_as(other))
+}
+
 data SaleRow is Row {
   check_number: Text,
   line: Int,
@@ -254,7 +278,7 @@ fn Menu.batch_of(
     if has_alias_in(stored, check, aliases) { continue }
 
     // One that's both deleted and stored has been restored.
-    if deleted.has(check) and not stored.has(check) {
+    if check.is_in(deleted) and not check.is_in(stored) {
       skipped += 1
       continue
     }
@@ -263,7 +287,7 @@ fn Menu.batch_of(
 
     path = "checks[{at}]"
     if seen.get(check.number) is some(earlier) {
-      if earlier == check { continue }
+      if check.is_same_as(earlier) { continue }
       fail number_taken("{path}.number")
     }
 

@@ -227,5 +227,19 @@ pub Migrations is db.Schema {
             and was.night = old.night and was.shift = old.shift and was.total = old.total)
         """,
     ),
+    // Two checks whose lines only differ in order may both have a number as an alias. If one is
+    // stored under it, that's the one that had it last.
+    db.step(
+      "alias_is_its_last_holders",
+      """
+        delete from check_alias was
+        using check_alias kept join guest_check using (number, night, shift, lines, discount, total)
+        where was.number = kept.number and was.check_id <> kept.check_id
+          and was.night = kept.night and was.shift = kept.shift
+          and was.discount = kept.discount and was.total = kept.total
+          and array(select jsonb_array_elements(was.lines) order by 1)
+            = array(select jsonb_array_elements(kept.lines) order by 1)
+        """,
+    ).ignorable(),
   ]
 }

@@ -24,7 +24,7 @@ fn add_alias(owner: Owner, edit tx: Tx, check: Check, renumbered: Check) {
   aliases = access.edit_check_aliases(owner)
   known =
     tx.all<Alias>("select * from {aliases} where number in ({check.number}, {renumbered.number})")
-  check_id = known.first_where(alias => alias.check == check)?.check_id
+  check_id = known.first_where(alias => alias.check.is_same_as(check))?.check_id
     else sql_row.required(tx.execute_one<Int>("""
       insert into {aliases} (number, night, shift, lines, discount, total)
       values ({check.number}, {check.night}, {check.shift}, {check.lines}, {check.discount}, {check.total})
@@ -32,7 +32,7 @@ fn add_alias(owner: Owner, edit tx: Tx, check: Check, renumbered: Check) {
       """))
 
   // Two tables may have ordered just the same. An alias stands for whichever check had it last.
-  if known.first_where(alias => alias.check == renumbered) is some(earlier) {
+  for earlier in known.filter(alias => alias.check.is_same_as(renumbered)) {
     tx.must_change(
       "delete from {aliases} where check_id = {earlier.check_id} and number = {renumbered.number}"
     )
@@ -52,7 +52,9 @@ fn load_aliases(cashier: Cashier, edit tx: Tx, numbers: [Number]) -> List<Alias>
 
 spec fn are_aliases(one: Check, other: Check, aliases: [Alias]) -> Bool {
   aliases.any(
-    a => aliases.any(b => a.check_id == b.check_id and are_same(one, a.check) and are_same(other, b.check))
+    a => aliases.any(
+      b => a.check_id == b.check_id and are_same(one, a.check) and are_same(other, b.check)
+    )
   )
 }
 
@@ -61,7 +63,7 @@ fn has_alias_in(checks: [Check], check: Check, aliases: [Alias]) -> Bool {
   claim result == checks.any(other => are_aliases(check, other, aliases))
 
   aliases.any(
-    own => own.check == check
-      and aliases.any(other => other.check_id == own.check_id and checks.has(other.check))
+    own => check.is_same_as(own.check)
+      and aliases.any(other => other.check_id == own.check_id and other.check.is_in(checks))
   )
 }

@@ -90,6 +90,22 @@ def largest_requests(dishes, cuts):
     assert plan["totals"]["past"] == 999_000 * (5_000 - 100 * BILLION)
 
 
+def reordered_lines(dish):
+    lines = [dict(dish_id=dish, quantity=1, unit_price=n) for n in range(200)]
+    first, again = ([check(f"turn-{n}", "2025-07-02", order) for n in range(100)] for order in [lines, lines[::-1]])
+    ok("POST", "/checks", {"checks": first})
+    for each in first:
+        ok("PATCH", f"/checks/{each['number']}", {"number": each["number"] + "a"})
+    with timed("sending the longest checks again, renumbered and backward"):
+        assert ok("POST", "/checks", {"checks": again})["already_stored"] == 100
+    for each in first:
+        ok("DELETE", f"/checks/{each['number']}a")
+    with timed("and once they're deleted"):
+        assert ok("POST", "/checks", {"checks": again})["deleted"] == 100
+    with timed("and restoring them"):
+        assert ok("POST", "/checks", {"checks": again, "restore": True})["added"] == 100
+
+
 def odd_values(dish, cut):
     one = [dict(dish_id=dish, quantity=1, unit_price=1)]
     for method, path, body, status in [
@@ -181,6 +197,7 @@ with server():
     dishes = [add("/dishes", section_id=sections[n // 100], name=f"dish {n}") for n in range(300)]
     cuts = [add("/ingredients", name=f"cut {n}", unit="kg", is_cut=True) for n in range(100)]
     largest_requests(dishes, cuts)
+    reordered_lines(dishes[2])
     odd_values(dishes[0], cuts[0])
     busy_months(dishes, cuts)
     corrected_price(dishes[-3:])

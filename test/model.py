@@ -91,13 +91,15 @@ def open_the_doors():
 
 def correct_the_numbers():
     """Gives each tenth check the number that the one before has given up. The tills then send their
-    old copies again. The model has no use for a number, so it's told nothing."""
+    old copies again, with the lines shuffled. The model has no use for a number, so it's told
+    nothing."""
     free = "spare"
     for check in checks[::10]:
         ok("PATCH", f"/checks/{check['number']}", {"number": free})
         free = check["number"]
     for batch in [checks[:600], checks[600:]]:
-        assert ok("POST", "/checks", {"checks": batch})["already_stored"] == len(batch)
+        again = [dict(check, lines=random.Random(check["number"]).sample(check["lines"], len(check["lines"]))) for check in batch]
+        assert ok("POST", "/checks", {"checks": again})["already_stored"] == len(batch)
 
 
 def correct_the_menu():
