@@ -91,3 +91,24 @@ pub fn post_platter(parts: [(Int, Portions)]) -> Reply {
 pub fn post_checks(who: TestClient, checks: [Text]) -> Reply {
   who.post("/checks", "\{\"checks\":[{checks.join(",")}]}")
 }
+
+// The dish is in section 1 from 1 December 2026, and is a kilo of one ingredient.
+pub fn add_to_grill(name: Str, price: Pesos, ingredient_id: Int) {
+  body = json.object().put("section_id", 1).put("name", name).finish()
+  id = owner().post("/dishes", body).int_at("id")
+  set_price(id, "2026-12-01", price)
+  expect put_recipe(owner(), id, "2026-12-01", [(ingredient_id, 1)]).status() == 204
+}
+
+// Bife is dish 1, at 30,000, and its beef costs 10,000. Pollo is dish 2, at 17,000, and its chicken
+// costs 5,000. Each ingredient has its dish's id.
+pub fn with_grill(scene: fn()) {
+  with_server(() => {
+    _ = new_section("Parrilla")
+    add_to_grill("Bife", 30_000, new_ingredient("Beef"))
+    add_to_grill("Pollo", 17_000, new_ingredient("Chicken"))
+    expect buy(owner(), 1, "2026-12-01", 1, 10_000).status() == 201
+    expect buy(owner(), 2, "2026-12-01", 1, 5_000).status() == 201
+    scene()
+  })
+}
