@@ -1,3 +1,4 @@
+import json { Json }
 import keys
 import server/scenarios { Reply }
 import ./scenes { owner, post_checks, with_grill }
@@ -83,4 +84,40 @@ test "other spellings are read as decimals, and so is all that isn't pesos" {
     plan = `{"inflation":2.500,"assume":[{"ingredient_id":1,"percent":10.000}]}`
     expect owner().post("/price-plan", plan).status() == 200
   })
+}
+
+// ## Any spelling, in any field
+
+type Digit = Int where 0 <= it <= 9
+
+// Every amount of pesos in a request is a Pesos, with or without a range.
+data Paid is Json { amount: Pesos }
+
+// This is read as any decimal is.
+type Plain = Decimal(2)
+data Counted is Json { amount: Plain }
+
+// Returns the value as it's written back, or else the error.
+fn reading<T: Json + Owned>(written: Str) -> Text {
+  json.encode(json.decode_strict<T>("\{\"amount\": {written} }") catch e { return "{e}" })
+}
+
+test "pesos are refused exactly when their point could mark thousands" (digits: [Digit; 8]) {
+  for whole_size in 0..=4 {
+    for places in 0..=4 {
+      whole = digits[..whole_size].map(digit => "{digit}").join("")
+      fraction = digits[4..4 + places].map(digit => "{digit}").join("")
+      could_be_thousands = 1 <= whole_size <= 3 and digits[0] > 0 and places == 3
+      for (sign, exponent) in [("", ""), ("-", ""), ("+", ""), ("", "e0"), ("", "e3")] {
+        number = "{sign}{whole}{if places > 0 { "." } else { "" }}{fraction}{exponent}"
+        for written in [number, json.quote(number)] {
+          if could_be_thousands and sign == "" and exponent == "" {
+            expect reading<Paid>(written).contains(advice)
+          } else {
+            expect reading<Paid>(written) == reading<Counted>(written)
+          }
+        }
+      }
+    }
+  }
 }
