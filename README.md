@@ -49,6 +49,12 @@ its meat rose 20%, Vacío would have to go up to 25,600 to earn what it did.
 Send JSON, and a bearer token. Any of the staff may call the GET routes that are marked †. Most
 lists are paged by `after` and `limit`. An error has an `error`, and often a `field` and a `code`.
 
+Write pesos with no thousands point. An amount that has one to three digits, the first not 0, then a
+point and exactly three digits, such as `500.000` or `"12.500"`, gets 400 with its field. So twelve
+and a half pesos has to be `12.50`. That only catches this one spelling, in pesos: `1500.000` is 1,500
+pesos, a `quantity` of `1.000` is 1, and a till that turns `500.000` into `500` before it sends it
+can't be caught.
+
 | Who, besides the owner | Routes | Body |
 |-|-|-|
 | | `GET POST /accounts`, `POST DELETE /accounts/:id/token` | `name`, `role` (owner, buyer, cook, cashier) |
@@ -220,6 +226,7 @@ The proofs stop at SQL and at JSON, so these are only tested:
 - That renumbering leaves a check's parts and every report and plan as they were. Recording and
   finding a check's old numbers, and that it stays deleted under each. Generated runs of uploads,
   renumberings, deletions and restores are compared with a model.
+- That pesos with a thousands point are refused, and that other spellings are read as any decimal is.
 - The names and reasons in the report, and the breakdown of a plate's cost.
 - Which rows a plan has, and finding their sales, list values, prices and section averages. That
   includes sharing a check's discount among its lines for a plan. Reading the assumptions and keeping

@@ -155,14 +155,20 @@ fn open_restaurant(name: Str) -> Customer {
 
   expect owner().patch("/checks/{name}-2", "\{\"number\":\"{name}-3\"}").status() == 204
 
-  // The search may not find a token or a recipe to delete by itself.
+  // The search may not find a token, a recipe or an absence to change by itself.
   leaver = owner().post("/accounts", `{"name":"Leaver","role":"cook"}`).int_at("id")
   _ = owner().post("/accounts/{leaver}/token", "")
   expect owner().delete("/accounts/{leaver}/token").status() == 204
   expect put_recipe(cook, dish, "2027-06-01", [(cut, 1)]).status() == 204
   expect cook.delete("/dishes/{dish}/recipes/2027-06-01").status() == 204
+  absence = "\{\"dish_id\":{dish},\"first_night\":\"2027-06-01\",\"last_night\":null}"
+  path = "/absences/{cook.post("/absences", absence).int_at("id")}"
+  expect cook.put(path, absence.replace("06-01", "06-02")).status() == 200
+  expect cook.delete(path).status() == 204
 
-  side = new_dish(new_section("{name}'s sides"), name, 10)
+  sides = new_section("{name}'s extras")
+  expect owner().put("/sections/{sides}", "\{\"name\":\"{name}'s sides\"}").status() == 200
+  side = new_dish(sides, name, 10)
   expect post_menu("2027-05-01", [(dish, 120), (side, 12)]).status() == 204
   plan = """
     \{"night":"2027-03-01","month":"2027-02","step":5,"inflation":2,

@@ -6,6 +6,7 @@ import server/db { Page, Tx }
 import server/http { Created }
 import server/owned
 import server/row
+import server/row_ids
 import server/verbs { Verbs }
 import ./access { Buyer }
 import ./amounts { LotQuantity, Price }
@@ -25,6 +26,10 @@ data Purchase is Json, Row {
   quantity: LotQuantity,
   paid: Price,
 }
+
+// Pesos have a reader of their own, so the library would take them for text that a repeat mustn't
+// show.
+Purchase is row_ids.Searchable { skip paid }
 
 data Filter is http.Query { ingredient_id: Int? = none }
 

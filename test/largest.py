@@ -52,6 +52,10 @@ def largest_requests(dishes, cuts):
         ok("DELETE", "/checks/" + "y" * 64)
 
     long = [check(f"long-{n}", night, [dict(dish_id=dishes[2], quantity=1, unit_price=1)] * 20) for n in range(1_000)]
+    pointed = [dict(each, lines=[dict(each["lines"][0], unit_price="1.000")] * 18) for each in long]
+    with timed("refusing them with a thousands point in every line"):
+        status, refusal = call("POST", "/checks", {"checks": pointed})
+    assert (status, refusal["field"]) == (400, "checks[0].lines[0].unit_price")
     with timed("the upload with the most checks"):
         ok("POST", "/checks", {"checks": long})
     assert ok("POST", "/checks", {"checks": long})["already_stored"] == 1_000
