@@ -45,3 +45,29 @@ test "a dish isn't available before its first price" {
   dish = Dish { id: 1, prices: [Dated { since: january(9), value: 1 }] }
   expect not dish.was_available(dinner(8)) and dish.was_available(dinner(9))
 }
+
+const from_the_2nd: List<Absence> = [Absence { first_night: january(2) }]
+
+test "the services when a dish sold out count only if they bring it to 70%" {
+  rival = selling([10, 3, 50])
+  expect demand_for_first([selling([1, 6, 0], from_the_2nd), rival], 3)
+    == Demand { services: 2, own: 1_400, even: 2_000 }
+  expect demand_for_first([selling([1, 5, 0], from_the_2nd), rival], 3)
+    == Demand { services: 1, own: 200, even: 1_100 }
+}
+
+test "they also count for a dish whose section sold nothing while it was available" {
+  expect demand_for_first([selling([0, 5], from_the_2nd), selling([0, 5])], 2)
+    == Demand { services: 2, own: 1_000, even: 1_000 }
+}
+
+test "a dish that sold out isn't compared with another that did" {
+  section = [selling([0, 5], from_the_2nd), selling([0, 90], from_the_2nd), selling([1, 5])]
+  expect demand_for_first(section, 2) == Demand { services: 2, own: 1_000, even: 1_100 }
+}
+
+test "a sale from before a dish's first price doesn't count, with or without an absence" {
+  sold_early = selling([0, 9], if each(true, false) { from_the_2nd } else { [] })
+  unpriced = Dish { ..sold_early, prices: [Dated { since: january(3), value: 1 }] }
+  expect demand_for_first([unpriced, selling([1, 1])], 2).services == 0
+}

@@ -2,7 +2,7 @@ import keys
 import server/scenarios { Reply }
 import ./scenes {
   butcher, buy, new_dish, new_ingredient, new_section, owner, post_checks, post_platter, put_recipe,
-  with_server,
+  with_server, add_to_grill, with_grill,
 }
 
 with scenarios, Keys, keys.KeyChecks = scenes.test_keys()
@@ -196,5 +196,67 @@ test "an uncosted dish's gap is on the first night that it sold, alone or in a p
       """
     expect post_checks(owner(), [check]).status() == 200
     expect report_for("2027-02").text_at("sections.0.dishes.0.gap.night") == "2027-02-10"
+  })
+}
+
+// ## Dishes that sell out
+
+// Uploads a dinner with `counts[0]` of the first dish in `with_grill`, and so on.
+fn dine(day: Int, counts: [Int]) {
+  prices = [30_000, 17_000, 30_000]
+  var lines = List<Text>(), total = 0
+  for at, count in counts {
+    if count == 0 { continue }
+    lines.push("\{\"dish_id\":{at + 1},\"quantity\":{count},\"unit_price\":{prices[at]}}")
+    total += count * prices[at]
+  }
+
+  check = """
+    \{"number":"{day}-{total}","night":"2026-12-{day.zero_pad(2)}","shift":"dinner",
+      "total":{total},"lines":[{lines.join(",")}]}
+    """
+  expect post_checks(owner(), [check]).int_at("added") == 1
+}
+
+// Returns December's report. The mollejas are absent from the 2nd to `last_night`, which is JSON.
+// They sell `early` a night until the 10th and `late` on the 11th, beside 10 of each other dish.
+fn sell_mollejas(last_night: Str, early: Int, late: Int) -> Reply {
+  add_to_grill("Mollejas", 30_000, 1)
+  absence = "\{\"dish_id\":3,\"first_night\":\"2026-12-02\",\"last_night\":{last_night}}"
+  expect owner().post("/absences", absence).status() == 201
+  for day in 2..=11 {
+    dine(day, [10, 10, if day < 11 { early } else { late }])
+  }
+
+  report_for("2026-12")
+}
+
+test "a best seller isn't called unpopular because it sells out" {
+  with_grill(() => {
+    december = sell_mollejas(`"2026-12-10"`, 20, 1)
+    expect grill(december, "class") == "star plowhorse star"
+    expect grill(december, "popularity") == "104.4 104.4 142.5"
+    expect grill(december, "services_available") == "10 10 10"
+  })
+}
+
+test "a dish that's popular anyway isn't judged by the nights when it ran out" {
+  with_grill(() => {
+    december = sell_mollejas(`"2026-12-10"`, each(1, 20), 10)
+    expect grill(december, "popularity") == "100.0 100.0 100.0"
+    expect grill(december, "services_available") == "10 10 1"
+  })
+}
+
+test "a dish that's always absent is only classed if it sells well, and has no row in a plan" {
+  with_grill(() => {
+    (nightly, class, why_not, popularity, services) =
+      each((1, "null", "never_available", "null", 0), (20, "star", "null", "150.0", 10))
+    december = sell_mollejas("null", nightly, nightly)
+    expect grill(december, "class") == "star plowhorse {class}"
+    expect grill(december, "unclassified") == "null null {why_not}"
+    expect grill(december, "popularity") == "100.0 100.0 {popularity}"
+    expect grill(december, "services_available") == "10 10 {services}"
+    expect owner().post("/price-plan", `{"night":"2027-01-07"}`).int_at("dishes.size") == 2
   })
 }
