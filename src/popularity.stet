@@ -73,11 +73,36 @@ pub fn turnout(section: [Dish], service: Service) -> Turnout {
 // this in whole numbers, and gives a busy service more weight than a quiet one.
 pub data Demand { services: Int, own: i128, even: i128 }
 
+spec fn reaches_70(own: Int, even: Int) -> Bool { even > 0 and own * 10 >= even * 7 }
+
+// The dish was on the menu and had an absence, but still sold.
+spec fn Dish.sold_while_absent(self, service: Service) -> Bool {
+  @prices.any(price => price.since <= service.night)
+    and not @was_available(service)
+    and @sales.any(sold => sold.service == service)
+}
+
 pub fn demand(dish: Dish, turnouts: [Turnout]) -> Demand {
   spec counted = turnouts.filter(each => dish.was_available(each.service))
-  claim result.services == counted.size
-  claim result.own == counted.sum(each => dish.sold_in(each.service) * each.dishes)
-  claim result.even == counted.sum(each => each.sold)
+  spec own = counted.sum(each => dish.sold_in(each.service) * each.dishes)
+  spec even = counted.sum(each => each.sold)
+
+  // In these it's counted beside the dishes that were available.
+  spec added = turnouts.filter(each => dish.sold_while_absent(each.service))
+  spec all_own = own + added.sum(each => dish.sold_in(each.service) * (each.dishes + 1))
+  spec all_even = even + added.sum(each => each.sold + dish.sold_in(each.service))
+
+  claim if not reaches_70(own, even) and reaches_70(all_own, all_even) {
+    result.services == counted.size + added.size
+      and result.own == all_own
+      and result.even == all_even
+  } else {
+    result.services == counted.size and result.own == own and result.even == even
+  }
+
+  // Selling out never makes a dish unpopular, and never lowers its figure.
+  claim if reaches_70(all_own, all_even) { reaches_70(result.own, result.even) }
+  claim if even > 0 { result.even > 0 and result.own * even >= own * result.even }
 
   offered = turnouts.filter(each => dish.was_available(each.service))
   Demand {
@@ -87,12 +112,16 @@ pub fn demand(dish: Dish, turnouts: [Turnout]) -> Demand {
   }
 }
 
-// Whatever happened while a dish was unavailable makes no difference to it.
+// A service in which a dish was unavailable and sold nothing makes no difference to it.
 pub proof fn absence_is_not_blamed(dish: Dish, a: [Turnout], b: [Turnout]) {
-  require a.filter(each => dish.was_available(each.service))
-    == b.filter(each => dish.was_available(each.service))
+  require a.filter(each => dish.was_available_or_sold(each.service))
+    == b.filter(each => dish.was_available_or_sold(each.service))
 
   claim demand(dish, a) == demand(dish, b)
+}
+
+spec fn Dish.was_available_or_sold(self, service: Service) -> Bool {
+  @was_available(service) or @sales.any(sold => sold.service == service)
 }
 
 // The usual line in menu engineering is 70% of an even share.

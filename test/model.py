@@ -15,7 +15,7 @@ rng = random.Random(2027)
 DAYS = [date(2025, 11, 1) + timedelta(n) for n in range(92)]
 LONG_AGO = date(2025, 1, 1)
 cuts, purchases, yields, recipes, prices, section_of, platters = {}, [], [], [], [], {}, {}
-absences, checks = [], []
+absences, checks, second_looks = [], [], set()
 
 
 def pesos(low, high):
@@ -164,10 +164,25 @@ def sales_of(check):
 
 
 def is_available(dish, night, shift):
-    return menu_price(dish, night) and not any(
+    return menu_price(dish, night) and not is_absent(dish, night, shift)
+
+
+def is_absent(dish, night, shift):
+    return any(
         a["dish_id"] == dish and a["first_night"] <= night <= (a["last_night"] or date.max) and a["shift"] in (None, shift)
         for a in absences
     )
+
+
+def share_of(dish, services, offered, sales):
+    """Each service's share over an even share, averaged by how much the section sold in it."""
+    ratios = []
+    for service in services:
+        rivals = {d for d in offered[service] if section_of[d] == section_of[dish]} | {dish}
+        total = sum(n for d, s, n, _ in sales if s == service and d in rivals)
+        if total:
+            ratios.append((F(sum(n for d, s, n, _ in sales if s == service and d == dish)) / total / F(1, len(rivals)), total))
+    return sum(r * w for r, w in ratios) / sum(w for _, w in ratios) if ratios else None
 
 
 def expected(month):
@@ -181,14 +196,13 @@ def expected(month):
         if not own and not services:
             continue
 
-        # Each service's share over an even share, averaged by how much the section sold in it.
-        ratios = []
-        for service in services:
-            rivals = [d for d in offered[service] if section_of[d] == section]
-            total = sum(n for d, s, n, _ in sales if s == service and d in rivals)
-            if total:
-                ratios.append((F(sum(n for _, s, n, _ in own if s == service)) / total / F(1, len(rivals)), total))
-        popularity = sum(r * w for r, w in ratios) / sum(w for _, w in ratios) if ratios else None
+        popularity = share_of(dish, services, offered, sales)
+        sold_out = list({s for _, s, _, _ in own if is_absent(dish, *s)})
+        if sold_out and (popularity or 0) < F(7, 10):
+            again = share_of(dish, services + sold_out, offered, sales)
+            second_looks.add(again >= F(7, 10))
+            if again >= F(7, 10):
+                popularity, services = again, services + sold_out
 
         last = max(night for night, _ in services + [s for _, s, _, _ in own])
         plates = [plate_cost(dish, s[0]) for _, s, _, _ in own] + [plate_cost(dish, last)]
@@ -357,4 +371,5 @@ with server():
         reasons |= compare_plans(month, rows)
 
     assert changes and seen == {"star", "plowhorse", "puzzle", "dog", None}, "the data is too tame"
+    assert second_looks == {True, False}, "the data is too tame"
     assert reasons >= {None, "uncosted", "not_sold"}, "the data is too tame"
