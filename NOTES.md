@@ -13,7 +13,9 @@
 2. A plate is costed at the prices, yields and recipe of the night it was sold. What's bought or
    butchered later never changes that.
 3. A dish with an uncosted ingredient gets no class, and is never treated as cheap.
-4. A dish isn't blamed for a service when nobody could order it.
+4. A dish isn't blamed for a service when nobody could order it. Its popularity is never lower than it
+   is over just the services when it was available, and an absent service where it sold nothing never
+   counts.
 5. I'm never told to keep or promote a dish that loses money: one whose month's sales don't cover
    their cost, or whose latest plate costs as much as its menu price, or as much as its portions
    fetched on average that month.
@@ -37,8 +39,10 @@
   night. They don't expire.
 - The lines between the classes are 70% of an even share of the section's sales, and the section's
   average margin in pesos a portion.
-- A portion in a platter counts toward popularity. A service in which a dish has an absence is left
-  out of its popularity whole, though what it sold still counts toward its margin.
+- A portion in a platter counts toward popularity, and as a sale during an absence. What a dish sold
+  during an absence always counts toward its margin, and never in another dish's popularity.
+- A service on a night when a dish had no menu price, as an older build allowed, never counts in its
+  popularity, even if it had an absence and sold. So no dish is kept or promoted without a price.
 - Amounts are taken as they're entered, so purchases and checks must both have VAT or both leave it
   out. Each month is judged in its own pesos.
 - Cashiers may read every check and its parts, but never costs, margins or classes.

@@ -103,6 +103,10 @@ Purchases and yields can be filtered by `ingredient_id`, absences by `dish_id`, 
 
 - `popularity` is a dish's sales as a percentage of an even share of its section's, over the
   services when it was available. From 70 up it's popular.
+- If that's under 70 or there's none, it's worked out again, adding each service in which the dish
+  had an absence and still sold. There it's counted beside the dishes that were available. If that
+  reaches 70, the dish is judged by it, and `services_available` includes those services. Otherwise
+  the first figure stands. No other dish's figures change, nor which rows a plan has.
 - A margin is high if `margin_per_portion` is positive and at least the section's `average_margin`,
   and the menu price still exceeded the plate's cost on the dish's `latest` night. If the dish
   sold, its month's revenue per portion, unrounded, has to exceed that cost too.
@@ -110,8 +114,11 @@ Purchases and yields can be filtered by `ingredient_id`, absences by `dish_id`, 
   recipe, price or yield), `never_available` or `nothing_to_compare`.
 - `changes` lists the dishes whose class differs from the month before. A null is unclassified.
 
-It has two limits:
+It has these limits:
 
+- An absence doesn't say when in a service the dish ran out, or how many more it would have sold. So
+  one that runs out after a few portions can still be called unpopular. Nor can it be told from an
+  absence that the cook forgot to end, so a dish that's dropped but still selling can get a class.
 - A rise that no check has followed doesn't change a month's report. `GET /dishes/:id/cost` shows
   what a plate costs today, and a price plan shows what it leaves.
 - A section's only costed dish gets a class. It's its own average, so even a tiny margin can be high.
@@ -184,7 +191,9 @@ panic, such as an overflow, which fails the request and gives no answer.
   No purchase, yield or recipe that's dated later changes the cost, or the reason that there's none.
 - A section's report has each of its dishes that was available or sold, once, and no other.
 - A dish with an uncosted sale has no class, and is left out of its section's average margin.
-- A dish's popularity takes no account of services when it was unavailable.
+- A dish's popularity is worked out as "Reading the report" says. It's never lower than over just the
+  services when the dish was available, and takes no account of one when it was unavailable and sold
+  nothing.
 - Classes and advice follow the rules for popularity and margin in "Reading the report".
 - No dish is marked keep or promote if its sales didn't cover their cost. Nor is one whose `latest`
   plate cost as much as its menu price, or as much as its portions fetched on average.

@@ -86,10 +86,11 @@ test "a dish that was always absent is only listed if it sold" {
   absences: List<Absence> = [Absence { first_night: january(1) }]
   section = [
     dish(1, 5, 500),
-    Dish { ..dish(2, 5, 500), absences },
+    Dish { ..dish(2, 1, 100), absences },
     Dish { ..dish(3, 0, 0), absences },
+    Dish { ..dish(4, 5, 500), absences },
   ]
-  expect verdicts([50, 50, 50], section) == "star never_available"
+  expect verdicts([50, 50, 50, 50], section) == "star never_available star"
 }
 
 test "a dish's latest night is the last that it was available or sold, in whatever order they come" {

@@ -1,4 +1,4 @@
-// How popular a dish was, judged only by the services when it could be ordered.
+// How popular a dish was, judged by the services when it could be ordered.
 import json { Json }
 import sql { Row }
 import time { Date }
@@ -53,6 +53,15 @@ fn Dish.sold_in(self, service: Service) -> Int {
   @sales.sum(sold => if sold.service == service { sold.portions.units } else { 0 })
 }
 
+// Nothing says when in the service it ran out.
+fn Dish.sold_out_in(self, service: Service) -> Bool {
+  claim result == @sold_while_absent(service)
+
+  @absences.any(absence => absence.covers(service))
+    and @sales.any(sold => sold.service == service)
+    and history.in_force(@prices, service.night) is not none
+}
+
 // How many of a section's dishes were available in one service, and what those sold between them.
 pub data Turnout { service: Service, dishes: Int, sold: Int }
 
@@ -82,6 +91,7 @@ spec fn Dish.sold_while_absent(self, service: Service) -> Bool {
     and @sales.any(sold => sold.service == service)
 }
 
+// A dish that sold out could have sold more, so those services may only count in its favor.
 pub fn demand(dish: Dish, turnouts: [Turnout]) -> Demand {
   spec counted = turnouts.filter(each => dish.was_available(each.service))
   spec own = counted.sum(each => dish.sold_in(each.service) * each.dishes)
@@ -105,11 +115,22 @@ pub fn demand(dish: Dish, turnouts: [Turnout]) -> Demand {
   claim if even > 0 { result.even > 0 and result.own * even >= own * result.even }
 
   offered = turnouts.filter(each => dish.was_available(each.service))
-  Demand {
+  usual = Demand {
     services: offered.size,
     own: offered.sum(each => i128(dish.sold_in(each.service)) * each.dishes),
     even: offered.sum(each => i128(each.sold)),
   }
+
+  if usual.is_high() { return usual }
+
+  sold_out = turnouts.filter(each => dish.sold_out_in(each.service))
+  again = Demand {
+    services: usual.services + sold_out.size,
+    own: usual.own + sold_out.sum(each => i128(dish.sold_in(each.service)) * (each.dishes + 1)),
+    even: usual.even + sold_out.sum(each => i128(each.sold) + dish.sold_in(each.service)),
+  }
+
+  if again.is_high() { again } else { usual }
 }
 
 // A service in which a dish was unavailable and sold nothing makes no difference to it.
@@ -118,6 +139,17 @@ pub proof fn absence_is_not_blamed(dish: Dish, a: [Turnout], b: [Turnout]) {
     == b.filter(each => dish.was_available_or_sold(each.service))
 
   claim demand(dish, a) == demand(dish, b)
+
+  only_its_own_services_count(dish, a)
+  only_its_own_services_count(dish, b)
+}
+
+proof fn only_its_own_services_count(dish: Dish, turnouts: [Turnout]) {
+  spec kept = turnouts.filter(each => dish.was_available_or_sold(each.service))
+  claim kept.filter(each => dish.was_available(each.service))
+    == turnouts.filter(each => dish.was_available(each.service))
+  claim kept.filter(each => dish.sold_while_absent(each.service))
+    == turnouts.filter(each => dish.sold_while_absent(each.service))
 }
 
 spec fn Dish.was_available_or_sold(self, service: Service) -> Bool {
@@ -125,4 +157,4 @@ spec fn Dish.was_available_or_sold(self, service: Service) -> Bool {
 }
 
 // The usual line in menu engineering is 70% of an even share.
-pub fn Demand.is_high(self) -> Bool { @own * 100 >= @even * 70 }
+pub fn Demand.is_high(self) -> Bool { @even > 0 and @own * 100 >= @even * 70 }
