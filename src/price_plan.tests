@@ -4,7 +4,7 @@ import server/scenarios { Reply }
 import ./amounts { Pesos }
 import ./scenes {
   butcher, buy, hire, new_ingredient, new_section, owner, post_checks, post_menu, post_platter,
-  put_recipe, set_price, with_server,
+  put_recipe, set_price, with_grill, with_server,
 }
 
 with scenarios, Keys, keys.KeyChecks = scenes.test_keys()
@@ -168,6 +168,43 @@ test "a platter's price is its highest on the last night that it ever sold" {
     expect column(reply, "price") == "30000 17000 55050"
     expect column(reply, "suggested_price") == "33000 18300 55050"
     expect column(plan(december, "2026-12-31"), "price") == "30000 17000 55050"
+  })
+}
+
+// The platter costs 20,000.
+fn with_platter(scene: fn()) {
+  with_grill(() => {
+    expect post_platter([(1, 1.5), (2, 1)]).status() == 201
+    scene()
+  })
+}
+
+fn platter_prices(reply: Reply) -> Text {
+  tidy("{reply.json_at("platters.0.price")} {reply.json_at("platters.0.suggested_price")}")
+}
+
+test "a platter on the house doesn't cut its price, but a cheaper one does" {
+  with_platter(() => {
+    sell("2026-12-05", "platter", 1, 10, 40_000)
+    sell("2026-12-20", "platter", 1, 10, 50_000)
+    sell("2027-01-02", "platter", 1, 1, 0)
+    reply = plan(night: "2027-01-07")
+    expect platter_prices(reply) == "50000 50000" and reply.json_at("totals.now") == "600000.00"
+
+    sell("2027-01-03", "platter", 1, 1, 48_000)
+    expect platter_prices(plan(night: "2027-01-07")) == "48000 48000"
+  })
+}
+
+test "a platter that was only given away in the month has its earlier price, or else 0" {
+  with_platter(() => {
+    sell("2027-01-02", "platter", 1, 2, 0)
+    given = plan(night: "2027-02-01")
+    expect column(given, "sold") == "0 0 2" and column(given, "past_margin") == "null null -20000"
+    expect platter_prices(given) == "0 20100"
+
+    sell("2026-12-20", "platter", 1, 10, 50_000)
+    expect platter_prices(plan(night: "2027-02-01")) == "50000 50000"
   })
 }
 
