@@ -208,6 +208,50 @@ test "a platter that was only given away in the month has its earlier price, or 
   })
 }
 
+// The plan's month is January.
+table Night   | date: Str {
+  long_before | "2026-12-01"
+  just_before | "2026-12-31"
+  first       | "2027-01-01"
+  last        | "2027-01-31"
+  after       | "2027-02-01"
+}
+
+table Charge | pesos: Pesos {
+  gift       | 0
+  centavo    | 0.01
+  usual      | 50_000
+}
+
+type PlatterId = Int where 1 <= it <= 2
+data Ticket { night: Night, platter: PlatterId, charge: Charge }
+
+test "a platter's price is the highest of the last night when it was charged for" (
+  tickets: [Ticket; 8],
+) {
+  set_time_limit(5m)
+  with_platter(() => {
+    expect post_platter([(2, 2)]).status() == 201
+    var rung_up = Set<(Int, Str, Pesos)>()
+    for ticket in tickets {
+      (id, night, pesos) = (Int(ticket.platter), ticket.night.date, ticket.charge.pesos)
+      if rung_up.has((id, night, pesos)) { continue }
+      rung_up.add((id, night, pesos))
+      sell(night, "platter", id, 1, pesos)
+
+      var prices: List<Pesos> = [30_000, 17_000]
+      for platter in 1..=2 {
+        own = rung_up.keys().filter(sale => sale.0 == platter)
+        if not own.any(sale => sale.1.starts_with("2027-01")) { continue }
+        prices.push(own.filter(sale => sale.2 > 0).max()?.2 else 0)
+      }
+
+      expect column(plan(night: "2027-02-01"), "price")
+        == tidy(prices.map(price => "{price}").join(" "))
+    }
+  })
+}
+
 test "an uncosted dish and its platter get no suggestion, and are left out of the totals" {
   with_december(() => {
     _ = put_recipe(owner(), 2, "2027-01-04", [(new_ingredient("Matambre", true), 0.5)])

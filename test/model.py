@@ -81,6 +81,10 @@ def open_the_doors():
         shift = rng.choice(["lunch", "dinner", "dinner"])
         checks.append(dict(number=f"N{n}", night=night, shift=shift, lines=lines, discount=discount, total=gross - discount))
 
+    # The last of each platter is on the house.
+    gifts = [dict(platter_id=id, quantity=1, unit_price=0, discount=0) for id in served]
+    checks.append(dict(number="gifts", night=DAYS[-1] + timedelta(1), shift="dinner", lines=gifts, discount=0, total=0))
+
     # Four cashiers upload at once, and each check is sent twice.
     tokens = [hire("cashier") for _ in range(4)]
     batches = [checks[at : at + 100] for at in range(0, len(checks), 50)] + [checks[:50]]
@@ -302,7 +306,8 @@ def expected_plan(report, night, month, step, inflation, assume):
         plan["dishes"].append(dict(row, id=id, name=f"dish {id - 1}"))
         served.add(id)
     for id in [id for id in platters if own[None, id]]:
-        _, price = max((c["night"], line["unit_price"]) for c in checks for line in c["lines"] if line.get("platter_id") == id)
+        rung_up = [(c["night"], line["unit_price"]) for c in checks for line in c["lines"] if line.get("platter_id") == id]
+        _, price = max((sale for sale in rung_up if sale[1] > 0), default=(None, 0))
         plan["platters"].append(dict(plan_row(platters[id], price, own[None, id], 0, *terms), id=id, name=f"platter {id - 1}"))
         served |= {part["dish_id"] for part in platters[id]}
 
