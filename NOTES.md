@@ -109,7 +109,8 @@
   `sold` and `past_margin`.
 - A row is `out_of_reach` when the multiple of `step` that it needs is over 1,000,000,000, even if a
   price between two steps would do.
-- A platter's `price` in a plan is from the last night it sold, even if that's after the plan's night.
+- A platter's `price` in a plan is from the last night it had a `unit_price` above 0, even if that's
+  after the plan's night or before its month, and even if a discount left nothing to pay.
 - An uncosted platter's `gap` on a night is that of its uncosted part with the lowest dish id.
 - `stale` covers the recipes of a platter's parts, even those with no row of their own. An ingredient
   with no price at all isn't stale.

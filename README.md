@@ -146,7 +146,9 @@ check lines, so a dish's leaves out its portions in platters. What isn't known i
 
 - `sold` is its quantity in the month, and `past_margin` is what one earned after all discounts and
   its cost on its own night, rounded down.
-- `price` is a dish's menu price that night, or a platter's highest on the last night it ever sold.
+- `price` is a dish's menu price that night. A platter's is its highest `unit_price` on the last night
+  when it had one above 0, or 0 if it never had. Gifts still count in `sold` and `past_margin`. A
+  cheaper price above 0 can't be told from a real cut, so ring a favor up as a discount.
 - `cost` is that night's. A platter's is the sum of its parts', rounded up.
 - `margin` is `price` times the paid share, rounded down, less `cost`. The paid share is the lines'
   revenue over their list value, which is each night's menu price for a dish and `unit_price` for a
@@ -203,7 +205,7 @@ panic, such as an overflow, which fails the request and gives no answer.
   judged by. Margins are then rounded to the nearest centavo, and popularity is rounded down.
 - `changes` has each dish that's in both months with different classes, once, and no other.
 - A plan's suggested price exceeds its cost, reaches its target, and is never below the row's `price`.
-  For a platter that's only what it last sold for, so after a night when it was rung up cheap or at 0,
+  For a platter that's only what it was last charged at, so after a night when it was rung up cheap,
   the suggestion can be below what you usually charge.
 - A row's margins, cost, target, suggestion and reason are worked out from its sales and `price` as
   "Planning prices" says. Which gap it shows is only tested.

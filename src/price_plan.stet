@@ -116,6 +116,8 @@ type Facts {
 }
 
 fn load(owner: Owner, edit tx: Tx, night: Date, month: YearMonth) -> Facts {
+  lines = checks.load_lines(owner, edit tx, month.first_day(), month.last_day())
+  platters_sold = Set.of(lines.filter_map(each => each.platter_id)).keys()
   Facts {
     night,
     month,
@@ -123,10 +125,10 @@ fn load(owner: Owner, edit tx: Tx, night: Date, month: YearMonth) -> Facts {
     platters: tx.all<PlatterRow>("select * from {access.platters()} order by id"),
     parts: platters.load_parts(edit tx),
     past: months.load(owner, edit tx, month),
-    lines: checks.load_lines(owner, edit tx, month.first_day(), month.last_day()),
+    lines,
     book: books.load(owner, edit tx, night, night),
     menu_prices: dishes.load_prices(edit tx, night, night),
-    platter_prices: checks.load_platter_prices(owner, edit tx, month.first_day()),
+    platter_prices: checks.load_platter_prices(owner, edit tx, platters_sold, month.first_day()),
     dropped: Set.of(tx.all<Int>("""
       select dish_id from {access.absences()}
       where first_night <= {night} and last_night is null and shift is null
@@ -204,7 +206,7 @@ fn Facts.platter_items(self) -> List<Item> {
       id,
       name: platter.name,
       parts: @parts.get(id) else panic("a platter is saved with its parts"),
-      price: @platter_prices.get(id) else panic("it sold in the month"),
+      price: @platter_prices.get(id) else 0,  // It has only ever been given away.
       sales: sold,
     }
   })

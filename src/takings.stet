@@ -156,14 +156,27 @@ pub fn load_lines(owner: Owner, edit tx: Tx, first: Date, last: Date) -> List<Li
 
 data PlatterPrice is Row { platter_id: Int, unit_price: Amount }
 
-// Returns the highest price on its last night, of each platter that has sold since `first`.
-pub fn load_platter_prices(owner: Owner, edit tx: Tx, first: Date) -> Map<Int, Amount> {
+// Returns each platter's highest price on the last night when it had one above 0, and leaves out
+// one that never had. The checks from before `first` are only read if those since don't settle it.
+pub fn load_platter_prices(owner: Owner, edit tx: Tx, ids: [Int], first: Date) -> Map<Int, Amount> {
+  stored = access.all_checks(owner).read_only()
+  var prices = last_prices(edit tx, stored.where("night >= {first}"), ids)
+  given_away = ids.filter(id => not prices.has(id))
+  if given_away.is_empty() { return prices }
+
+  for id, price in last_prices(edit tx, stored.where("night < {first}"), given_away) {
+    prices[id] = price
+  }
+
+  prices
+}
+
+fn last_prices(edit tx: Tx, checks: sql.Rows<access.Checks>, ids: [Int]) -> Map<Int, Amount> {
   rows = tx.all<PlatterPrice>("""
     select distinct on (l.platter_id) l.platter_id, max(l.unit_price) as unit_price
-    from {access.all_checks(owner).read_only()} c,
-      jsonb_to_recordset(c.lines) as l (platter_id bigint, unit_price numeric)
-    where c.night >= {first} and jsonb_path_exists(c.lines, '$[*].platter_id')
-      and l.platter_id is not null
+    from {checks} c, jsonb_to_recordset(c.lines) as l (platter_id bigint, unit_price numeric)
+    where jsonb_path_exists(c.lines, '$[*].platter_id')
+      and l.platter_id = any({ids}) and l.unit_price > 0
     group by l.platter_id, c.night order by l.platter_id, c.night desc
     """)
   Map.of(rows, row => (row.platter_id, row.unit_price))

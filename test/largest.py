@@ -194,6 +194,9 @@ def corrected_price(dishes):
     assert revenues() == [4 * fifth, fifth, 25_000 * 5_000]
     [row] = plan_for("25,000 platters", night="2025-09-01")["platters"]
     assert (row["sold"], row["price"]) == (25_000, 44_995)
+    ok("POST", "/checks", {"checks": [check("gift", "2026-02-01", [dict(platter_id=platter, quantity=1, unit_price=0)])]})
+    [row] = plan_for("a platter that was given away long after those", night="2026-03-01")["platters"]
+    assert (row["sold"], row["price"]) == (1, 44_995)
 
 
 with server():
