@@ -260,3 +260,45 @@ test "a dish that's always absent is only classed if it sells well, and has no r
     expect owner().post("/price-plan", `{"night":"2027-01-07"}`).int_at("dishes.size") == 2
   })
 }
+
+// ## Old prices
+
+fn stale() -> Text { report_for("2026-12").json_at("stale") }
+
+test "a report lists a price that was over 30 days old when a dish sold, or on its latest night" {
+  with_grill(() => {
+    expect owner().delete("/purchases/1").status() == 204
+    _ = buy(owner(), 1, "2026-11-01", 1, 10_000)
+    dine(1, [1])
+    expect stale() == "[]"
+
+    dine(2, [0, 1])
+    expect stale() == "[1]" and grill(report_for("2026-12"), "cost") == "10000.00 5000.00"
+
+    _ = buy(owner(), 1, "2026-12-03", 1, 10_000)
+    dine(4, [0, 1])
+    expect stale() == "[]"
+
+    dine(2, [1])
+    expect stale() == "[1]" and report_for("2027-01").json_at("stale") == "[]"
+  })
+}
+
+test "each old price is listed once and in order, if a dish in the report used it" {
+  with_grill(() => {
+    for name in ["Sal", "Carbón", "Ají", "Orégano"] {
+      _ = buy(owner(), new_ingredient(name), "2026-01-01", 1, 1)
+    }
+
+    // The truffle has no price, so Bife is uncosted. The chili has left its recipe by the 5th, and
+    // only a dropped dish has oregano.
+    _ = put_recipe(owner(), 1, "2026-12-01", [(5, 1)])
+    _ = put_recipe(owner(), 1, "2026-12-05", [(4, 1), (new_ingredient("Trufa"), 1)])
+    _ = put_recipe(owner(), 2, "2026-12-01", [(2, 1), (3, 1), (4, 1)])
+    add_to_grill("Mollejas", 30_000, 6)
+    dropped = `{"dish_id":3,"first_night":"2026-12-01","last_night":null}`
+    expect owner().post("/absences", dropped).status() == 201
+    for day in [5, 6] { dine(day, [1, 1]) }
+    expect stale() == "[3,4]"
+  })
+}
