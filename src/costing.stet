@@ -178,6 +178,22 @@ pub fn Book.plate_cost(self, dish_id: Int, night: Date) -> Cost {
   :known(total)
 }
 
+// ## Old prices
+
+// It had been bought by that night, but not in the 30 days before.
+spec fn Book.had_old_price(self, ingredient_id: Int, night: Date) -> Bool {
+  @ingredients.get(ingredient_id) is some(ingredient)
+    and ingredient.purchases.any(bought => bought.since <= night)
+    and ingredient.purchases.all(
+      bought => bought.since > night or time.days_between(bought.since, night) > 30
+    )
+}
+
+pub spec fn Book.used_old_price(self, dish_id: Int, ingredient_id: Int, night: Date) -> Bool {
+  @recipe_on(dish_id, night).any(use => use.ingredient_id == ingredient_id)
+    and @had_old_price(ingredient_id, night)
+}
+
 // ## Hindsight
 
 spec fn until<T: Copy + Equal>(entries: [Dated<T>], night: Date) -> [Dated<T>] {

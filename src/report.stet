@@ -54,6 +54,7 @@ data Report is Json {
   services: Int,
   changes: List<Change>,
   sections: List<SectionView>,
+  stale: List<Int> = [],
 }
 
 data When is http.Query { month: YearMonth? = none }
@@ -89,6 +90,13 @@ fn Facts.report(self) -> Report {
     )
   )
 
+  // No dish is costed at an old price without a warning, and there's no other warning.
+  claim every id: Int {
+    result.stale.has(id) == result.sections.any(
+      section => section.dishes.any(dish => rests_on_old_price(dish, id, @current))
+    )
+  }
+
   var report = Report { month: @month, services: @current.services.size, changes: [], sections: [] }
   for section in @sections {
     (before, now) = (@section_view(@previous, section), @section_view(@current, section))
@@ -97,6 +105,14 @@ fn Facts.report(self) -> Report {
   }
 
   report
+}
+
+spec fn rests_on_old_price(dish: DishView, ingredient_id: Int, month: Month) -> Bool {
+  month.book.used_old_price(dish.id, ingredient_id, dish.latest.night)
+    or (month.dishes.get(dish.id) is some(served)
+      and served.sales.any(
+        sold => month.book.used_old_price(dish.id, ingredient_id, sold.service.night)
+      ))
 }
 
 fn Facts.section_view(self, month: Month, section: Section) -> SectionView {

@@ -178,6 +178,11 @@ def is_absent(dish, night, shift):
     )
 
 
+def old_prices(dish, night):
+    used = [use["ingredient_id"] for use in uses_of(dish, night)]
+    return [id for id in used if any((night - r["day"]).days > 30 for r in latest(purchases, "ingredient_id", id, night))]
+
+
 def share_of(dish, services, offered, sales):
     """Each service's share over an even share, averaged by how much the section sold in it."""
     ratios = []
@@ -215,6 +220,7 @@ def expected(month):
             section=section, portions=sum(s[2] for s in own), revenue=sum(s[3] for s in own), cost=cost,
             services_available=len(services), share=popularity,
             popularity=popularity and F(int(popularity * 1000), 10),
+            stale={id for night in {s[0] for _, s, _, _ in own} | {last} for id in old_prices(dish, night)},
             latest=dict(night=str(last), menu_price=menu_price(dish, last), plate_cost=plates[-1]),
         )
 
@@ -358,15 +364,18 @@ with server():
 
 # The first server was killed, so this also shows that what it answered for was saved.
 with server():
-    before, seen, reasons = {}, set(), set()
+    before, seen, reasons, warnings = {}, set(), set(), set()
     for month in ["2025-11", "2025-12", "2026-01"]:
         report, (rows, takings) = ok("GET", f"/report?month={month}"), expected(month)
         dishes = {d["id"]: dict(d, section=s["id"]) for s in report["sections"] for d in s["dishes"]}
         assert dishes.keys() == rows.keys()
         assert sum(dish["revenue"] for dish in dishes.values()) == takings
         for id, row in rows.items():
-            for field in row.keys() - {"share", "average"}:
+            for field in row.keys() - {"share", "average", "stale"}:
                 assert dishes[id][field] == row[field], (month, field, dishes[id], row)
+
+        assert report["stale"] == sorted(set().union(*(row["stale"] for row in rows.values())))
+        warnings.add(tuple(report["stale"]))
 
         now = {id: row["class"] for id, row in rows.items()}
         changes = {id: (before[id], now[id]) for id in now.keys() & before.keys() if before[id] != now[id]}
@@ -376,5 +385,5 @@ with server():
         reasons |= compare_plans(month, rows)
 
     assert changes and seen == {"star", "plowhorse", "puzzle", "dog", None}, "the data is too tame"
-    assert second_looks == {True, False}, "the data is too tame"
+    assert second_looks == {True, False} and len(warnings) == 3, "the data is too tame"
     assert reasons >= {None, "uncosted", "not_sold"}, "the data is too tame"
