@@ -113,12 +113,17 @@ Purchases and yields can be filtered by `ingredient_id`, absences by `dish_id`, 
 - A dish with no class says why in `unclassified`: `uncosted` (its `gap` names the first missing
   recipe, price or yield), `never_available` or `nothing_to_compare`.
 - `changes` lists the dishes whose class differs from the month before. A null is unclassified.
+- `stale` lists the ids of the ingredients, ascending, that one of the report's dishes used at a price
+  over 30 days old, on a night when the dish sold or on its `latest` night. One with no price isn't
+  stale. It's only a warning, and changes no cost or class.
 
 It has these limits:
 
 - An absence doesn't say when in a service the dish ran out, or how many more it would have sold. So
   one that runs out after a few portions can still be called unpopular. Nor can it be told from an
   absence that the cook forgot to end, so a dish that's dropped but still selling can get a class.
+- `stale` only goes by a price's age. It lists one that's old and still right, and not one that rose
+  last week with no purchase entered. It says nothing of old yields, or of the month before.
 - A rise that no check has followed doesn't change a month's report. `GET /dishes/:id/cost` shows
   what a plate costs today, and a price plan shows what it leaves.
 - A section's only costed dish gets a class. It's its own average, so even a tiny margin can be high.
@@ -204,6 +209,7 @@ panic, such as an overflow, which fails the request and gives no answer.
 - The portions, revenue, cost, margins and popularity that are shown are those that the dish was
   judged by. Margins are then rounded to the nearest centavo, and popularity is rounded down.
 - `changes` has each dish that's in both months with different classes, once, and no other.
+- A report's `stale` has each ingredient that "Reading the report" says it should, and no other.
 - A plan's suggested price exceeds its cost, reaches its target, and is never below the row's `price`.
   For a platter that's only what it was last charged at, so after a night when it was rung up cheap,
   the suggestion can be below what you usually charge.

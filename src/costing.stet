@@ -194,6 +194,67 @@ pub spec fn Book.used_old_price(self, dish_id: Int, ingredient_id: Int, night: D
     and @had_old_price(ingredient_id, night)
 }
 
+fn Book.is_stale(self, ingredient_id: Int, night: Date) -> Bool {
+  claim result == @had_old_price(ingredient_id, night)
+
+  ingredient = @ingredients.get(ingredient_id) else panic("a foreign key keeps it")
+  in_force(ingredient.purchases, night) is some(bought)
+    and time.days_between(bought.since, night) > 30
+}
+
+// Returns the ids of the ingredients that some of `plates` used at a price over 30 days old, in
+// order. Each plate is a dish and a night.
+pub fn Book.stale(self, plates: [(Int, Date)]) -> List<Int> {
+  claim every id: Int {
+    result.has(id) == plates.any(plate => @used_old_price(plate.0, id, plate.1))
+  }
+
+  claim every at in 1..result.size { result[at - 1] < result[at] }
+
+  prices = @prices_used(plates)
+  var ids = Set<Int>()
+  for (id, night) in prices {
+    invariant every listed in ids {
+      plates.any(plate => @used_old_price(plate.0, listed, plate.1))
+    }
+
+    invariant every used in prices {
+      if not _rest.has(used) and @had_old_price(used.0, used.1) { ids.has(used.0) }
+    }
+
+    if @is_stale(id, night) { ids.add(id) }
+  }
+
+  prove every plate in plates {
+    every use in @recipe_on(plate.0, plate.1) {
+      if @had_old_price(use.ingredient_id, plate.1) { ids.has(use.ingredient_id) }
+    }
+  }
+
+  ids.keys().sorted()
+}
+
+// Returns each ingredient and night just once, though many plates may share it.
+fn Book.prices_used(self, plates: [(Int, Date)]) -> Set<(Int, Date)> {
+  claim every used in result {
+    plates.any(
+      plate => plate.1 == used.1
+        and @recipe_on(plate.0, plate.1).any(use => use.ingredient_id == used.0)
+    )
+  }
+
+  claim every plate in plates {
+    every use in @recipe_on(plate.0, plate.1) { result.has((use.ingredient_id, plate.1)) }
+  }
+
+  var found = Set<(Int, Date)>()
+  for (dish_id, night) in plates {
+    found.extend(@recipe_on(dish_id, night).map(use => (use.ingredient_id, night)))
+  }
+
+  found
+}
+
 // ## Hindsight
 
 spec fn until<T: Copy + Equal>(entries: [Dated<T>], night: Date) -> [Dated<T>] {

@@ -3,7 +3,6 @@ import json { Json }
 import time { Date }
 import ./amounts { Amount, Pesos }
 import ./costing { Cost, Gap, centavos }
-import ./history { in_force }
 import ./plate_costs { PlateCosts }
 import ./platters { Part }
 import ./pricing { Inflation, Share, Step }
@@ -220,15 +219,7 @@ pub fn Terms.row(self, item: Item) -> Row {
 // Returns the ids of the items' ingredients whose price is over 30 days old, in order.
 pub fn Terms.stale(self, items: [Item]) -> List<Int> {
   served = Set.of(items.flat_map(item => item.parts.map(part => part.dish_id)))
-  used =
-    served.keys().flat_map(id => @tonight.book.recipe_on(id, @night).map(use => use.ingredient_id))
-  Set.of(used).keys().filter(id => @is_stale(id)).sorted()
-}
-
-fn Terms.is_stale(self, ingredient_id: Int) -> Bool {
-  ingredient = @tonight.book.ingredients.get(ingredient_id) else panic("a foreign key keeps it")
-  in_force(ingredient.purchases, @night) is some(bought)
-    and time.days_between(bought.since, @night) > 30
+  @tonight.book.stale(served.keys().map(dish_id => (dish_id, @night)))
 }
 
 // ## Totals

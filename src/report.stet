@@ -2,7 +2,7 @@
 // changed class since the month before.
 import error
 import json { Json }
-import time { YearMonth }
+import time { Date, YearMonth }
 import server/db
 import server/http
 import server/verbs { Verbs }
@@ -54,7 +54,7 @@ data Report is Json {
   services: Int,
   changes: List<Change>,
   sections: List<SectionView>,
-  stale: List<Int> = [],
+  stale: List<Int>,
 }
 
 data When is http.Query { month: YearMonth? = none }
@@ -97,14 +97,35 @@ fn Facts.report(self) -> Report {
     )
   }
 
-  var report = Report { month: @month, services: @current.services.size, changes: [], sections: [] }
+  var changed = List<Change>(), views = List<SectionView>()
   for section in @sections {
     (before, now) = (@section_view(@previous, section), @section_view(@current, section))
-    report.changes.append(changes(before.dishes, now.dishes))
-    report.sections.push(now)
+    changed.append(changes(before.dishes, now.dishes))
+    views.push(now)
   }
 
-  report
+  stale = stale_in(@current, views.flat_map(section => section.dishes))
+  Report {
+    month: @month,
+    services: @current.services.size,
+    changes: changed,
+    sections: views,
+    stale,
+  }
+}
+
+fn stale_in(month: Month, listed: [DishView]) -> List<Int> {
+  claim every id: Int {
+    result.has(id) == listed.any(dish => rests_on_old_price(dish, id, month))
+  }
+
+  month.book.stale(listed.flat_map(dish => plates_of(dish, month)))
+}
+
+// The plates that a dish is judged by.
+fn plates_of(dish: DishView, month: Month) -> List<(Int, Date)> {
+  served = month.dishes.get(dish.id) else panic("a month has every dish")
+  served.sales.map(sold => (dish.id, sold.service.night)) + [(dish.id, dish.latest.night)]
 }
 
 spec fn rests_on_old_price(dish: DishView, ingredient_id: Int, month: Month) -> Bool {

@@ -50,6 +50,7 @@ with server():
     assert plan["totals"]["left_out"] == 0 and plan["stale"] == ingredients[:100]
     with timed("the report"):
         report = ok("GET", "/report?month=2026-03")
+    assert report["stale"] == []
 
     dishes += [add("/dishes", section_id=section, name=f"extra {n}") for n in range(700)]
     menu = [dict(dish_id=id, price=BILLION) for id in dishes]
