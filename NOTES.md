@@ -1,11 +1,7 @@
 # Notes
 
 ## Open questions
-- After A-17 is renumbered, the real A-17 may happen to have the very same night, shift, lines and
-  amounts. Nothing tells that from a till sending the first one again, so for now it's skipped, to
-  keep rule 6. To enter it, upload it under a spare number and renumber that as A-17.
-- A check that was renumbered and then deleted can be restored by any number that it has had. For now
-  it comes back under the number that it's sent with, even if that's the mistaken one.
+None.
 
 ## Rules that must always hold
 1. The parts of a check add up to what the table paid, to the centavo, whatever its platters and
@@ -77,6 +73,10 @@
   number gets 404. A deleted check's number is free to take.
 - A renumbered check is still the same check under each number that it has had. An upload skips it
   as `already_stored`, or as `deleted` once it's deleted, even if another check now has that number.
+- Another table's check that's the very same, and has one of those numbers, is skipped too. To enter
+  it, upload it under a spare number and renumber that.
+- A check that was renumbered and then deleted can be restored by any number that it has had. It comes
+  back under the number that it's sent with, even if that's the mistaken one.
 - If two checks that differ only in their numbers have both had some number, an upload under that
   number is taken for the one that had it last. If both gave it up under an older build, and their
   lines are in different orders, it's taken for either one that's still stored.

@@ -82,7 +82,7 @@ Purchases and yields can be filtered by `ingredient_id`, absences by `dish_id`, 
   Deleting the only price that a stored check's dish has that night gets 409 `price_in_use`.
 - A check that you delete stays deleted when a till sends it again. An upload's reply counts its
   checks as `added`, `already_stored` or `deleted`. To bring one back, upload it yourself with
-  `"restore": true`.
+  `"restore": true`. If you had renumbered it, it comes back under whichever number you send.
 - To correct a check's number, send `PATCH /checks/A-17` with `{"number": "A-71"}`. Nothing else of
   it changes, and a different check may then take A-17. A number that another stored check has gets
   409 `number_taken`.
