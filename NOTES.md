@@ -112,8 +112,8 @@ None.
 - A platter's `price` in a plan is from the last night it had a `unit_price` above 0, even if that's
   after the plan's night or before its month, and even if a discount left nothing to pay.
 - An uncosted platter's `gap` on a night is that of its uncosted part with the lowest dish id.
-- A plan's `stale` covers the recipes of a platter's parts, even those with no row of their own. An ingredient
-  with no price at all isn't stale.
+- A plan's `stale` covers the recipes of a platter's parts, even those with no row of their own. An
+  ingredient with no price at all isn't stale.
 - A new menu also gets `not_future` if a stored check is dated on or after its `since`, as can happen
   at midnight or when a clock is wrong.
 - A request for a plan or a new menu may have 1 MiB.

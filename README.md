@@ -104,9 +104,10 @@ Purchases and yields can be filtered by `ingredient_id`, absences by `dish_id`, 
 - `popularity` is a dish's sales as a percentage of an even share of its section's, over the
   services when it was available. From 70 up it's popular.
 - If that's under 70 or there's none, it's worked out again, adding each service in which the dish
-  had an absence and still sold. There it's counted beside the dishes that were available. If that
-  reaches 70, the dish is judged by it, and `services_available` includes those services. Otherwise
-  the first figure stands. No other dish's figures change, nor which rows a plan has.
+  was on the menu, had an absence and still sold. There it's counted beside the dishes that were
+  available. If that reaches 70, the dish is judged by it, and `services_available` includes those
+  services. Otherwise the first figure stands. No other dish's figures change, nor which rows a plan
+  has.
 - A margin is high if `margin_per_portion` is positive and at least the section's `average_margin`,
   and the menu price still exceeded the plate's cost on the dish's `latest` night. If the dish
   sold, its month's revenue per portion, unrounded, has to exceed that cost too.
@@ -153,7 +154,7 @@ check lines, so a dish's leaves out its portions in platters. What isn't known i
   its cost on its own night, rounded down.
 - `price` is a dish's menu price that night. A platter's is its highest `unit_price` on the last night
   when it had one above 0, or 0 if it never had. Gifts still count in `sold` and `past_margin`. A
-  cheaper price above 0 can't be told from a real cut, so ring a favor up as a discount.
+  cheaper price above 0 can't be told from a real cut, so enter a one-off as a discount.
 - `cost` is that night's. A platter's is the sum of its parts', rounded up.
 - `margin` is `price` times the paid share, rounded down, less `cost`. The paid share is the lines'
   revenue over their list value, which is each night's menu price for a dish and `unit_price` for a
@@ -241,8 +242,8 @@ The proofs stop at SQL and at JSON, so these are only tested:
 - Finding which of an upload's checks are stored or were deleted, and that only an owner restores one
   or unmarks a cut.
 - That renumbering leaves a check's parts and every report and plan as they were. Recording and
-  finding a check's old numbers, and that it stays deleted under each. Generated runs of uploads,
-  renumberings, deletions and restores are compared with a model.
+  finding a check's old numbers, and that it stays deleted under each. Generated runs of uploads with
+  shuffled lines, renumberings, deletions and restores are compared with a model.
 - That pesos with a thousands point are refused, and that other spellings are read as any decimal is.
 - The names and reasons in the report, and the breakdown of a plate's cost.
 - Which rows a plan has, and finding their sales, list values, prices and section averages. That
