@@ -8,33 +8,12 @@ import server/test_db
 import ./amounts { Pesos, Price }
 import ./database
 import ./main
+import ./replies { column }
 import ./scenes {
-  buy, hire, new_ingredient, new_section, owner, post_checks, post_platter, put_recipe, set_price,
-  with_server,
+  buy, december, december_report, hire, owner, post_checks, set_price, with_vacio_and_asado,
 }
 
 with scenarios, Keys, keys.KeyChecks = scenes.test_keys()
-
-fn december(day: Int) -> Text { "2026-12-{day.zero_pad(2)}" }
-
-// Vacío is dish 1 and Asado is dish 2. Each is a kilo of the ingredient with its id, which costs
-// 5,000. Platter 1 has a portion of each.
-fn with_menu(scene: fn()) {
-  with_server(() => {
-    _ = new_section("Parrilla")
-    menu: List<(Str, Pesos)> = [("Vacío", 20_000), ("Asado", 30_000)]
-    for (name, price) in menu {
-      dish = owner().post("/dishes", "\{\"section_id\":1,\"name\":\"{name}\"}").int_at("id")
-      set_price(dish, december(1), price)
-      meat = new_ingredient(name)
-      expect put_recipe(owner(), dish, december(1), [(meat, 1)]).status() == 204
-      expect buy(owner(), meat, december(1), 1, 5_000).status() == 201
-    }
-
-    expect post_platter([(1, 1), (2, 1)]).status() == 201
-    scene()
-  })
-}
 
 fn platter_check(number: Str, day: Int, price: Int = 40_000, quantity: Int = 1) -> Text {
   """
@@ -59,17 +38,8 @@ fn dish_check(number: Str, day: Int) -> Text {
   platter_check(number, day).replace("platter_id", "dish_id")
 }
 
-// Returns one field of each item of a list in the reply.
-fn column(reply: Reply, list: Str, field: Str) -> Text {
-  List
-    .filled_by(reply.int_at("{list}.size"), at => reply.json_at("{list}.{at}.{field}"))
-    .join(" ")
-    .replace("\"", "")
-}
-
 fn parts(number: Str) -> Text { column(owner().get("/checks/{number}"), "parts", "revenue") }
-fn report() -> Reply { owner().get("/report?month=2026-12") }
-fn reported(field: Str) -> Text { column(report(), "sections.0.dishes", field) }
+fn reported(field: Str) -> Text { column(december_report(), "sections.0.dishes", field) }
 
 // ## Menu prices
 
@@ -78,7 +48,7 @@ fn delete_price(dish_id: Int, day: Int) -> Reply {
 }
 
 test "a corrected menu price reaches stored platters" {
-  with_menu(() => {
+  with_vacio_and_asado(() => {
     set_price(1, december(1), 200_000)
     _ = post_checks(owner(), [check_a(), check_b()])
     expect parts("A") == "34782.61 5217.39" and parts("B") == "34782.61 5217.39"
@@ -92,7 +62,7 @@ test "a corrected menu price reaches stored platters" {
 }
 
 test "a menu price moves only its own nights' platters, and stays while a check needs it" {
-  with_menu(() => {
+  with_vacio_and_asado(() => {
     _ = post_checks(owner(), [check_a(), check_b()])
     set_price(1, december(10), 45_000)
     expect parts("A") == "16000.00 24000.00" and parts("B") == "24000.00 16000.00"
@@ -106,7 +76,7 @@ test "a menu price moves only its own nights' platters, and stays while a check 
 }
 
 test "a corrected menu price leaves each line its share of the discount" {
-  with_menu(() => {
+  with_vacio_and_asado(() => {
     _ = post_checks(owner(), [mixed_check("C", 5)])
     expect parts("C") == "14400.00 21600.00 27000.00"
     set_price(1, december(1), 40_000)
@@ -135,7 +105,7 @@ fn Order.is_priced(self, day: Int, prices: Set<(Int, Int)>) -> Bool {
 
 // Deletes the checks, uploads them under new numbers, and expects that to change nothing.
 fn expect_as_if_uploaded_last(stored: [(Text, Order, Int)]) {
-  before = report().body
+  before = december_report().body
   for (number, order, day) in stored {
     shown = owner().get("/checks/{number}").json_at("parts")
     expect owner().delete("/checks/{number}").status() == 204
@@ -143,12 +113,12 @@ fn expect_as_if_uploaded_last(stored: [(Text, Order, Int)]) {
     expect owner().get("/checks/{number}-again").json_at("parts") == shown
   }
 
-  expect report().body == before
+  expect december_report().body == before
 }
 
 test "checks and menu prices give the same parts and report in any order" (entries: [Entry; 12]) {
   set_time_limit(5m)
-  with_menu(() => {
+  with_vacio_and_asado(() => {
     var prices = Set.of([(1, 1), (2, 1)]), stored = List<(Text, Order, Int)>()
     for at, entry in entries {
       match entry {
@@ -182,7 +152,7 @@ fn each_sender() -> TestClient {
 }
 
 test "an upload that overlaps a change of price gets the new price" {
-  with_menu(() => {
+  with_vacio_and_asado(() => {
     (sender, owner_goes) = (each_sender(), each(0, 1))
     tasks.each_index(2, task => {
       if task == owner_goes { return set_price(1, december(1), 40_000) }
@@ -197,7 +167,7 @@ test "an upload that overlaps a change of price gets the new price" {
 }
 
 test "of an upload and the deletion of a price that it needs, exactly one succeeds" {
-  with_menu(() => {
+  with_vacio_and_asado(() => {
     (sender, owner_goes) = (each_sender(), each(0, 1))
     statuses = tasks.map_index(2, at => if at == owner_goes {
       delete_price(1, 1).status()
@@ -256,7 +226,7 @@ fn send(who: TestClient, checks: [Text], restore: Bool) -> Reply {
 
 // The owner has deleted A, and the cashier has then sent it again with B.
 fn with_a_deleted(scene: fn(TestClient)) {
-  with_menu(() => {
+  with_vacio_and_asado(() => {
     cashier = hire("cashier")
     _ = post_checks(cashier, [check_a()])
     expect owner().delete("/checks/A").status() == 204
@@ -272,7 +242,7 @@ fn with_a_deleted(scene: fn(TestClient)) {
 
 test "a deleted check doesn't come back when the till sends its day again" {
   with_a_deleted(_ => {
-    expect report().int_at("services") == 1 and reported("revenue") == "16000.00 24000.00"
+    expect december_report().int_at("services") == 1 and reported("revenue") == "16000.00 24000.00"
   })
 }
 
@@ -352,7 +322,7 @@ fn Till.expect_upload(edit self, who: TestClient, slips: [Slip], restore: Bool) 
 
 test "no deleted check counts again until an owner restores it" (steps: [TillStep; 20]) {
   set_time_limit(5m)
-  with_menu(() => {
+  with_vacio_and_asado(() => {
     cashier = hire("cashier")
     var till = Till {}
     for step in steps {
@@ -378,7 +348,7 @@ test "no deleted check counts again until an owner restores it" (steps: [TillSte
 }
 
 test "a check stays deleted when tills send it again at that very moment" {
-  with_menu(() => {
+  with_vacio_and_asado(() => {
     (sender, owner_goes) = (each_sender(), each(0..3))
     _ = post_checks(sender, [check_a()])
     tasks.each_index(3, task => {
@@ -389,7 +359,7 @@ test "a check stays deleted when tills send it again at that very moment" {
       }
     })
 
-    expect report().int_at("services") == 0
+    expect december_report().int_at("services") == 0
   })
 }
 
@@ -406,7 +376,7 @@ test "a deleted check is skipped however it's spelled, and even once its prices 
 // ## Cuts
 
 test "the buyer and the cook can't give a dish a class by unmarking its cut" {
-  with_menu(() => {
+  with_vacio_and_asado(() => {
     expect owner().put("/ingredients/1", `{"name":"Vacío","is_cut":true}`).status() == 200
     _ = post_checks(owner(), [check_a()])
     (buyer, cook, unmarked) = (hire("buyer"), hire("cook"), `{"name":"Flank","is_cut":false}`)
@@ -430,13 +400,13 @@ test "a dish isn't kept once its cost overtakes its share of a platter" {
     (16_000, "plowhorse", "9900.00 4000.00"),
     (15_999.99, "star", "9900.00 4000.00"),
   ]
-  with_menu(() => {
+  with_vacio_and_asado(() => {
     (late_cost, class, margins) = cases[each(0..cases.size)]
     _ = buy(owner(), 2, december(2), 1, 20_000)
     _ = buy(owner(), 1, december(20), 1, late_cost)
     _ = post_checks(owner(), [platter_check("A", 5, quantity: 9), check_b()])
     expect reported("margin_per_portion") == margins
-    expect report().json_at("sections.0.average_margin")
+    expect december_report().json_at("sections.0.average_margin")
       == if late_cost == 17_000 { "6900.00" } else { "6950.00" }
     expect reported("class") == "{class} plowhorse"
   })

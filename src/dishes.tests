@@ -3,6 +3,7 @@ import tasks
 import server/scenarios { move_clock }
 import server/test_db
 import ./amounts { Pesos }
+import ./replies { column }
 import ./scenes { hire, new_dish, new_section, owner, post_checks, post_menu, with_server }
 
 with scenarios, Keys, keys.KeyChecks = scenes.test_keys()
@@ -47,12 +48,7 @@ fn with_three_dishes(scene: fn()) {
 
 // Returns each dish's prices, latest first.
 fn menu() -> Text {
-  List
-    .filled_by(3, at => {
-      listed = owner().get("/dishes/{at + 1}/prices")
-      List.filled_by(listed.int_at("items.size"), n => listed.json_at("items.{n}.price")).join(" ")
-    })
-    .join(", ")
+  [1, 2, 3].map(id => column(owner().get("/dishes/{id}/prices"), "items", "price")).join(", ")
 }
 
 const first_menu: Str = "100.00, 100.00, 100.00"

@@ -7,13 +7,10 @@ import tasks
 import server/db { Schema }
 import server/scenarios { Reply, TestClient, kill, start }
 import server/test_db
-import ./amounts { Pesos }
 import ./database
 import ./main
-import ./scenes {
-  buy, hire, new_ingredient, new_section, owner, post_checks, post_platter, put_recipe, set_price,
-  with_server,
-}
+import ./replies { column, in_short }
+import ./scenes { december_report, hire, owner, post_checks, set_price, with_platter }
 
 with scenarios, Keys, keys.KeyChecks = scenes.test_keys()
 
@@ -38,27 +35,9 @@ fn pollo(number: Str) -> Text {
     """
 }
 
-// Bife is dish 1 and Pollo is dish 2. Both are costed, so that a plan has figures.
-fn with_menu(scene: fn()) {
-  with_server(() => {
-    _ = new_section("Parrilla")
-    menu: List<(Str, Pesos)> = [("Bife", 30_000), ("Pollo", 17_000)]
-    for (name, price) in menu {
-      dish = owner().post("/dishes", "\{\"section_id\":1,\"name\":\"{name}\"}").int_at("id")
-      set_price(dish, "2026-12-01", price)
-      meat = new_ingredient(name)
-      expect put_recipe(owner(), dish, "2026-12-01", [(meat, 1)]).status() == 204
-      expect buy(owner(), meat, "2026-12-01", 1, 5_000).status() == 201
-    }
-
-    expect post_platter([(1, 1.5), (2, 1)]).status() == 201
-    scene()
-  })
-}
-
 // The scene is given the cashier who uploaded A-17 and A-18.
 fn with_dinner(scene: fn(TestClient)) {
-  with_menu(() => {
+  with_platter(() => {
     cashier = hire("cashier")
     expect post_checks(cashier, [platter("A-17"), two_bifes("A-18")]).int_at("added") == 2
     expect takings() == at_first
@@ -71,25 +50,14 @@ fn renumber(number: Str, new_number: Str, who: TestClient = owner()) -> Reply {
 }
 
 fn show(number: Str) -> Reply { owner().get("/checks/{number.percent_encode()}") }
-fn report() -> Reply { owner().get("/report?month=2026-12") }
-
-// Returns some fields of each item of a list in the reply.
-fn columns(reply: Reply, list: Str, fields: Str) -> Text {
-  List
-    .filled_by(
-      reply.int_at("{list}.size"),
-      at => fields.words().map(field => reply.json_at("{list}.{at}.{field}")).join(" "),
-    )
-    .join(", ")
-    .replace("\"", "")
-    .replace(".00", "")
-}
 
 fn numbers() -> Text {
-  columns(owner().get("/checks?night=2026-12-05"), "items", "number")
+  column(owner().get("/checks?night=2026-12-05"), "items", "number")
 }
 
-fn takings() -> Text { columns(report(), "sections.0.dishes", "portions revenue") }
+fn takings() -> Text {
+  in_short(column(december_report(), "sections.0.dishes", "portions revenue"))
+}
 
 const at_first: Str = "3.50 96000, 1 13600"
 
@@ -104,14 +72,15 @@ fn saved_rows() -> List<List<Text?>> {
 test "renumbering changes nothing of a check but its number" {
   with_dinner(_ => {
     plan_for = `{"night":"2027-01-05"}`
-    (check, earnings, plan) = (show("A-17"), report(), owner().post("/price-plan", plan_for))
-    expect columns(check, "parts", "revenue") == "36000, 13600"
+    (check, earnings, plan) =
+      (show("A-17"), december_report(), owner().post("/price-plan", plan_for))
+    expect column(check, "parts", "revenue") == "36000.00 13600.00"
     expect plan.int_at("totals.left_out") == 1 and plan.int_at("platters.0.sold") == 1
 
     expect renumber("A-17", "A-71").status() == 204
     expect show("A-71").body == check.body.replace("A-17", "A-71")
-    expect show("A-17").status() == 404 and numbers() == "A-71, A-18"
-    expect report().body == earnings.body
+    expect show("A-17").status() == 404 and numbers() == "A-71 A-18"
+    expect december_report().body == earnings.body
     expect owner().post("/price-plan", plan_for).body == plan.body
   })
 }
@@ -151,7 +120,7 @@ test "only an owner renumbers a check" {
       expect renumber("A-17", "A-71", who).status() == 403
     }
 
-    expect numbers() == "A-18, A-17"
+    expect numbers() == "A-18 A-17"
     expect renumber("A-17", "A-71", hire("owner")).status() == 204
   })
 }
@@ -160,7 +129,7 @@ test "a renumbered check still follows its menu prices, and still needs them" {
   with_dinner(_ => {
     expect renumber("A-17", "A-71").status() == 204
     set_price(2, "2026-12-01", 5_000)
-    expect columns(show("A-71"), "parts", "revenue") == "44640, 4960"
+    expect column(show("A-71"), "parts", "revenue") == "44640.00 4960.00"
 
     refused = owner().delete("/dishes/2/prices/2026-12-01")
     expect refused.status() == 409 and refused.text_at("code") == "price_in_use"
@@ -172,7 +141,7 @@ test "a check can be renumbered twice, and is deleted by its last number" {
     between = each("B-1", "3/77", "a?b#c%d", "a".repeat(64))
     expect renumber("A-18", between).status() == 204 and renumber(between, "B-2").status() == 204
     expect show("A-18").status() == 404 and show(between).status() == 404
-    expect columns(show("B-2"), "parts", "dish_id portions revenue") == "1 2 60000"
+    expect column(show("B-2"), "parts", "dish_id portions revenue") == "1 2.00 60000.00"
 
     expect owner().delete("/checks/A-18").status() == 404
     expect owner().delete("/checks/B-2").status() == 204
@@ -184,7 +153,7 @@ test "of two checks that are given one number at once, exactly one gets it" {
   with_dinner(_ => {
     statuses = tasks.map_index(2, at => renumber("A-{17 + at}", "A-71").status())
     expect statuses.sorted() == [204, 409] and takings() == at_first
-    expect numbers() == if statuses[0] == 204 { "A-71, A-18" } else { "A-71, A-17" }
+    expect numbers() == if statuses[0] == 204 { "A-71 A-18" } else { "A-71 A-17" }
   })
 }
 
@@ -226,7 +195,7 @@ test "a renumbered check isn't counted again when a till sends it under an old n
     expect send(cashier, [platter("A-17"), two_bifes("A-18")]) == "0 2 0"
     expect send(cashier, each_number) == "0 3 0"
     expect send(owner(), each_number, restore: true) == "0 3 0"
-    expect numbers() == "A-71, A-18" and takings() == at_first
+    expect numbers() == "A-71 A-18" and takings() == at_first
   })
 }
 
@@ -259,7 +228,7 @@ test "another table's identical order can be given the old number, by way of a s
   with_dinner(cashier => {
     expect renumber("A-17", "A-71").status() == 204
     expect send(cashier, [platter("spare")]) == "1 0 0"
-    expect renumber("spare", "A-17").status() == 204 and numbers() == "A-71, A-18, A-17"
+    expect renumber("spare", "A-17").status() == 204 and numbers() == "A-71 A-18 A-17"
 
     expect owner().delete("/checks/A-17").status() == 204
     expect send(cashier, [platter("A-17"), platter("A-71")]) == "0 1 1"
@@ -285,7 +254,7 @@ fn bife_first(number: Str) -> Text { dishes(number, [(1, 1), (2, 1)]) }
 fn pollo_first(number: Str) -> Text { dishes(number, [(2, 1), (1, 1)]) }
 
 test "a check counts once, and stays deleted, when its lines come in another order" {
-  with_menu(() => {
+  with_platter(() => {
     expect send(owner(), [bife_first("C-17")]) == "1 0 0"
     expect renumber("C-17", "C-71").status() == 204
     for number in ["C-17", "C-71"] { expect send(owner(), [pollo_first(number)]) == "0 1 0" }
@@ -300,19 +269,19 @@ test "a check counts once, and stays deleted, when its lines come in another ord
 }
 
 test "a check keeps the order that it first came in" {
-  with_menu(() => {
+  with_platter(() => {
     expect send(owner(), [bife_first("C-17")]) == "1 0 0"
     expect send(owner(), [pollo_first("C-17")]) == "0 1 0"
     expect send(owner(), [bife_first("C-18"), pollo_first("C-18")]) == "1 1 0"
     for number in ["C-17", "C-18"] {
-      expect columns(show(number), "check.lines", "dish_id") == "1, 2"
-      expect columns(show(number), "parts", "line dish_id") == "0 1, 1 2"
+      expect column(show(number), "check.lines", "dish_id") == "1 2"
+      expect column(show(number), "parts", "line dish_id") == "0 1, 1 2"
     }
   })
 }
 
 test "any other difference in its lines makes a different check" {
-  with_menu(() => {
+  with_platter(() => {
     expect send(owner(), [dishes("C-19", [(1, 2)])]) == "1 0 0"
     expect send(owner(), [dishes("C-19", [(1, 1), (1, 1)])]) == "number_taken"
 
@@ -413,7 +382,7 @@ test "each meal counts once, however it's renumbered, sent, deleted and restored
   steps: [Step; 30],
 ) {
   set_time_limit(5m)
-  with_menu(() => {
+  with_platter(() => {
     cashier = hire("cashier")
     var meals = Meals {}
     for step in steps {
@@ -428,7 +397,7 @@ test "each meal counts once, however it's renumbered, sent, deleted and restored
           expect owner().delete("/checks/{number}").status() == meals.delete(number)
       }
 
-      expect columns(owner().get("/checks"), "items", "number total") == meals.listed()
+      expect in_short(column(owner().get("/checks"), "items", "number total")) == meals.listed()
     }
   })
 }
@@ -453,7 +422,7 @@ test "a check counts once when tills send it again while it's being renumbered" 
       }
     })
 
-    expect numbers() == "A-71, A-18" and takings() == at_first
+    expect numbers() == "A-71 A-18" and takings() == at_first
   })
 }
 
@@ -467,7 +436,7 @@ test "of an upload and a renumbering that want one number, exactly one gets it" 
     })
 
     expect statuses.sorted() is [200, 409] | [204, 409]
-    expect numbers() == if statuses.has(204) { "A-71, A-18" } else { "A-71, A-18, A-17" }
+    expect numbers() == if statuses.has(204) { "A-71 A-18" } else { "A-71 A-18 A-17" }
   })
 }
 
@@ -500,8 +469,7 @@ test "a renumbering is whole or not made at all, whatever fails" {
   set_time_limit(5m)
   with_dinner(cashier => {
     reply = simulate(() => renumber("A-17", "A-71"))
-    expect numbers() == "A-71, A-18"
-      or (numbers() == "A-18, A-17" and reply.end is not :status(204))
+    expect numbers() == "A-71 A-18" or (numbers() == "A-18 A-17" and reply.end is not :status(204))
     expect send(cashier, [platter("A-17")]) == "0 1 0" and takings() == at_first
   })
 }

@@ -2,20 +2,13 @@ import keys
 import tasks
 import server/scenarios { Reply }
 import ./amounts { Pesos }
+import ./replies { column, in_short }
 import ./scenes {
-  butcher, buy, hire, new_ingredient, new_section, owner, post_checks, post_menu, post_platter,
-  put_recipe, set_price, with_grill, with_server,
+  add_dish_of, butcher, buy, december_report, hire, new_ingredient, new_section, owner, post_checks,
+  post_menu, post_platter, put_recipe, with_platter, with_server,
 }
 
 with scenarios, Keys, keys.KeyChecks = scenes.test_keys()
-
-// From 1 December, it's `quantity` of one ingredient.
-fn add_dish(section: Int, name: Str, price: Pesos, ingredient: Int, quantity: amounts.Quantity) {
-  body = json.object().put("section_id", section).put("name", name).finish()
-  id = owner().post("/dishes", body).int_at("id")
-  set_price(id, "2026-12-01", price)
-  expect put_recipe(owner(), id, "2026-12-01", [(ingredient, quantity)]).status() == 204
-}
 
 // Uploads a check with one line, for a "dish" or a "platter".
 fn sell(night: Str, kind: Str, id: Int, quantity: Int, price: Pesos, discount: Pesos = 0) {
@@ -30,10 +23,10 @@ fn sell(night: Str, kind: Str, id: Int, quantity: Int, price: Pesos, discount: P
 // Bife is dish 1, and is made of beef, which is ingredient 1. Pollo and chicken are both 2.
 fn with_december(scene: fn()) {
   with_server(() => {
-    (grill, beef, chicken) =
-      (new_section("Parrilla"), new_ingredient("Beef", true), new_ingredient("Chicken"))
-    add_dish(grill, "Bife", 30_000, beef, 0.4)
-    add_dish(grill, "Pollo", 17_000, chicken, 0.5)
+    _ = new_section("Parrilla")
+    (beef, chicken) = (new_ingredient("Beef", true), new_ingredient("Chicken"))
+    add_dish_of(beef, "Bife", 30_000, 0.4)
+    add_dish_of(chicken, "Pollo", 17_000, 0.5)
     expect butcher(owner(), beef, "2026-12-01", 20, 16).status() == 201
     expect buy(owner(), beef, "2026-12-01", 1, 20_000).status() == 201
     expect buy(owner(), chicken, "2026-12-01", 1, 4_000).status() == 201
@@ -54,27 +47,16 @@ fn plan(more: Str = "", night: Str = "2027-01-05") -> Reply {
 
 const december: Str = `"month":"2026-12"`
 
-fn tidy(json_text: Str) -> Text { json_text.replace("\"", "").replace(".00", "") }
-
 // Returns one field of each dish, and then of each platter.
-fn column(reply: Reply, field: Str) -> Text {
-  ["dishes", "platters"]
-    .flat_map(
-      list => List.filled_by(
-        reply.int_at("{list}.size"),
-        at => tidy(reply.json_at("{list}.{at}.{field}")),
-      )
-    )
-    .join(" ")
+fn planned(reply: Reply, field: Str) -> Text {
+  in_short("{column(reply, "dishes", field)} {column(reply, "platters", field)}".trim())
 }
 
 fn totals(reply: Reply) -> Text {
   ["past", "now", "suggested", "left_out"]
-    .map(field => tidy(reply.json_at("totals.{field}")))
+    .map(field => in_short(reply.json_at("totals.{field}")))
     .join(" ")
 }
-
-fn report_body() -> Text { owner().get("/report?month=2026-12").body }
 
 test "a plan says what to charge, to earn what the month before did" {
   with_december(() => {
@@ -95,7 +77,7 @@ test "a plan says what to charge, to earn what the month before did" {
       ("reason", "null null null"),
       ("gap", "null null null"),
     ] {
-      expect column(reply, field) == values
+      expect planned(reply, field) == values
     }
   })
 }
@@ -105,30 +87,30 @@ test "a plan is for today unless it's told a night, which may be any date" {
     today = owner().post("/price-plan", "\{}")
     expect today.text_at("night") == "2027-03-01" and today.text_at("month") == "2027-02"
     expect owner().post("/price-plan", "").body == today.body
-    expect column(today, "reason") == "not_sold not_sold" and totals(today) == "0 0 0 2"
-    expect column(plan(december, "9999-12-31"), "suggested_price") == "33000 18300 55000"
-    expect column(plan(december, "2026-11-30"), "gap") == `{reason:no_recipe,night:2026-11-30}`
-    expect column(plan(december, "0001-01-01"), "cost") == "null"
-    expect column(plan(night: "0001-02-01"), "id") == ""
+    expect planned(today, "reason") == "not_sold not_sold" and totals(today) == "0 0 0 2"
+    expect planned(plan(december, "9999-12-31"), "suggested_price") == "33000 18300 55000"
+    expect planned(plan(december, "2026-11-30"), "gap") == `{reason:no_recipe,night:2026-11-30}`
+    expect planned(plan(december, "0001-01-01"), "cost") == "null"
+    expect planned(plan(night: "0001-02-01"), "id") == ""
   })
 }
 
 test "a plan can assume other prices, and saves nothing" {
   with_december(() => {
-    before = (report_body(), plan().body)
+    before = (december_report().body, plan().body)
     dearer = plan(`"step":500,"inflation":10,"assume":[{"ingredient_id":1,"percent":15}]`)
-    expect column(dearer, "cost") == "14950 2000 24425"
-    expect column(dearer, "target") == "22000 17864 30800"
-    expect column(dearer, "suggested_price") == "37000 20000 61500"
+    expect planned(dearer, "cost") == "14950 2000 24425"
+    expect planned(dearer, "target") == "22000 17864 30800"
+    expect planned(dearer, "suggested_price") == "37000 20000 61500"
     expect totals(dearer) == "406000 341650 462350 0"
 
     cheaper = plan(
       `"assume":[{"ingredient_id":1,"unit_price":18000},{"ingredient_id":2,"unit_price":4000}]`
     )
-    expect column(cheaper, "cost") == "9000 2000 15500"
-    expect column(cheaper, "suggested_price") == "30000 18300 50000"
+    expect planned(cheaper, "cost") == "9000 2000 15500"
+    expect planned(cheaper, "suggested_price") == "30000 18300 50000"
     expect cheaper.json_at("stale") == "[]"
-    expect (report_body(), plan().body) == before
+    expect (december_report().body, plan().body) == before
   })
 }
 
@@ -136,9 +118,9 @@ test "a plan's assumptions don't reach the past, even on a night that had sales"
   with_december(() => {
     guess = each(`"percent":100`, `"unit_price":40000`)
     reply = plan("{december},\"assume\":[\{\"ingredient_id\":1,{guess}}]", "2026-12-05")
-    expect column(reply, "cost") == "20000 2000 32000"
-    expect column(reply, "past_margin") == "20000 15000 28000"
-    expect column(reply, "target") == "20000 16240 28000"
+    expect planned(reply, "cost") == "20000 2000 32000"
+    expect planned(reply, "past_margin") == "20000 15000 28000"
+    expect planned(reply, "target") == "20000 16240 28000"
   })
 }
 
@@ -158,29 +140,21 @@ test "a plan lists the prices that its rows use and that are over 30 days old" {
 
 test "a platter's price is its highest on the last night that it ever sold" {
   with_december(() => {
-    expect column(plan(december, "2026-12-31"), "suggested_price") == "30000 18300 50000"
+    expect planned(plan(december, "2026-12-31"), "suggested_price") == "30000 18300 50000"
     sell("2027-01-02", "platter", 1, 1, 60_000)
     sell("2027-01-03", "platter", 1, 1, 55_050)
     sell("2027-01-03", "platter", 1, 1, 52_000)
 
     reply = plan()
-    expect column(reply, "sold") == "10 10 2" and column(reply, "margin") == "17000 15000 28045"
-    expect column(reply, "price") == "30000 17000 55050"
-    expect column(reply, "suggested_price") == "33000 18300 55050"
-    expect column(plan(december, "2026-12-31"), "price") == "30000 17000 55050"
-  })
-}
-
-// The platter costs 20,000.
-fn with_platter(scene: fn()) {
-  with_grill(() => {
-    expect post_platter([(1, 1.5), (2, 1)]).status() == 201
-    scene()
+    expect planned(reply, "sold") == "10 10 2" and planned(reply, "margin") == "17000 15000 28045"
+    expect planned(reply, "price") == "30000 17000 55050"
+    expect planned(reply, "suggested_price") == "33000 18300 55050"
+    expect planned(plan(december, "2026-12-31"), "price") == "30000 17000 55050"
   })
 }
 
 fn platter_prices(reply: Reply) -> Text {
-  tidy("{reply.json_at("platters.0.price")} {reply.json_at("platters.0.suggested_price")}")
+  in_short("{reply.json_at("platters.0.price")} {reply.json_at("platters.0.suggested_price")}")
 }
 
 test "a platter on the house doesn't cut its price, but a cheaper one does" {
@@ -200,7 +174,7 @@ test "a platter that was only given away in the month has its earlier price, or 
   with_platter(() => {
     sell("2027-01-02", "platter", 1, 2, 0)
     given = plan(night: "2027-02-01")
-    expect column(given, "sold") == "0 0 2" and column(given, "past_margin") == "null null -20000"
+    expect planned(given, "sold") == "0 0 2" and planned(given, "past_margin") == "null null -20000"
     expect platter_prices(given) == "0 20100"
 
     sell("2026-12-20", "platter", 1, 10, 50_000)
@@ -246,8 +220,8 @@ test "a platter's price is the highest of the last night when it was charged for
         prices.push(own.filter(sale => sale.2 > 0).max()?.2 else 0)
       }
 
-      expect column(plan(night: "2027-02-01"), "price")
-        == tidy(prices.map(price => "{price}").join(" "))
+      expect planned(plan(night: "2027-02-01"), "price")
+        == in_short(prices.map(price => "{price}").join(" "))
     }
   })
 }
@@ -257,39 +231,39 @@ test "an uncosted dish and its platter get no suggestion, and are left out of th
     _ = put_recipe(owner(), 2, "2027-01-04", [(new_ingredient("Matambre", true), 0.5)])
     reply = plan()
     gap = `{reason:no_price,night:2027-01-05,ingredient_id:3}`
-    expect column(reply, "reason") == "null uncosted uncosted"
-    expect column(reply, "gap") == "null {gap} {gap}"
-    expect column(reply, "past_margin") == "20000 15000 28000"
-    expect column(reply, "price") == "30000 17000 50000"
+    expect planned(reply, "reason") == "null uncosted uncosted"
+    expect planned(reply, "gap") == "null {gap} {gap}"
+    expect planned(reply, "past_margin") == "20000 15000 28000"
+    expect planned(reply, "price") == "30000 17000 50000"
     for field in ["cost", "margin", "target", "suggested_price", "suggested_margin"] {
-      expect column(reply, field).ends_with("000 null null")
+      expect planned(reply, field).ends_with("000 null null")
     }
 
     expect totals(reply) == "200000 170000 200000 2"
 
     // Only a unit price supplies a price, and nothing supplies a yield.
-    expect column(plan(`"assume":[{"ingredient_id":3,"percent":5}]`), "gap") == "null {gap} {gap}"
+    expect planned(plan(`"assume":[{"ingredient_id":3,"percent":5}]`), "gap") == "null {gap} {gap}"
     priced = `"assume":[{"ingredient_id":3,"unit_price":8000}]`
-    expect column(plan(priced), "gap") == "null {gap} {gap}".replace("no_price", "no_yield")
+    expect planned(plan(priced), "gap") == "null {gap} {gap}".replace("no_price", "no_yield")
     _ = butcher(owner(), 3, "2027-01-04", 10, 8)
-    expect column(plan(priced), "cost") == "13000 5000 24500"
-    expect column(plan(priced), "suggested_price") == "33000 21300 58400"
+    expect planned(plan(priced), "cost") == "13000 5000 24500"
+    expect planned(plan(priced), "suggested_price") == "33000 21300 58400"
   })
 }
 
 test "dishes that lost money, were given away or didn't sell" {
   with_december(() => {
     sides = new_section("Guarniciones")
-    for name in ["Papas", "Puré", "Ensalada"] { add_dish(sides, name, 1_500, 2, 0.5) }
+    for name in ["Papas", "Puré", "Ensalada"] { add_dish_of(2, name, 1_500, 0.5, sides) }
     sell("2026-12-05", "dish", 3, 4, 1_500)
     sell("2026-12-05", "dish", 4, 1, 1_500, 1_500)
 
     reply = plan()
-    expect column(reply, "past_margin") == "20000 15000 -500 -2000 null 28000"
-    expect column(reply, "margin") == "17000 15000 -500 -2000 -500 23500"
-    expect column(reply, "target") == "20000 16240 0.01 0.01 null 28000"
-    expect column(reply, "suggested_price") == "33000 18300 2100 null null 55000"
-    expect column(reply, "reason") == "null null null out_of_reach not_sold null"
+    expect planned(reply, "past_margin") == "20000 15000 -500 -2000 null 28000"
+    expect planned(reply, "margin") == "17000 15000 -500 -2000 -500 23500"
+    expect planned(reply, "target") == "20000 16240 0.01 0.01 null 28000"
+    expect planned(reply, "suggested_price") == "33000 18300 2100 null null 55000"
+    expect planned(reply, "reason") == "null null null out_of_reach not_sold null"
     expect totals(reply) == "404000 365000 419400 2"
 
     // Only the last of these has dropped its dish by the 5th.
@@ -302,14 +276,14 @@ test "dishes that lost money, were given away or didn't sell" {
       expect owner().post("/absences", absence).status() == 201
     }
 
-    expect column(plan(), "name") == "Bife Pollo Papas Puré Parrillada"
+    expect planned(plan(), "name") == "Bife Pollo Papas Puré Parrillada"
   })
 }
 
 test "a plan's prices can be set as a new menu, which changes no check or report" {
   with_december(() => {
     platter_check = "/checks/2026-12-05-platter-1-50000.00"
-    before = (owner().get(platter_check).json_at("parts"), report_body())
+    before = (owner().get(platter_check).json_at("parts"), december_report().body)
     for _ in 0..2 {
       expect post_menu("2099-01-01", [(1, 33_000), (2, 18_300)]).status() == 204
     }
@@ -318,11 +292,11 @@ test "a plan's prices can be set as a new menu, which changes no check or report
       expect owner().get("/dishes/{id}/prices").int_at("items.size") == 2
     }
 
-    expect (owner().get(platter_check).json_at("parts"), report_body()) == before
+    expect (owner().get(platter_check).json_at("parts"), december_report().body) == before
 
     reply = plan(december, "2099-01-01")
-    expect column(reply, "price") == "33000 18300 50000"
-    expect column(reply, "suggested_price") == "33000 18300 55000"
+    expect planned(reply, "price") == "33000 18300 50000"
+    expect planned(reply, "suggested_price") == "33000 18300 55000"
     expect totals(reply) == "406000 410000 419000 0"
   })
 }
@@ -336,7 +310,7 @@ test "a plan that overlaps a new menu and an upload sees all of the menu or none
       }
       1 => sell("2027-03-01", "dish", 1, 1, 30_000)
       else => for _ in 0..3 {
-        expect column(plan(december, "2099-01-01"), "price") is "30000 17000 50000"
+        expect planned(plan(december, "2099-01-01"), "price") is "30000 17000 50000"
           | "33000 18300 50000"
       }
     })

@@ -1,8 +1,9 @@
 import keys
 import server/scenarios { Reply }
+import ./replies { column }
 import ./scenes {
-  butcher, buy, new_dish, new_ingredient, new_section, owner, post_checks, post_platter, put_recipe,
-  with_server, add_to_grill, with_grill,
+  add_dish_of, butcher, buy, december_report, new_dish, new_ingredient, new_section, owner,
+  post_checks, post_platter, put_recipe, report_for, with_grill, with_server,
 }
 
 with scenarios, Keys, keys.KeyChecks = scenes.test_keys()
@@ -46,15 +47,8 @@ fn serve(night: Str, counts: [Int], shift: Str = "dinner") {
   expect post_checks(owner(), [check]).status() == 200
 }
 
-fn report_for(month: Str) -> Reply { owner().get("/report?month={month}") }
-
 // Returns one field of each dish on the grill.
-fn grill(report: Reply, field: Str) -> Text {
-  size = report.int_at("sections.0.dishes.size")
-  List
-    .filled_by(size, at => report.json_at("sections.0.dishes.{at}.{field}").replace("\"", ""))
-    .join(" ")
-}
+fn grill(report: Reply, field: Str) -> Text { column(report, "sections.0.dishes", field) }
 
 test "the owner is told what to keep, reprice, promote and drop, within each section" {
   with_menu(() => {
@@ -221,14 +215,14 @@ fn dine(day: Int, counts: [Int]) {
 // Returns December's report. The mollejas are absent from the 2nd to `last_night`, which is JSON.
 // They sell `early` a night until the 10th and `late` on the 11th, beside 10 of each other dish.
 fn sell_mollejas(last_night: Str, early: Int, late: Int) -> Reply {
-  add_to_grill("Mollejas", 30_000, 1)
+  add_dish_of(1, "Mollejas", 30_000)
   absence = "\{\"dish_id\":3,\"first_night\":\"2026-12-02\",\"last_night\":{last_night}}"
   expect owner().post("/absences", absence).status() == 201
   for day in 2..=11 {
     dine(day, [10, 10, if day < 11 { early } else { late }])
   }
 
-  report_for("2026-12")
+  december_report()
 }
 
 test "a best seller isn't called unpopular because it sells out" {
@@ -263,7 +257,7 @@ test "a dish that's always absent is only classed if it sells well, and has no r
 
 // ## Old prices
 
-fn stale() -> Text { report_for("2026-12").json_at("stale") }
+fn stale() -> Text { december_report().json_at("stale") }
 
 test "a report lists a price that was over 30 days old when a dish sold, or on its latest night" {
   with_grill(() => {
@@ -273,7 +267,7 @@ test "a report lists a price that was over 30 days old when a dish sold, or on i
     expect stale() == "[]"
 
     dine(2, [0, 1])
-    expect stale() == "[1]" and grill(report_for("2026-12"), "cost") == "10000.00 5000.00"
+    expect stale() == "[1]" and grill(december_report(), "cost") == "10000.00 5000.00"
 
     _ = buy(owner(), 1, "2026-12-03", 1, 10_000)
     dine(4, [0, 1])
@@ -295,7 +289,7 @@ test "each old price is listed once and in order, if a dish in the report used i
     _ = put_recipe(owner(), 1, "2026-12-01", [(5, 1)])
     _ = put_recipe(owner(), 1, "2026-12-05", [(4, 1), (new_ingredient("Trufa"), 1)])
     _ = put_recipe(owner(), 2, "2026-12-01", [(2, 1), (3, 1), (4, 1)])
-    add_to_grill("Mollejas", 30_000, 6)
+    add_dish_of(6, "Mollejas", 30_000)
     dropped = `{"dish_id":3,"first_night":"2026-12-01","last_night":null}`
     expect owner().post("/absences", dropped).status() == 201
     for day in [5, 6] { dine(day, [1, 1]) }

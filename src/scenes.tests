@@ -66,11 +66,10 @@ pub fn post_menu(since: Str, prices: [(Int, Pesos)]) -> Reply {
   owner().post("/prices", "\{\"since\":\"{since}\",\"prices\":[{items.join(",")}]}")
 }
 
-// The dish is on the menu from the start of 2027.
-pub fn new_dish(section_id: Int, name: Str, price: Pesos) -> Int {
+pub fn new_dish(section_id: Int, name: Str, price: Pesos, since: Str = "2027-01-01") -> Int {
   body = json.object().put("section_id", section_id).put("name", name).finish()
   id = owner().post("/dishes", body).int_at("id")
-  set_price(id, "2027-01-01", price)
+  set_price(id, since, price)
   id
 }
 
@@ -92,23 +91,56 @@ pub fn post_checks(who: TestClient, checks: [Text]) -> Reply {
   who.post("/checks", "\{\"checks\":[{checks.join(",")}]}")
 }
 
-// The dish is in section 1 from 1 December 2026, and is a kilo of one ingredient.
-pub fn add_to_grill(name: Str, price: Pesos, ingredient_id: Int) {
-  body = json.object().put("section_id", 1).put("name", name).finish()
-  id = owner().post("/dishes", body).int_at("id")
-  set_price(id, "2026-12-01", price)
-  expect put_recipe(owner(), id, "2026-12-01", [(ingredient_id, 1)]).status() == 204
+// ## December 2026
+
+pub fn december(day: Int) -> Text { "2026-12-{day.zero_pad(2)}" }
+pub fn report_for(month: Str) -> Reply { owner().get("/report?month={month}") }
+pub fn december_report() -> Reply { report_for("2026-12") }
+
+// The dish is on the menu from 1 December, and is made of one ingredient.
+pub fn add_dish_of(
+  ingredient_id: Int,
+  name: Str,
+  price: Pesos,
+  quantity: Quantity = 1,
+  section_id: Int = 1,
+) {
+  id = new_dish(section_id, name, price, december(1))
+  expect put_recipe(owner(), id, december(1), [(ingredient_id, quantity)]).status() == 204
 }
 
-// Bife is dish 1, at 30,000, and its beef costs 10,000. Pollo is dish 2, at 17,000, and its chicken
-// costs 5,000. Each ingredient has its dish's id.
-pub fn with_grill(scene: fn()) {
+// Each dish has a name, a price and a cost, and is in section 1. It's a kilo of an ingredient that
+// has the same name and id, and that was bought on 1 December.
+fn with_dishes(menu: [(Str, Pesos, Pesos)], scene: fn()) {
   with_server(() => {
     _ = new_section("Parrilla")
-    add_to_grill("Bife", 30_000, new_ingredient("Beef"))
-    add_to_grill("Pollo", 17_000, new_ingredient("Chicken"))
-    expect buy(owner(), 1, "2026-12-01", 1, 10_000).status() == 201
-    expect buy(owner(), 2, "2026-12-01", 1, 5_000).status() == 201
+    for (name, price, cost) in menu {
+      meat = new_ingredient(name)
+      add_dish_of(meat, name, price)
+      expect buy(owner(), meat, december(1), 1, cost).status() == 201
+    }
+
+    scene()
+  })
+}
+
+// Bife is dish 1 and Pollo is dish 2.
+pub fn with_grill(scene: fn()) {
+  with_dishes([("Bife", 30_000, 10_000), ("Pollo", 17_000, 5_000)], scene)
+}
+
+// Adds platter 1 to that, which has 1.5 Bife and 1 Pollo, and so costs 20,000.
+pub fn with_platter(scene: fn()) {
+  with_grill(() => {
+    expect post_platter([(1, 1.5), (2, 1)]).status() == 201
+    scene()
+  })
+}
+
+// Platter 1 has a portion each of dishes 1 and 2, so they share its price as 2 to 3.
+pub fn with_vacio_and_asado(scene: fn()) {
+  with_dishes([("Vacío", 20_000, 5_000), ("Asado", 30_000, 5_000)], () => {
+    expect post_platter([(1, 1), (2, 1)]).status() == 201
     scene()
   })
 }
