@@ -1,13 +1,14 @@
 import keys
 import server/access_test { Customer }
 import server/request_search
-import server/scenarios { Reply, anonymous, fill_in_path, served_routes }
+import server/scenarios { anonymous, fill_in_path, served_routes }
 import server/test_db
 import server/two_worlds
 import ./scenes {
-  butcher, buy, hire, new_dish, new_ingredient, new_section, owner, post_checks, post_menu,
-  post_platter, put_recipe, set_price, with_server,
+  butcher, buy, hire, new_dish, new_ingredient, new_section, owner, post_menu, post_platter,
+  put_recipe, set_price, with_server,
 }
+import ./till { Line, check_json, dish_line, platter_line, post_checks }
 
 with scenarios, Keys, keys.KeyChecks = scenes.test_keys()
 
@@ -69,12 +70,8 @@ test "each route lets in its own roles and no others" {
 
 // ## What the staff can learn
 
-fn sell(number: Str, dish_id: Int) -> Reply {
-  check = """
-    \{"number":"{number}","night":"2027-03-01","shift":"lunch","total":100,
-      "lines":[\{"dish_id":{dish_id},"quantity":1,"unit_price":100}]}
-    """
-  post_checks(owner(), [check])
+fn lunch(number: Str, dish_id: Int) -> Text {
+  check_json(number, "2027-03-01", [dish_line(dish_id, 1, 100)], shift: "lunch")
 }
 
 // Adds a record of every kind, which make one dish a star this month. Returns it and its cut.
@@ -86,7 +83,7 @@ fn add_a_star(name: Str) -> (Int, Int) {
   expect put_recipe(owner(), dish, "2027-01-01", [(cut, 0.5)]).status() == 204
   expect buy(owner(), cut, "2027-01-01", 1, 20).status() == 201
   expect butcher(owner(), cut, "2027-01-01", 2, 1).status() == 201
-  expect sell(name, dish).status() == 200
+  expect post_checks(owner(), [lunch(name, dish)]).status() == 200
 
   // The check needs the first price, so this shows the tests one that can be deleted.
   set_price(dish, "2027-04-01", 110)
@@ -107,7 +104,10 @@ fn check_kept_from(role: Str) {
         expect buy(owner(), cut, "2027-02-01", 1, 500).status() == 201
       }
 
-      if role != "cashier" { expect sell("secret", dish).status() == 200 }
+      if role != "cashier" {
+        expect post_checks(owner(), [lunch("secret", dish)]).status() == 200
+      }
+
       if role != "cook" {
         expect butcher(owner(), cut, "2027-02-01", 50, 1).status() == 201
         expect put_recipe(owner(), dish, "2027-02-01", [(cut, 9)]).status() == 204
@@ -143,14 +143,12 @@ fn open_restaurant(name: Str) -> Customer {
 
   // The tests can't make up a check whose discounts add up, so they copy this one.
   platter = post_platter([(dish, 1.5)]).int_at("id")
-  check = """
-    \{"number":"{name}-2","night":"2027-02-28","shift":"dinner","discount":10,"total":120,
-      "lines":[\{"platter_id":{platter},"quantity":1,"unit_price":150,"discount":20}]}
-    """
+  line = Line { ..platter_line(platter, 1, 150), discount: 20 }
+  check = check_json("{name}-2", "2027-02-28", [line], discount: 10)
   expect post_checks(cashier, [check]).status() == 200
   expect owner().delete("/checks/{name}-2").status() == 204
   for restore in [false, true] {
-    expect owner().post("/checks", "\{\"checks\":[{check}],\"restore\":{restore}}").status() == 200
+    expect post_checks(owner(), [check], restore).status() == 200
   }
 
   expect owner().patch("/checks/{name}-2", "\{\"number\":\"{name}-3\"}").status() == 204

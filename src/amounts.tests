@@ -1,7 +1,8 @@
 import json { Json }
 import keys
 import server/scenarios { Reply }
-import ./scenes { owner, post_checks, with_grill }
+import ./scenes { owner, with_grill }
+import ./till { post_checks }
 
 with scenarios, Keys, keys.KeyChecks = scenes.test_keys()
 

@@ -6,9 +6,8 @@ import server/scenarios
 import server/test_db
 import ./database
 import ./main
-import ./scenes {
-  hire, new_dish, new_section, owner, post_checks, post_platter, set_price, with_server,
-}
+import ./scenes { hire, new_dish, new_section, owner, post_platter, set_price, with_server }
+import ./till { post_checks }
 
 with scenarios, Keys, keys.KeyChecks = scenes.test_keys()
 

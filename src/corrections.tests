@@ -9,17 +9,13 @@ import ./amounts { Pesos, Price }
 import ./database
 import ./main
 import ./replies { column }
-import ./scenes {
-  buy, december, december_report, hire, owner, post_checks, set_price, with_vacio_and_asado,
-}
+import ./scenes { buy, december, december_report, hire, owner, set_price, with_vacio_and_asado }
+import ./till { check_json, dish_line, each_sender, platter_line, post_checks, send }
 
 with scenarios, Keys, keys.KeyChecks = scenes.test_keys()
 
-fn platter_check(number: Str, day: Int, price: Int = 40_000, quantity: Int = 1) -> Text {
-  """
-    \{"number":"{number}","night":"{december(day)}","shift":"dinner","total":{price * quantity},
-      "lines":[\{"platter_id":1,"quantity":{quantity},"unit_price":{price}}]}
-    """
+fn platter_check(number: Str, day: Int, price: Pesos = 40_000, quantity: Int = 1) -> Text {
+  check_json(number, december(day), [platter_line(1, quantity, price)])
 }
 
 fn check_a() -> Text { platter_check("A", 5) }
@@ -27,15 +23,7 @@ fn check_b() -> Text { platter_check("B", 20) }
 
 // A platter and an Asado, with a discount.
 fn mixed_check(number: Str, day: Int) -> Text {
-  """
-    \{"number":"{number}","night":"{december(day)}","shift":"dinner","discount":7000,"total":63000,
-      "lines":[\{"platter_id":1,"quantity":1,"unit_price":40000},
-        \{"dish_id":2,"quantity":1,"unit_price":30000}]}
-    """
-}
-
-fn dish_check(number: Str, day: Int) -> Text {
-  platter_check(number, day).replace("platter_id", "dish_id")
+  check_json(number, december(day), [platter_line(1, 1, 40_000), dish_line(2, 1, 30_000)], 7_000)
 }
 
 fn parts(number: Str) -> Text { column(owner().get("/checks/{number}"), "parts", "revenue") }
@@ -56,8 +44,7 @@ test "a corrected menu price reaches stored platters" {
     set_price(1, december(1), 20_000)
     expect parts("A") == "16000.00 24000.00" and parts("B") == "16000.00 24000.00"
     expect reported("class") == "plowhorse star" and reported("revenue") == "32000.00 48000.00"
-    expect post_checks(owner(), [check_a(), check_b()]).body
-      == `{"added":0,"already_stored":2,"deleted":0}`
+    expect send(owner(), [check_a(), check_b()]) == "0 2 0"
   })
 }
 
@@ -91,9 +78,9 @@ type Entry = price(DishId, Day, Price) | no_price(DishId, Day) | sale(Order, Day
 
 fn Order.check(self, number: Str, day: Int) -> Text {
   match self {
-    :platter => platter_check(number, day, 33_333, 3).replace("dinner", "lunch")
+    :platter => check_json(number, december(day), [platter_line(1, 3, 33_333)], shift: "lunch")
     :mixed => mixed_check(number, day)
-    :vacio => dish_check(number, day)
+    :vacio => check_json(number, december(day), [dish_line(1, 1, 40_000)])
   }
 }
 
@@ -144,11 +131,6 @@ test "checks and menu prices give the same parts and report in any order" (entri
 
     expect_as_if_uploaded_last(stored)
   })
-}
-
-// A cashier's request takes longer to start, since their token is looked up.
-fn each_sender() -> TestClient {
-  if each(true, false) { owner() } else { hire("cashier") }
 }
 
 test "an upload that overlaps a change of price gets the new price" {
@@ -216,14 +198,6 @@ test "an older build's checks get the right shares, once all of their dishes hav
 
 // ## Deleted checks
 
-fn receipt(added: Int, already_stored: Int, deleted: Int) -> Text {
-  "\{\"added\":{added},\"already_stored\":{already_stored},\"deleted\":{deleted}}"
-}
-
-fn send(who: TestClient, checks: [Text], restore: Bool) -> Reply {
-  who.post("/checks", "\{\"checks\":[{checks.join(",")}],\"restore\":{restore}}")
-}
-
 // The owner has deleted A, and the cashier has then sent it again with B.
 fn with_a_deleted(scene: fn(TestClient)) {
   with_vacio_and_asado(() => {
@@ -233,9 +207,9 @@ fn with_a_deleted(scene: fn(TestClient)) {
     kill()
     start([])
 
-    again = post_checks(cashier, [check_a(), check_b()])
+    again = send(cashier, [check_a(), check_b()])
     expect cashier.get("/checks/A").status() == 404
-    expect again.body == receipt(1, 0, 1)
+    expect again == "1 0 1"
     scene(cashier)
   })
 }
@@ -249,25 +223,23 @@ test "a deleted check doesn't come back when the till sends its day again" {
 test "a corrected check takes a deleted one's number, and each deleted version is remembered" {
   with_a_deleted(cashier => {
     corrected = platter_check("A", 5, 35_000)
-    expect post_checks(cashier, [corrected]).body == receipt(1, 0, 0)
+    expect send(cashier, [corrected]) == "1 0 0"
     expect parts("A") == "14000.00 21000.00"
-    expect post_checks(cashier, [check_a(), check_b()]).body == receipt(0, 1, 1)
+    expect send(cashier, [check_a(), check_b()]) == "0 1 1"
 
-    clash = send(owner(), [check_a()], restore: true)
+    clash = post_checks(owner(), [check_a()], restore: true)
     expect clash.status() == 409 and clash.text_at("code") == "number_taken"
     expect owner().delete("/checks/A").status() == 204
-    for version in [check_a(), corrected] {
-      expect post_checks(cashier, [version]).body == receipt(0, 0, 1)
-    }
+    for version in [check_a(), corrected] { expect send(cashier, [version]) == "0 0 1" }
   })
 }
 
 test "only an owner restores a deleted check" {
   with_a_deleted(cashier => {
     restorer = if each(true, false) { owner() } else { hire("owner") }
-    expect send(cashier, [check_a()], restore: true).status() == 403
-    expect send(restorer, [check_a()], restore: true).body == receipt(1, 0, 0)
-    expect post_checks(cashier, [check_a(), check_b()]).body == receipt(0, 2, 0)
+    expect post_checks(cashier, [check_a()], restore: true).status() == 403
+    expect send(restorer, [check_a()], restore: true) == "1 0 0"
+    expect send(cashier, [check_a(), check_b()]) == "0 2 0"
   })
 }
 
@@ -276,7 +248,7 @@ type Version = first | cheaper | at_lunch
 data Slip { number: CheckNumber, version: Version }
 type TillStep = upload([Slip; 2]) | restore(Slip) | cashier_restores(Slip) | delete(CheckNumber)
 
-fn Slip.total(self) -> Int {
+fn Slip.total(self) -> Pesos {
   if @version is :cheaper { 35_000 } else { 40_000 }
 }
 
@@ -285,14 +257,14 @@ fn Slip.shift(self) -> Str {
 }
 
 fn Slip.check(self) -> Text {
-  platter_check("{@number}", 5, @total()).replace("dinner", @shift())
+  check_json("{@number}", december(5), [platter_line(1, 1, @total())], shift: @shift())
 }
 
 // A plain model of which checks count.
 type Till { counted: List<Slip> = [], deleted: List<Slip> = [] }
 
-// Returns the receipt, or none if a number is taken.
-fn Till.upload(edit self, slips: [Slip], restore: Bool) -> Text? {
+// Returns what `send` should.
+fn Till.upload(edit self, slips: [Slip], restore: Bool) -> Text {
   var next = copy self, added = 0, already_stored = 0, deleted = 0
   if restore { next.deleted.retain(slip => not slips.has(slip)) }
   for slip in slips {
@@ -301,7 +273,7 @@ fn Till.upload(edit self, slips: [Slip], restore: Bool) -> Text? {
     } else if next.counted.has(slip) {
       already_stored += 1
     } else if next.counted.any(other => other.number == slip.number) {
-      return none
+      return "number_taken"
     } else {
       next.counted.push(slip)
       added += 1
@@ -309,15 +281,11 @@ fn Till.upload(edit self, slips: [Slip], restore: Bool) -> Text? {
   }
 
   self = next
-  receipt(added, already_stored, deleted)
+  "{added} {already_stored} {deleted}"
 }
 
 fn Till.expect_upload(edit self, who: TestClient, slips: [Slip], restore: Bool) {
-  reply = send(who, slips.map(slip => slip.check()), restore)
-  match @upload(slips, restore) {
-    some(expected) => expect reply.body == expected
-    none => expect reply.text_at("code") == "number_taken"
-  }
+  expect send(who, slips.map(slip => slip.check()), restore) == @upload(slips, restore)
 }
 
 test "no deleted check counts again until an owner restores it" (steps: [TillStep; 20]) {
@@ -330,7 +298,7 @@ test "no deleted check counts again until an owner restores it" (steps: [TillSte
         :upload(slips) => till.expect_upload(cashier, slips, restore: false)
         :restore(slip) => till.expect_upload(owner(), [slip], restore: true)
         :cashier_restores(slip) =>
-          expect send(cashier, [slip.check()], restore: true).status() == 403
+          expect post_checks(cashier, [slip.check()], restore: true).status() == 403
         :delete(number) => {
           found = till.counted.find_where(slip => slip.number == number)
           expect owner().delete("/checks/{number}").status()
@@ -341,7 +309,7 @@ test "no deleted check counts again until an owner restores it" (steps: [TillSte
 
       listed = owner().get("/checks")
       expected = till.counted.sorted_by(slip => -slip.number)
-      expect column(listed, "items", "total") == expected.map(slip => "{slip.total()}.00").join(" ")
+      expect column(listed, "items", "total") == expected.map(slip => "{slip.total()}").join(" ")
       expect column(listed, "items", "shift") == expected.map(slip => slip.shift()).join(" ")
     }
   })
@@ -365,11 +333,12 @@ test "a check stays deleted when tills send it again at that very moment" {
 
 test "a deleted check is skipped however it's spelled, and even once its prices have gone" {
   with_a_deleted(cashier => {
-    respelled = check_a().replace("40000", `40000.00,"discount":0`)
+    respelled = check_a().replace("40000.00", `40000,"discount":0`)
+    expect respelled != check_a()
     set_price(1, december(10), 20_000)
     expect delete_price(1, 1).status() == 204
-    expect post_checks(cashier, [check_a(), respelled]).body == receipt(0, 0, 2)
-    expect send(owner(), [check_a()], restore: true).text_at("code") == "not_on_menu"
+    expect send(cashier, [check_a(), respelled]) == "0 0 2"
+    expect send(owner(), [check_a()], restore: true) == "not_on_menu"
   })
 }
 

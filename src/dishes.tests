@@ -4,7 +4,8 @@ import server/scenarios { move_clock }
 import server/test_db
 import ./amounts { Pesos }
 import ./replies { column }
-import ./scenes { hire, new_dish, new_section, owner, post_checks, post_menu, with_server }
+import ./scenes { hire, new_dish, new_section, owner, post_menu, with_server }
+import ./till { dish_line, sell }
 
 with scenarios, Keys, keys.KeyChecks = scenes.test_keys()
 
@@ -74,11 +75,7 @@ test "a new menu has to begin after today in Buenos Aires" {
 
 test "a new menu never reaches a stored check, even if the clock has gone back" {
   with_three_dishes(() => {
-    check = """
-      \{"number":"1","night":"2027-03-01","shift":"lunch","total":100,
-        "lines":[\{"dish_id":1,"quantity":1,"unit_price":100}]}
-      """
-    expect post_checks(owner(), [check]).status() == 200
+    sell("2027-03-01", [dish_line(1, 1, 100)], shift: "lunch")
     move_clock(-7h)
     expect post_menu("2027-03-01", [(1, 110)]).text_at("code") == "not_future"
     expect menu() == first_menu

@@ -10,30 +10,18 @@ import server/test_db
 import ./database
 import ./main
 import ./replies { column, in_short }
-import ./scenes { december_report, hire, owner, post_checks, set_price, with_platter }
+import ./scenes { december, december_report, hire, owner, set_price, with_platter }
+import ./till { check_json, dish_line, each_sender, grill_prices, platter_line, post_checks, send }
 
 with scenarios, Keys, keys.KeyChecks = scenes.test_keys()
 
 fn platter(number: Str) -> Text {
-  """
-    \{"number":"{number}","night":"2026-12-05","shift":"dinner","discount":400,"total":49600,
-      "lines":[\{"platter_id":1,"quantity":1,"unit_price":50000}]}
-    """
+  check_json(number, december(5), [platter_line(1, 1, 50_000)], discount: 400)
 }
 
-fn two_bifes(number: Str) -> Text {
-  """
-    \{"number":"{number}","night":"2026-12-05","shift":"dinner","total":60000,
-      "lines":[\{"dish_id":1,"quantity":2,"unit_price":30000}]}
-    """
-}
+fn two_bifes(number: Str) -> Text { check_json(number, december(5), [dish_line(1, 2, 30_000)]) }
 
-fn pollo(number: Str) -> Text {
-  """
-    \{"number":"{number}","night":"2026-12-06","shift":"dinner","total":17000,
-      "lines":[\{"dish_id":2,"quantity":1,"unit_price":17000}]}
-    """
-}
+fn pollo(number: Str) -> Text { check_json(number, december(6), [dish_line(2, 1, 17_000)]) }
 
 // The scene is given the cashier who uploaded A-17 and A-18.
 fn with_dinner(scene: fn(TestClient)) {
@@ -178,13 +166,6 @@ test "the database refuses any other change to a check, or to forget its old num
 
 // ## The old number
 
-// Returns how many were added, already stored and deleted, or else the refusal's code.
-fn send(who: TestClient, checks: [Text], restore: Bool = false) -> Text {
-  reply = who.post("/checks", "\{\"checks\":[{checks.join(",")}],\"restore\":{restore}}")
-  if reply.status() != 200 { return reply.text_at("code") }
-  "{reply.int_at("added")} {reply.int_at("already_stored")} {reply.int_at("deleted")}"
-}
-
 test "a renumbered check isn't counted again when a till sends it under an old number" {
   with_dinner(cashier => {
     expect renumber("A-17", "B-1").status() == 204 and renumber("B-1", "A-71").status() == 204
@@ -240,14 +221,8 @@ test "another table's identical order can be given the old number, by way of a s
 
 // Each line is a dish and a quantity, at its menu price.
 fn dishes(number: Str, lines: [(Int, Int)]) -> Text {
-  prices = [30_000, 17_000]
-  items = lines.map(
-    ((id, count)) => "\{\"dish_id\":{id},\"quantity\":{count},\"unit_price\":{prices[id - 1]}}"
-  )
-  """
-    \{"number":"{number}","night":"2026-12-05","shift":"dinner",
-      "total":{lines.sum(((id, count)) => count * prices[id - 1])},"lines":[{items.join(",")}]}
-    """
+  priced = lines.map(((id, count)) => dish_line(id, count, grill_prices[id - 1]))
+  check_json(number, december(5), priced)
 }
 
 fn bife_first(number: Str) -> Text { dishes(number, [(1, 1), (2, 1)]) }
@@ -387,7 +362,7 @@ test "each meal counts once, however it's renumbered, sent, deleted and restored
     var meals = Meals {}
     for step in steps {
       match step {
-        :upload(slips) => expect send(cashier, slips.map(slip => slip.check()))
+        :upload(slips) => expect send(cashier, slips.map(slip => slip.check()), restore: false)
           == meals.upload(slips, restore: false)
         :restore(slips) => expect send(owner(), slips.map(slip => slip.check()), restore: true)
           == meals.upload(slips, restore: true)
@@ -404,14 +379,9 @@ test "each meal counts once, however it's renumbered, sent, deleted and restored
 
 // ## At the same moment
 
-// A cashier's request takes longer to start, since their token is looked up.
-fn each_sender(cashier: TestClient) -> TestClient {
-  if each(true, false) { owner() } else { cashier }
-}
-
 test "a check counts once when tills send it again while it's being renumbered" {
-  with_dinner(cashier => {
-    (sender, owner_goes) = (each_sender(cashier), each(0..3))
+  with_dinner(_ => {
+    (sender, owner_goes) = (each_sender(), each(0..3))
     tasks.each_index(3, task => {
       if task == owner_goes {
         expect renumber("A-17", "B-1").status() == 204 and renumber("B-1", "A-71").status() == 204
@@ -427,8 +397,8 @@ test "a check counts once when tills send it again while it's being renumbered" 
 }
 
 test "of an upload and a renumbering that want one number, exactly one gets it" {
-  with_dinner(cashier => {
-    (sender, owner_goes) = (each_sender(cashier), each(0, 1))
+  with_dinner(_ => {
+    (sender, owner_goes) = (each_sender(), each(0, 1))
     statuses = tasks.map_index(2, task => if task == owner_goes {
       renumber("A-17", "A-71").status()
     } else {

@@ -4,21 +4,12 @@ import server/scenarios { Reply }
 import ./amounts { Pesos }
 import ./replies { column, in_short }
 import ./scenes {
-  add_dish_of, butcher, buy, december_report, hire, new_ingredient, new_section, owner, post_checks,
-  post_menu, post_platter, put_recipe, with_platter, with_server,
+  add_dish_of, butcher, buy, december_report, hire, new_ingredient, new_section, owner, post_menu,
+  post_platter, put_recipe, with_platter, with_server,
 }
+import ./till { check_json, dish_line, platter_line, sell, send }
 
 with scenarios, Keys, keys.KeyChecks = scenes.test_keys()
-
-// Uploads a check with one line, for a "dish" or a "platter".
-fn sell(night: Str, kind: Str, id: Int, quantity: Int, price: Pesos, discount: Pesos = 0) {
-  check = """
-    \{"number":"{night}-{kind}-{id}-{price}","night":"{night}","shift":"dinner",
-      "discount":{discount},"total":{price * quantity - discount},
-      "lines":[\{"{kind}_id":{id},"quantity":{quantity},"unit_price":{price}}]}
-    """
-  expect post_checks(owner(), [check]).int_at("added") == 1
-}
 
 // Bife is dish 1, and is made of beef, which is ingredient 1. Pollo and chicken are both 2.
 fn with_december(scene: fn()) {
@@ -32,9 +23,10 @@ fn with_december(scene: fn()) {
     expect buy(owner(), chicken, "2026-12-01", 1, 4_000).status() == 201
     expect buy(owner(), beef, "2027-01-02", 1, 26_000).status() == 201
     expect post_platter([(1, 1.5), (2, 1)]).status() == 201
-    sell("2026-12-05", "dish", 1, 10, 30_000)
-    sell("2026-12-05", "dish", 2, 10, 17_000)
-    sell("2026-12-05", "platter", 1, 2, 50_000, 10_000)
+    sell("2026-12-05", [dish_line(1, 10, 30_000)])
+    sell("2026-12-05", [dish_line(2, 10, 17_000)])
+    platters = check_json("platters", "2026-12-05", [platter_line(1, 2, 50_000)], discount: 10_000)
+    expect send(owner(), [platters]) == "1 0 0"
     scene()
   })
 }
@@ -141,9 +133,9 @@ test "a plan lists the prices that its rows use and that are over 30 days old" {
 test "a platter's price is its highest on the last night that it ever sold" {
   with_december(() => {
     expect planned(plan(december, "2026-12-31"), "suggested_price") == "30000 18300 50000"
-    sell("2027-01-02", "platter", 1, 1, 60_000)
-    sell("2027-01-03", "platter", 1, 1, 55_050)
-    sell("2027-01-03", "platter", 1, 1, 52_000)
+    sell("2027-01-02", [platter_line(1, 1, 60_000)])
+    sell("2027-01-03", [platter_line(1, 1, 55_050)])
+    sell("2027-01-03", [platter_line(1, 1, 52_000)])
 
     reply = plan()
     expect planned(reply, "sold") == "10 10 2" and planned(reply, "margin") == "17000 15000 28045"
@@ -159,25 +151,25 @@ fn platter_prices(reply: Reply) -> Text {
 
 test "a platter on the house doesn't cut its price, but a cheaper one does" {
   with_platter(() => {
-    sell("2026-12-05", "platter", 1, 10, 40_000)
-    sell("2026-12-20", "platter", 1, 10, 50_000)
-    sell("2027-01-02", "platter", 1, 1, 0)
+    sell("2026-12-05", [platter_line(1, 10, 40_000)])
+    sell("2026-12-20", [platter_line(1, 10, 50_000)])
+    sell("2027-01-02", [platter_line(1, 1, 0)])
     reply = plan(night: "2027-01-07")
     expect platter_prices(reply) == "50000 50000" and reply.json_at("totals.now") == "600000.00"
 
-    sell("2027-01-03", "platter", 1, 1, 48_000)
+    sell("2027-01-03", [platter_line(1, 1, 48_000)])
     expect platter_prices(plan(night: "2027-01-07")) == "48000 48000"
   })
 }
 
 test "a platter that was only given away in the month has its earlier price, or else 0" {
   with_platter(() => {
-    sell("2027-01-02", "platter", 1, 2, 0)
+    sell("2027-01-02", [platter_line(1, 2, 0)])
     given = plan(night: "2027-02-01")
     expect planned(given, "sold") == "0 0 2" and planned(given, "past_margin") == "null null -20000"
     expect platter_prices(given) == "0 20100"
 
-    sell("2026-12-20", "platter", 1, 10, 50_000)
+    sell("2026-12-20", [platter_line(1, 10, 50_000)])
     expect platter_prices(plan(night: "2027-02-01")) == "50000 50000"
   })
 }
@@ -211,7 +203,7 @@ test "a platter's price is the highest of the last night when it was charged for
       (id, night, pesos) = (Int(ticket.platter), ticket.night.date, ticket.charge.pesos)
       if rung_up.has((id, night, pesos)) { continue }
       rung_up.add((id, night, pesos))
-      sell(night, "platter", id, 1, pesos)
+      sell(night, [platter_line(id, 1, pesos)])
 
       var prices: List<Pesos> = [30_000, 17_000]
       for platter in 1..=2 {
@@ -255,8 +247,8 @@ test "dishes that lost money, were given away or didn't sell" {
   with_december(() => {
     sides = new_section("Guarniciones")
     for name in ["Papas", "Puré", "Ensalada"] { add_dish_of(2, name, 1_500, 0.5, sides) }
-    sell("2026-12-05", "dish", 3, 4, 1_500)
-    sell("2026-12-05", "dish", 4, 1, 1_500, 1_500)
+    sell("2026-12-05", [dish_line(3, 4, 1_500)])
+    sell("2026-12-05", [dish_line(4, 1, 1_500)], discount: 1_500)
 
     reply = plan()
     expect planned(reply, "past_margin") == "20000 15000 -500 -2000 null 28000"
@@ -282,7 +274,7 @@ test "dishes that lost money, were given away or didn't sell" {
 
 test "a plan's prices can be set as a new menu, which changes no check or report" {
   with_december(() => {
-    platter_check = "/checks/2026-12-05-platter-1-50000.00"
+    platter_check = "/checks/platters"
     before = (owner().get(platter_check).json_at("parts"), december_report().body)
     for _ in 0..2 {
       expect post_menu("2099-01-01", [(1, 33_000), (2, 18_300)]).status() == 204
@@ -308,7 +300,7 @@ test "a plan that overlaps a new menu and an upload sees all of the menu or none
       0 => {
         expect post_menu("2099-01-01", [(1, 33_000), (2, 18_300)]).status() == 204
       }
-      1 => sell("2027-03-01", "dish", 1, 1, 30_000)
+      1 => sell("2027-03-01", [dish_line(1, 1, 30_000)])
       else => for _ in 0..3 {
         expect planned(plan(december, "2099-01-01"), "price") is "30000 17000 50000"
           | "33000 18300 50000"

@@ -3,8 +3,9 @@ import server/scenarios { Reply }
 import ./replies { column }
 import ./scenes {
   add_dish_of, butcher, buy, december_report, new_dish, new_ingredient, new_section, owner,
-  post_checks, post_platter, put_recipe, report_for, with_grill, with_server,
+  post_platter, put_recipe, report_for, with_grill, with_server,
 }
+import ./till { dine, dish_lines, platter_line, sell }
 
 with scenarios, Keys, keys.KeyChecks = scenes.test_keys()
 
@@ -33,18 +34,7 @@ fn with_menu(scene: fn()) {
 
 // Uploads one check for the service, with `counts[0]` of dish 1 and so on, at 100 each.
 fn serve(night: Str, counts: [Int], shift: Str = "dinner") {
-  var lines = List<Text>()
-  for at, count in counts {
-    if count > 0 {
-      lines.push("\{\"dish_id\":{at + 1},\"quantity\":{count},\"unit_price\":100}")
-    }
-  }
-
-  check = """
-    \{"number":"{night}-{shift}","night":"{night}","shift":"{shift}",
-      "total":{counts.sum() * 100},"lines":[{lines.join(",")}]}
-    """
-  expect post_checks(owner(), [check]).status() == 200
+  sell(night, dish_lines(counts, [100, 100, 100, 100, 100]), shift: shift)
 }
 
 // Returns one field of each dish on the grill.
@@ -120,11 +110,7 @@ test "a dish that's only served at lunch is only judged by lunches" {
 test "a platter's parts count as sales of their dishes" {
   with_menu(() => {
     _ = post_platter([(1, 0.5), (3, 1.5)])
-    check = """
-      \{"number":"1","night":"2027-02-10","shift":"dinner","discount":20,"total":280,
-        "lines":[\{"platter_id":1,"quantity":2,"unit_price":150}]}
-      """
-    expect post_checks(owner(), [check]).status() == 200
+    sell("2027-02-10", [platter_line(1, 2, 150)], discount: 20)
     expect grill(report_for("2027-02"), "portions") == "1.00 0.00 3.00 0.00"
     expect grill(report_for("2027-02"), "revenue") == "70.00 0.00 210.00 0.00"
   })
@@ -184,33 +170,12 @@ test "an uncosted dish's gap is on the first night that it sold, alone or in a p
     _ = post_platter([(1, 1), (2, 1)])
     _ = put_recipe(owner(), 1, "2027-02-01", [(new_ingredient("Trufa"), 1)])
     serve(alone, [1])
-    check = """
-      \{"number":"1","night":"{shared}","shift":"dinner","total":150,
-        "lines":[\{"platter_id":1,"quantity":1,"unit_price":150}]}
-      """
-    expect post_checks(owner(), [check]).status() == 200
+    sell(shared, [platter_line(1, 1, 150)])
     expect report_for("2027-02").text_at("sections.0.dishes.0.gap.night") == "2027-02-10"
   })
 }
 
 // ## Dishes that sell out
-
-// Uploads a dinner with `counts[0]` of the first dish in `with_grill`, and so on.
-fn dine(day: Int, counts: [Int]) {
-  prices = [30_000, 17_000, 30_000]
-  var lines = List<Text>(), total = 0
-  for at, count in counts {
-    if count == 0 { continue }
-    lines.push("\{\"dish_id\":{at + 1},\"quantity\":{count},\"unit_price\":{prices[at]}}")
-    total += count * prices[at]
-  }
-
-  check = """
-    \{"number":"{day}-{total}","night":"2026-12-{day.zero_pad(2)}","shift":"dinner",
-      "total":{total},"lines":[{lines.join(",")}]}
-    """
-  expect post_checks(owner(), [check]).int_at("added") == 1
-}
 
 // Returns December's report. The mollejas are absent from the 2nd to `last_night`, which is JSON.
 // They sell `early` a night until the 10th and `late` on the 11th, beside 10 of each other dish.

@@ -87,10 +87,6 @@ pub fn post_platter(parts: [(Int, Portions)]) -> Reply {
   owner().post("/platters", "\{\"name\":\"Parrillada\",\"parts\":[{items.join(",")}]}")
 }
 
-pub fn post_checks(who: TestClient, checks: [Text]) -> Reply {
-  who.post("/checks", "\{\"checks\":[{checks.join(",")}]}")
-}
-
 // ## December 2026
 
 pub fn december(day: Int) -> Text { "2026-12-{day.zero_pad(2)}" }
