@@ -1,7 +1,10 @@
 import json
 import keys
 import server/scenarios
-import ./scenes { hire, new_ingredient, owner, with_server }
+import ./scenes {
+  december, hire, new_ingredient, owner, reported, with_server, with_vacio_and_asado,
+}
+import ./till { platter_line, sell }
 
 with scenarios, Keys, keys.KeyChecks = scenes.test_keys()
 
@@ -41,5 +44,22 @@ test "only an owner unmarks a cut, and a correction that's refused changes nothi
     listed = owner().get("/ingredients")
     expect "{listed.text_at("items.0.name")} {listed.json_at("items.0.is_cut")}"
       == if is_allowed { "{name} {is_cut}" } else { "Lomo {was_cut}" }
+  })
+}
+
+test "the buyer and the cook can't give a dish a class by unmarking its cut" {
+  with_vacio_and_asado(() => {
+    expect owner().put("/ingredients/1", `{"name":"Vacío","is_cut":true}`).status() == 200
+    sell(december(5), [platter_line(1, 1, 40_000)])
+    (buyer, cook, unmarked) = (hire("buyer"), hire("cook"), `{"name":"Flank","is_cut":false}`)
+    for who in [buyer, cook] {
+      expect who.put("/ingredients/1", unmarked).status() == 403
+      expect who.get("/ingredients").text_at("items.0.name") == "Vacío"
+      expect reported("unclassified") == "uncosted null"
+    }
+
+    expect buyer.put("/ingredients/1", `{"name":"Flank","is_cut":true}`).status() == 200
+    expect owner().put("/ingredients/1", unmarked).status() == 200
+    expect reported("class") == "plowhorse star"
   })
 }

@@ -10,7 +10,7 @@ import server/test_db
 import ./database
 import ./main
 import ./replies { column, in_short }
-import ./scenes { december, december_report, hire, owner, set_price, with_platter }
+import ./scenes { december, december_report, hire, owner, reported, set_price, with_platter }
 import ./till { check_json, dish_line, each_sender, grill_prices, platter_line, post_checks, send }
 
 with scenarios, Keys, keys.KeyChecks = scenes.test_keys()
@@ -43,9 +43,7 @@ fn numbers() -> Text {
   column(owner().get("/checks?night=2026-12-05"), "items", "number")
 }
 
-fn takings() -> Text {
-  in_short(column(december_report(), "sections.0.dishes", "portions revenue"))
-}
+fn takings() -> Text { in_short(reported("portions revenue")) }
 
 const at_first: Str = "3.50 96000, 1 13600"
 

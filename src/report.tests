@@ -2,8 +2,9 @@ import keys
 import server/scenarios { Reply }
 import ./replies { column }
 import ./scenes {
-  add_dish_of, butcher, buy, december_report, new_dish, new_ingredient, new_section, owner,
-  post_platter, put_recipe, report_for, with_grill, with_server,
+  add_dish_of, butcher, buy, december, december_report, new_dish, new_ingredient, new_section,
+  owner, post_platter, put_recipe, report_for, reported, with_grill, with_server,
+  with_vacio_and_asado,
 }
 import ./till { dine, dish_lines, platter_line, sell }
 
@@ -172,6 +173,27 @@ test "an uncosted dish's gap is on the first night that it sold, alone or in a p
     serve(alone, [1])
     sell(shared, [platter_line(1, 1, 150)])
     expect report_for("2027-02").text_at("sections.0.dishes.0.gap.night") == "2027-02-10"
+  })
+}
+
+// ## Rising costs
+
+test "a dish isn't kept once its cost overtakes its share of a platter" {
+  cases: List<(Pesos, Str, Str)> = [
+    (17_000, "plowhorse", "9800.00 4000.00"),
+    (16_000, "plowhorse", "9900.00 4000.00"),
+    (15_999.99, "star", "9900.00 4000.00"),
+  ]
+  with_vacio_and_asado(() => {
+    (late_cost, class, margins) = cases[each(0..cases.size)]
+    _ = buy(owner(), 2, december(2), 1, 20_000)
+    _ = buy(owner(), 1, december(20), 1, late_cost)
+    sell(december(5), [platter_line(1, 9, 40_000)])
+    sell(december(20), [platter_line(1, 1, 40_000)])
+    expect reported("margin_per_portion") == margins
+    expect december_report().json_at("sections.0.average_margin")
+      == if late_cost == 17_000 { "6900.00" } else { "6950.00" }
+    expect reported("class") == "{class} plowhorse"
   })
 }
 

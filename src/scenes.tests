@@ -8,6 +8,7 @@ import server/test_db
 import ./amounts { Pesos, Portions, Quantity }
 import ./database
 import ./main
+import ./replies { column }
 
 const owner_token: Str = "the owner's token for tests"
 
@@ -92,6 +93,9 @@ pub fn post_platter(parts: [(Int, Portions)]) -> Reply {
 pub fn december(day: Int) -> Text { "2026-12-{day.zero_pad(2)}" }
 pub fn report_for(month: Str) -> Reply { owner().get("/report?month={month}") }
 pub fn december_report() -> Reply { report_for("2026-12") }
+
+// Returns some fields of each dish in the first section of December's report.
+pub fn reported(fields: Str) -> Text { column(december_report(), "sections.0.dishes", fields) }
 
 // The dish is on the menu from 1 December, and is made of one ingredient.
 pub fn add_dish_of(

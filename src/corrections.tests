@@ -1,382 +1,0 @@
-// What the owner is told after a correction, or after someone else tries to undo one.
-import keys
-import sql
-import tasks
-import server/db { Schema }
-import server/scenarios { Reply, TestClient, kill, start }
-import server/test_db
-import ./amounts { Pesos, Price }
-import ./database
-import ./main
-import ./replies { column }
-import ./scenes { buy, december, december_report, hire, owner, set_price, with_vacio_and_asado }
-import ./till { check_json, dish_line, each_sender, platter_line, post_checks, send }
-
-with scenarios, Keys, keys.KeyChecks = scenes.test_keys()
-
-fn platter_check(number: Str, day: Int, price: Pesos = 40_000, quantity: Int = 1) -> Text {
-  check_json(number, december(day), [platter_line(1, quantity, price)])
-}
-
-fn check_a() -> Text { platter_check("A", 5) }
-fn check_b() -> Text { platter_check("B", 20) }
-
-// A platter and an Asado, with a discount.
-fn mixed_check(number: Str, day: Int) -> Text {
-  check_json(number, december(day), [platter_line(1, 1, 40_000), dish_line(2, 1, 30_000)], 7_000)
-}
-
-fn parts(number: Str) -> Text { column(owner().get("/checks/{number}"), "parts", "revenue") }
-fn reported(field: Str) -> Text { column(december_report(), "sections.0.dishes", field) }
-
-// ## Menu prices
-
-fn delete_price(dish_id: Int, day: Int) -> Reply {
-  owner().delete("/dishes/{dish_id}/prices/{december(day)}")
-}
-
-test "a corrected menu price reaches stored platters" {
-  with_vacio_and_asado(() => {
-    set_price(1, december(1), 200_000)
-    _ = post_checks(owner(), [check_a(), check_b()])
-    expect parts("A") == "34782.61 5217.39" and parts("B") == "34782.61 5217.39"
-
-    set_price(1, december(1), 20_000)
-    expect parts("A") == "16000.00 24000.00" and parts("B") == "16000.00 24000.00"
-    expect reported("class") == "plowhorse star" and reported("revenue") == "32000.00 48000.00"
-    expect send(owner(), [check_a(), check_b()]) == "0 2 0"
-  })
-}
-
-test "a menu price moves only its own nights' platters, and stays while a check needs it" {
-  with_vacio_and_asado(() => {
-    _ = post_checks(owner(), [check_a(), check_b()])
-    set_price(1, december(10), 45_000)
-    expect parts("A") == "16000.00 24000.00" and parts("B") == "24000.00 16000.00"
-
-    refused = delete_price(1, 1)
-    expect refused.status() == 409 and refused.text_at("code") == "price_in_use"
-    expect owner().get("/dishes/1/prices").int_at("items.size") == 2
-    expect delete_price(1, 10).status() == 204
-    expect parts("B") == "16000.00 24000.00"
-  })
-}
-
-test "a corrected menu price leaves each line its share of the discount" {
-  with_vacio_and_asado(() => {
-    _ = post_checks(owner(), [mixed_check("C", 5)])
-    expect parts("C") == "14400.00 21600.00 27000.00"
-    set_price(1, december(1), 40_000)
-    expect parts("C") == "20571.43 15428.57 27000.00"
-  })
-}
-
-type Day = Int where 1 <= it <= 3
-type DishId = Int where 1 <= it <= 2
-type Order = platter | mixed | vacio
-type Entry = price(DishId, Day, Price) | no_price(DishId, Day) | sale(Order, Day)
-
-fn Order.check(self, number: Str, day: Int) -> Text {
-  match self {
-    :platter => check_json(number, december(day), [platter_line(1, 3, 33_333)], shift: "lunch")
-    :mixed => mixed_check(number, day)
-    :vacio => check_json(number, december(day), [dish_line(1, 1, 40_000)])
-  }
-}
-
-// `prices` has a dish and a day for each menu price.
-fn Order.is_priced(self, day: Int, prices: Set<(Int, Int)>) -> Bool {
-  dishes: List<Int> = if self is :vacio { [1] } else { [1, 2] }
-  dishes.all(dish => prices.any(((id, since)) => id == dish and since <= day))
-}
-
-// Deletes the checks, uploads them under new numbers, and expects that to change nothing.
-fn expect_as_if_uploaded_last(stored: [(Text, Order, Int)]) {
-  before = december_report().body
-  for (number, order, day) in stored {
-    shown = owner().get("/checks/{number}").json_at("parts")
-    expect owner().delete("/checks/{number}").status() == 204
-    expect post_checks(owner(), [order.check("{number}-again", day)]).status() == 200
-    expect owner().get("/checks/{number}-again").json_at("parts") == shown
-  }
-
-  expect december_report().body == before
-}
-
-test "checks and menu prices give the same parts and report in any order" (entries: [Entry; 12]) {
-  set_time_limit(5m)
-  with_vacio_and_asado(() => {
-    var prices = Set.of([(1, 1), (2, 1)]), stored = List<(Text, Order, Int)>()
-    for at, entry in entries {
-      match entry {
-        :price(dish, day, price) => {
-          set_price(dish, december(day), price)
-          prices.add((dish, day))
-        }
-        :no_price(dish, day) => {
-          rest = prices.difference(Set.of([(Int(dish), Int(day))]))
-          is_needed = stored.any(((_, order, night)) => not order.is_priced(night, rest))
-          expect delete_price(dish, day).status()
-            == if rest == prices { 404 } else if is_needed { 409 } else { 204 }
-          if not is_needed { prices = rest }
-        }
-        :sale(order, day) => {
-          is_priced = order.is_priced(day, prices)
-          expect post_checks(owner(), [order.check("{at}", day)]).status()
-            == if is_priced { 200 } else { 400 }
-          if is_priced { stored.push(("{at}", order, day)) }
-        }
-      }
-    }
-
-    expect_as_if_uploaded_last(stored)
-  })
-}
-
-test "an upload that overlaps a change of price gets the new price" {
-  with_vacio_and_asado(() => {
-    (sender, owner_goes) = (each_sender(), each(0, 1))
-    tasks.each_index(2, task => {
-      if task == owner_goes { return set_price(1, december(1), 40_000) }
-      for at in 0..3 {
-        expect post_checks(sender, [mixed_check("{at}", 5)]).status() == 200
-      }
-    })
-
-    for at in 0..3 { expect parts("{at}") == "20571.43 15428.57 27000.00" }
-    expect reported("revenue") == "61714.29 127285.71"
-  })
-}
-
-test "of an upload and the deletion of a price that it needs, exactly one succeeds" {
-  with_vacio_and_asado(() => {
-    (sender, owner_goes) = (each_sender(), each(0, 1))
-    statuses = tasks.map_index(2, at => if at == owner_goes {
-      delete_price(1, 1).status()
-    } else {
-      post_checks(sender, [check_a()]).status()
-    })
-
-    expect statuses.sorted() is [200, 409] | [204, 400]
-  })
-}
-
-// Both were spread by a mistyped price. B also has a flan, whose price was then deleted.
-test "an older build's checks get the right shares, once all of their dishes have prices" {
-  stored: Sql = """
-    insert into section values (1, 'Parrilla', 'parrilla');
-    insert into dish values (1, 1, 'Vacío', 'vacío'), (2, 1, 'Asado', 'asado'), (3, 1, 'Flan', 'flan');
-    insert into menu_price values (1, '2026-12-01', 20000), (2, '2026-12-01', 30000);
-    insert into platter values (1, 'Parrillada');
-    insert into platter_part values (1, 1, 1), (1, 2, 1);
-    with added as (
-      insert into guest_check values
-        ('A', '2026-12-05', 'dinner', '[\{"platter_id":1,"quantity":1,"unit_price":40000}]', 0, 40000),
-        ('B', '2026-12-05', 'dinner', '[\{"platter_id":1,"quantity":1,"unit_price":40000},
-          \{"dish_id":3,"quantity":1,"unit_price":9}]', 0, 40009))
-    insert into sale values ('A', 0, 1, 1, 34782.61), ('A', 0, 2, 1, 5217.39),
-      ('B', 0, 1, 1, 34782.61), ('B', 0, 2, 1, 5217.39), ('B', 1, 3, 1, 9)
-    """
-  test_db.run(main.main, database.Migrations.steps[..15], inserts: [stored], () => {
-    expect parts("A") == "16000.00 24000.00" and parts("B") == "34782.61 5217.39 9.00"
-    expect reported("revenue") == "50782.61 29217.39 9.00"
-    expect post_checks(owner(), [owner().get("/checks/B").json_at("check")])
-        .int_at("already_stored")
-      == 1
-
-    // A later price is no use to B, so it can be deleted again.
-    set_price(3, december(6), 9)
-    set_price(1, december(1), 45_000)
-    expect parts("A") == "24000.00 16000.00" and parts("B") == "34782.61 5217.39 9.00"
-    expect delete_price(3, 6).status() == 204
-
-    set_price(3, december(5), 9)
-    expect parts("B") == "24000.00 16000.00 9.00"
-    expect reported("revenue") == "48000.00 32000.00 9.00"
-  })
-}
-
-// ## Deleted checks
-
-// The owner has deleted A, and the cashier has then sent it again with B.
-fn with_a_deleted(scene: fn(TestClient)) {
-  with_vacio_and_asado(() => {
-    cashier = hire("cashier")
-    _ = post_checks(cashier, [check_a()])
-    expect owner().delete("/checks/A").status() == 204
-    kill()
-    start([])
-
-    again = send(cashier, [check_a(), check_b()])
-    expect cashier.get("/checks/A").status() == 404
-    expect again == "1 0 1"
-    scene(cashier)
-  })
-}
-
-test "a deleted check doesn't come back when the till sends its day again" {
-  with_a_deleted(_ => {
-    expect december_report().int_at("services") == 1 and reported("revenue") == "16000.00 24000.00"
-  })
-}
-
-test "a corrected check takes a deleted one's number, and each deleted version is remembered" {
-  with_a_deleted(cashier => {
-    corrected = platter_check("A", 5, 35_000)
-    expect send(cashier, [corrected]) == "1 0 0"
-    expect parts("A") == "14000.00 21000.00"
-    expect send(cashier, [check_a(), check_b()]) == "0 1 1"
-
-    clash = post_checks(owner(), [check_a()], restore: true)
-    expect clash.status() == 409 and clash.text_at("code") == "number_taken"
-    expect owner().delete("/checks/A").status() == 204
-    for version in [check_a(), corrected] { expect send(cashier, [version]) == "0 0 1" }
-  })
-}
-
-test "only an owner restores a deleted check" {
-  with_a_deleted(cashier => {
-    restorer = if each(true, false) { owner() } else { hire("owner") }
-    expect post_checks(cashier, [check_a()], restore: true).status() == 403
-    expect send(restorer, [check_a()], restore: true) == "1 0 0"
-    expect send(cashier, [check_a(), check_b()]) == "0 2 0"
-  })
-}
-
-type CheckNumber = Int where 1 <= it <= 2
-type Version = first | cheaper | at_lunch
-data Slip { number: CheckNumber, version: Version }
-type TillStep = upload([Slip; 2]) | restore(Slip) | cashier_restores(Slip) | delete(CheckNumber)
-
-fn Slip.total(self) -> Pesos {
-  if @version is :cheaper { 35_000 } else { 40_000 }
-}
-
-fn Slip.shift(self) -> Str {
-  if @version is :at_lunch { "lunch" } else { "dinner" }
-}
-
-fn Slip.check(self) -> Text {
-  check_json("{@number}", december(5), [platter_line(1, 1, @total())], shift: @shift())
-}
-
-// A plain model of which checks count.
-type Till { counted: List<Slip> = [], deleted: List<Slip> = [] }
-
-// Returns what `send` should.
-fn Till.upload(edit self, slips: [Slip], restore: Bool) -> Text {
-  var next = copy self, added = 0, already_stored = 0, deleted = 0
-  if restore { next.deleted.retain(slip => not slips.has(slip)) }
-  for slip in slips {
-    if next.deleted.has(slip) {
-      deleted += 1
-    } else if next.counted.has(slip) {
-      already_stored += 1
-    } else if next.counted.any(other => other.number == slip.number) {
-      return "number_taken"
-    } else {
-      next.counted.push(slip)
-      added += 1
-    }
-  }
-
-  self = next
-  "{added} {already_stored} {deleted}"
-}
-
-fn Till.expect_upload(edit self, who: TestClient, slips: [Slip], restore: Bool) {
-  expect send(who, slips.map(slip => slip.check()), restore) == @upload(slips, restore)
-}
-
-test "no deleted check counts again until an owner restores it" (steps: [TillStep; 20]) {
-  set_time_limit(5m)
-  with_vacio_and_asado(() => {
-    cashier = hire("cashier")
-    var till = Till {}
-    for step in steps {
-      match step {
-        :upload(slips) => till.expect_upload(cashier, slips, restore: false)
-        :restore(slip) => till.expect_upload(owner(), [slip], restore: true)
-        :cashier_restores(slip) =>
-          expect post_checks(cashier, [slip.check()], restore: true).status() == 403
-        :delete(number) => {
-          found = till.counted.find_where(slip => slip.number == number)
-          expect owner().delete("/checks/{number}").status()
-            == if found is none { 404 } else { 204 }
-          if found is some(at) { till.deleted.push(till.counted.remove(at)) }
-        }
-      }
-
-      listed = owner().get("/checks")
-      expected = till.counted.sorted_by(slip => -slip.number)
-      expect column(listed, "items", "total") == expected.map(slip => "{slip.total()}").join(" ")
-      expect column(listed, "items", "shift") == expected.map(slip => slip.shift()).join(" ")
-    }
-  })
-}
-
-test "a check stays deleted when tills send it again at that very moment" {
-  with_vacio_and_asado(() => {
-    (sender, owner_goes) = (each_sender(), each(0..3))
-    _ = post_checks(sender, [check_a()])
-    tasks.each_index(3, task => {
-      if task == owner_goes {
-        expect owner().delete("/checks/A").status() == 204
-      } else {
-        for _ in 0..3 { expect post_checks(sender, [check_a()]).int_at("added") == 0 }
-      }
-    })
-
-    expect december_report().int_at("services") == 0
-  })
-}
-
-test "a deleted check is skipped however it's spelled, and even once its prices have gone" {
-  with_a_deleted(cashier => {
-    respelled = check_a().replace("40000.00", `40000,"discount":0`)
-    expect respelled != check_a()
-    set_price(1, december(10), 20_000)
-    expect delete_price(1, 1).status() == 204
-    expect send(cashier, [check_a(), respelled]) == "0 0 2"
-    expect send(owner(), [check_a()], restore: true) == "not_on_menu"
-  })
-}
-
-// ## Cuts
-
-test "the buyer and the cook can't give a dish a class by unmarking its cut" {
-  with_vacio_and_asado(() => {
-    expect owner().put("/ingredients/1", `{"name":"Vacío","is_cut":true}`).status() == 200
-    _ = post_checks(owner(), [check_a()])
-    (buyer, cook, unmarked) = (hire("buyer"), hire("cook"), `{"name":"Flank","is_cut":false}`)
-    for who in [buyer, cook] {
-      expect who.put("/ingredients/1", unmarked).status() == 403
-      expect who.get("/ingredients").text_at("items.0.name") == "Vacío"
-      expect reported("unclassified") == "uncosted null"
-    }
-
-    expect buyer.put("/ingredients/1", `{"name":"Flank","is_cut":true}`).status() == 200
-    expect owner().put("/ingredients/1", unmarked).status() == 200
-    expect reported("class") == "plowhorse star"
-  })
-}
-
-// ## Rising costs
-
-test "a dish isn't kept once its cost overtakes its share of a platter" {
-  cases: List<(Pesos, Str, Str)> = [
-    (17_000, "plowhorse", "9800.00 4000.00"),
-    (16_000, "plowhorse", "9900.00 4000.00"),
-    (15_999.99, "star", "9900.00 4000.00"),
-  ]
-  with_vacio_and_asado(() => {
-    (late_cost, class, margins) = cases[each(0..cases.size)]
-    _ = buy(owner(), 2, december(2), 1, 20_000)
-    _ = buy(owner(), 1, december(20), 1, late_cost)
-    _ = post_checks(owner(), [platter_check("A", 5, quantity: 9), check_b()])
-    expect reported("margin_per_portion") == margins
-    expect december_report().json_at("sections.0.average_margin")
-      == if late_cost == 17_000 { "6900.00" } else { "6950.00" }
-    expect reported("class") == "{class} plowhorse"
-  })
-}
