@@ -1,16 +1,45 @@
 // A deleted check stays deleted until an owner restores it.
+import error
 import keys
 import tasks
+import server/db
 import server/scenarios { TestClient, kill, start }
+import server/test_db
 import ../amounts { Pesos }
 import ../replies { column }
 import ../scenes {
   december, december_report, hire, owner, reported, set_price, with_vacio_and_asado,
 }
 import ../till { check_json, each_sender, platter_line, post_checks, send }
-import ./dinners { check_a, check_b, parts, platter_check }
+import ./dinners { check_a, check_b, dinner, parts, platter_check, saved_sales, with_february_menu }
 
 with scenarios, Keys, keys.KeyChecks = scenes.test_keys()
+
+test "only the owner deletes a check, which makes way for a corrected one" {
+  with_february_menu(() => {
+    cashier = hire("cashier")
+    _ = post_checks(cashier, [dinner])
+    expect cashier.delete("/checks/A-1").status() == 403
+    expect owner().delete("/checks/A-1").status() == 204
+    expect saved_sales().is_empty()
+    expect post_checks(cashier, [dinner.replace("dinner", "lunch")]).int_at("added") == 1
+  })
+}
+
+test "the database refuses to delete a check without remembering that very version" {
+  with_february_menu(() => {
+    _ = post_checks(owner(), [dinner])
+    _ = owner().delete("/checks/A-1")
+    _ = post_checks(owner(), [dinner.replace("dinner", "lunch")])
+    with db.Pool = db.new_pool(), db.Db = test_db.of_scene() {
+      expect db.execute("delete from guest_check") fails error.Error { status: 500, .. }
+    }
+
+    expect saved_sales().size == 3
+  })
+}
+
+// ## Sent again
 
 // The owner has deleted A, and the cashier has then sent it again with B.
 fn with_a_deleted(scene: fn(TestClient)) {

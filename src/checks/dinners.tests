@@ -1,10 +1,41 @@
 // The dinners that the tests of checks share.
 import json
 import server/scenarios { Reply, TestClient }
+import server/test_db
 import ../amounts { Pesos }
 import ../replies { column, in_short }
-import ../scenes { december, hire, owner, reported, with_platter }
+import ../scenes {
+  december, hire, new_dish, new_section, owner, post_platter, reported, set_price, with_platter,
+  with_server,
+}
 import ../till { check_json, dish_line, platter_line, post_checks }
+
+// ## In February 2027
+
+// Platter 1 is half a portion of dish 1, whose price doubles on 15 February, and two of dish 2.
+pub fn with_february_menu(scene: fn()) {
+  with_server(() => {
+    grill = new_section("Parrilla")
+    (flank, sausage) = (new_dish(grill, "Vacío", 100), new_dish(grill, "Chorizo", 25))
+    set_price(flank, "2027-02-15", 200)
+    expect post_platter([(flank, 0.5), (sausage, 2)]).status() == 201
+    scene()
+  })
+}
+
+pub const dinner: Str = """
+  \{"number":"A-1","night":"2027-02-14","shift":"dinner","discount":20,"total":150,"lines":[
+    \{"platter_id":1,"quantity":1,"unit_price":90},
+    \{"dish_id":1,"quantity":1,"unit_price":100,"discount":20}]}
+  """
+
+pub fn numbered(number: Str) -> Text { dinner.replace("A-1", number) }
+
+pub fn saved_sales() -> List<Text> {
+  test_db.rows(
+    "select concat_ws(' ', check_number, line, dish_id, portions, revenue) from sale order by 1"
+  ).map(row => row[0] else panic("it's never null"))
+}
 
 // ## In `with_vacio_and_asado`
 
