@@ -1,10 +1,8 @@
 import keys
 import tasks
-import server/db { Schema }
 import server/scenarios { Reply, TestClient, fill_in_path, served_routes, wait }
 import server/test_db
-import ./database
-import ./main
+import ./older_builds { with_upgrade_from }
 import ./scenes { hire, owner, with_server, with_token }
 
 with scenarios, Keys, keys.KeyChecks = scenes.test_keys()
@@ -66,9 +64,8 @@ test "a reply that a token was replaced or withdrawn is true, whichever account 
 }
 
 test "a token that an older build stored for account 1 still works, and can be withdrawn" {
-  steps = database.Migrations.steps[..13]
   stored: Sql = "update account set token_hash = sha256('from an older build')"
-  test_db.run(main.main, steps, inserts: [stored], () => {
+  with_upgrade_from(:stored_first_owners_token, stored, () => {
     holder = with_token("holder", "from an older build")
     expect holder.get("/accounts").json_at("items.1")
       == `{"id":2,"name":"Owner (second token)","role":"owner"}`

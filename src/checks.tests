@@ -1,12 +1,9 @@
 // Reading stored checks, and the numbers that they may have. The other tests are in checks/.
 import json
 import keys
-import server/db { Schema }
 import server/scenarios
-import server/test_db
 import ./checks/dinners { dinner, numbered, numbers, saved_sales, with_february_menu }
-import ./database
-import ./main
+import ./older_builds { with_upgrade_from }
 import ./scenes { hire, owner }
 import ./till { post_checks }
 
@@ -70,7 +67,7 @@ test "a check that an older build stored under such a number can now be seen and
       returning number)
     insert into sale select number, 0, 1, 1, 9 from added
     """
-  test_db.run(main.main, database.Migrations.steps[..14], inserts: [stored], () => {
+  with_upgrade_from(:took_unreachable_numbers, stored, () => {
     listed = owner().get("/checks")
     expect listed.int_at("items.size") == 5 and listed.contains(`"1.5/..."`)
     for at in 0..5 {

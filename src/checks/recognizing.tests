@@ -3,11 +3,8 @@
 import keys
 import sql
 import tasks
-import server/db { Schema }
 import server/scenarios { kill, start }
-import server/test_db
-import ../database
-import ../main
+import ../older_builds { with_upgrade_from }
 import ../replies { column, in_short }
 import ../scenes { december, hire, owner, with_platter }
 import ../till { check_json, dish_line, each_sender, grill_prices, send }
@@ -290,7 +287,7 @@ fn with_older_checks(places: Sql, scene: fn()) {
     insert into sale select number, (dish_id <> first_dish)::int, dish_id, 1, price
       from place, menu_price where kept_as = 'stored'
     """
-  test_db.run(main.main, database.Migrations.steps[..22], inserts: [stored], scene)
+  with_upgrade_from(:compared_line_order, stored, scene)
 }
 
 test "an older build's stored, renumbered and deleted checks are known in any order" {

@@ -5,11 +5,10 @@ import json
 import keys
 import sql
 import tasks
-import server/db { Schema }
+import server/db
 import server/scenarios
 import server/test_db
-import ../database
-import ../main
+import ../older_builds { with_upgrade_from }
 import ../replies { column }
 import ../scenes { december_report, hire, owner, set_price }
 import ../till { each_sender, post_checks, send }
@@ -185,7 +184,7 @@ test "an older build's check can be renumbered, and is then known by both number
         ('A-18', '2026-12-05', 'dinner', '[\{"dish_id":1,"quantity":2,"unit_price":30000}]', 0, 60000))
     insert into sale values ('A-18', 0, 1, 2, 60000)
     """
-  test_db.run(main.main, database.Migrations.steps[..17], inserts: [stored], () => {
+  with_upgrade_from(:had_no_renumbering, stored, () => {
     both = [two_bifes("A-18"), two_bifes("B-1")]
     expect renumber("A-18", "B-1").status() == 204
     expect send(owner(), both) == "0 2 0" and takings() == "2 60000"

@@ -2,12 +2,9 @@
 import keys
 import sql
 import tasks
-import server/db { Schema }
 import server/scenarios { Reply }
-import server/test_db
 import ../amounts { Price }
-import ../database
-import ../main
+import ../older_builds { with_upgrade_from }
 import ../scenes { december, december_report, owner, reported, set_price, with_vacio_and_asado }
 import ../till { check_json, dish_line, each_sender, platter_line, post_checks, send }
 import ./dinners { check_a, check_b, parts }
@@ -165,7 +162,7 @@ test "an older build's checks get the right shares, once all of their dishes hav
     insert into sale values ('A', 0, 1, 1, 34782.61), ('A', 0, 2, 1, 5217.39),
       ('B', 0, 1, 1, 34782.61), ('B', 0, 2, 1, 5217.39), ('B', 1, 3, 1, 9)
     """
-  test_db.run(main.main, database.Migrations.steps[..15], inserts: [stored], () => {
+  with_upgrade_from(:forgot_deleted_checks, stored, () => {
     expect parts("A") == "16000.00 24000.00" and parts("B") == "34782.61 5217.39 9.00"
     expect reported("revenue") == "50782.61 29217.39 9.00"
     expect post_checks(owner(), [owner().get("/checks/B").json_at("check")])
