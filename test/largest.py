@@ -11,6 +11,7 @@ from harness import add, call, check, ok, server, timed
 
 BILLION = 1_000_000_000
 DAYS = [date(2025, 12, 1) + timedelta(n) for n in range(62)]
+NIGHT = "2025-06-01"  # of the largest checks
 rng = random.Random(1)
 
 
@@ -23,26 +24,29 @@ def plan_for(what, **wanted):
         return ok("POST", "/price-plan", wanted)
 
 
-def largest_requests(dishes, cuts):
-    night = "2025-06-01"
+def dearest_plate(dishes, cuts):
+    """Sets the highest prices and the longest recipe, which the next five steps use."""
     for id in dishes[:30]:
-        ok("PUT", f"/dishes/{id}/prices/{night}", {"price": BILLION})
+        ok("PUT", f"/dishes/{id}/prices/{NIGHT}", {"price": BILLION})
     for id in cuts[:100]:
-        add("/purchases", ingredient_id=id, day=night, quantity=1_000, paid=BILLION)
-        add("/yields", ingredient_id=id, day=night, raw=100_000, usable=100_000)
+        add("/purchases", ingredient_id=id, day=NIGHT, quantity=1_000, paid=BILLION)
+        add("/yields", ingredient_id=id, day=NIGHT, raw=100_000, usable=100_000)
     for id, size in [(dishes[0], 100), (dishes[1], 1)]:
         uses = [dict(ingredient_id=cut, quantity=1_000) for cut in cuts[:size]]
-        ok("PUT", f"/dishes/{id}/recipes/{night}", {"ingredients": uses})
-    assert ok("GET", f"/dishes/{dishes[0]}/cost?night={night}")["cost"] == 100 * BILLION
+        ok("PUT", f"/dishes/{id}/recipes/{NIGHT}", {"ingredients": uses})
+    assert ok("GET", f"/dishes/{dishes[0]}/cost?night={NIGHT}")["cost"] == 100 * BILLION
 
+
+def most_parts(dishes):
+    """Returns the checks that it leaves stored."""
     platter = add("/platters", name="ñ" * 100, parts=[dict(dish_id=id, portions=100) for id in dishes[:30]])
     feast = [dict(platter_id=platter, quantity=999, unit_price=5_000)] * 200
     with timed("the largest check"):
-        ok("POST", "/checks", {"checks": [check("x" * 64, night, feast)]})
+        ok("POST", "/checks", {"checks": [check("x" * 64, NIGHT, feast)]})
     assert len(ok("GET", "/checks/" + "x" * 64)["parts"]) == 6_000
 
-    feasts = [check(f"feast-{n}", night, feast) for n in range(3)] + [check("rest", night, feast[:66])]
-    assert call("POST", "/checks", {"checks": feasts + [check("extra", night, feast[:1])]})[0] == 413
+    feasts = [check(f"feast-{n}", NIGHT, feast) for n in range(3)] + [check("rest", NIGHT, feast[:66])]
+    assert call("POST", "/checks", {"checks": feasts + [check("extra", NIGHT, feast[:1])]})[0] == 413
     with timed("the upload with the most parts"):
         ok("POST", "/checks", {"checks": feasts})
     with timed("renumbering the largest check"):
@@ -50,8 +54,12 @@ def largest_requests(dishes, cuts):
     assert len(ok("GET", "/checks/" + "y" * 64)["parts"]) == 6_000
     with timed("deleting the largest check"):
         ok("DELETE", "/checks/" + "y" * 64)
+    return feasts
 
-    long = [check(f"long-{n}", night, [dict(dish_id=dishes[2], quantity=1, unit_price=1)] * 20) for n in range(1_000)]
+
+def most_checks(dish):
+    """Returns the checks that it leaves stored."""
+    long = [check(f"long-{n}", NIGHT, [dict(dish_id=dish, quantity=1, unit_price=1)] * 20) for n in range(1_000)]
     pointed = [dict(each, lines=[dict(each["lines"][0], unit_price="1.000")] * 18) for each in long]
     with timed("refusing them with a thousands point in every line"):
         status, refusal = call("POST", "/checks", {"checks": pointed})
@@ -59,6 +67,11 @@ def largest_requests(dishes, cuts):
     with timed("the upload with the most checks"):
         ok("POST", "/checks", {"checks": long})
     assert ok("POST", "/checks", {"checks": long})["already_stored"] == 1_000
+    return long
+
+
+def most_deleted_and_renumbered(long):
+    """Leaves the checks stored as it found them."""
     for each in long:
         ok("DELETE", "/checks/" + each["number"])
     with timed("the upload with the most deleted checks"):
@@ -78,14 +91,18 @@ def largest_requests(dishes, cuts):
     with timed("restoring them by their first numbers"):
         assert ok("POST", "/checks", {"checks": long, "restore": True})["added"] == 1_000
 
+
+def report_and_plan_of_largest(stored):
     listed = dishes_in("2025-06")
     assert [dish["gap"]["reason"] for dish in listed[:3]] == ["too_large", "too_large", "no_recipe"]
-    assert sum(dish["revenue"] for dish in listed) == sum(c["total"] for c in feasts + long)
-    plan = plan_for("the largest checks", night=night, month="2025-06")
+    assert sum(dish["revenue"] for dish in listed) == sum(c["total"] for c in stored)
+    plan = plan_for("the largest checks", night=NIGHT, month="2025-06")
     assert [row["reason"] for row in plan["dishes"][:3] + plan["platters"]] == ["not_sold"] * 2 + ["uncosted"] * 2
 
-    # The dearest plate is given away, and then its cuts cost next to nothing.
-    given = [dict(dish_id=dishes[0], quantity=999, unit_price=0)] * 199
+
+def overflowing_totals(dearest, cuts):
+    """The dearest plate is given away, and then its cuts cost next to nothing."""
+    given = [dict(dish_id=dearest, quantity=999, unit_price=0)] * 199
     gifts = [check(f"gift-{n}", "2025-07-01", given + [dict(given[0], unit_price=1_000_000)]) for n in range(5)]
     ok("POST", "/checks", {"checks": gifts})
     cheap = [dict(ingredient_id=id, unit_price=0.01) for id in cuts[:100]]
@@ -203,7 +220,12 @@ with server():
     sections = [add("/sections", name=f"section {n}") for n in range(3)]
     dishes = [add("/dishes", section_id=sections[n // 100], name=f"dish {n}") for n in range(300)]
     cuts = [add("/ingredients", name=f"cut {n}", unit="kg", is_cut=True) for n in range(100)]
-    largest_requests(dishes, cuts)
+    dearest_plate(dishes, cuts)
+    feasts = most_parts(dishes)
+    long = most_checks(dishes[2])
+    most_deleted_and_renumbered(long)
+    report_and_plan_of_largest(feasts + long)
+    overflowing_totals(dishes[0], cuts)
     reordered_lines(dishes[2])
     odd_values(dishes[0], cuts[0])
     busy_months(dishes, cuts)
