@@ -5,9 +5,9 @@ import ./amounts { Pesos }
 import ./replies { column, in_short }
 import ./scenes {
   add_dish_of, butcher, buy, december_report, hire, new_ingredient, new_section, owner, post_menu,
-  post_platter, put_recipe, with_platter, with_server,
+  post_platter, put_recipe, reported, with_grill, with_platter, with_server,
 }
-import ./till { check_json, dish_line, platter_line, sell, send }
+import ./till { check_json, dine, dish_line, platter_line, sell, send }
 
 with scenarios, Keys, keys.KeyChecks = scenes.test_keys()
 
@@ -37,7 +37,7 @@ fn plan(more: Str = "", night: Str = "2027-01-05") -> Reply {
   owner().post("/price-plan", "\{\"night\":\"{night}\"{comma}{more}}")
 }
 
-const december: Str = `"month":"2026-12"`
+const for_december: Str = `"month":"2026-12"`
 
 // Returns one field of each dish, and then of each platter.
 fn planned(reply: Reply, field: Str) -> Text {
@@ -80,9 +80,9 @@ test "a plan is for today unless it's told a night, which may be any date" {
     expect today.text_at("night") == "2027-03-01" and today.text_at("month") == "2027-02"
     expect owner().post("/price-plan", "").body == today.body
     expect planned(today, "reason") == "not_sold not_sold" and totals(today) == "0 0 0 2"
-    expect planned(plan(december, "9999-12-31"), "suggested_price") == "33000 18300 55000"
-    expect planned(plan(december, "2026-11-30"), "gap") == `{reason:no_recipe,night:2026-11-30}`
-    expect planned(plan(december, "0001-01-01"), "cost") == "null"
+    expect planned(plan(for_december, "9999-12-31"), "suggested_price") == "33000 18300 55000"
+    expect planned(plan(for_december, "2026-11-30"), "gap") == `{reason:no_recipe,night:2026-11-30}`
+    expect planned(plan(for_december, "0001-01-01"), "cost") == "null"
     expect planned(plan(night: "0001-02-01"), "id") == ""
   })
 }
@@ -109,7 +109,7 @@ test "a plan can assume other prices, and saves nothing" {
 test "a plan's assumptions don't reach the past, even on a night that had sales" {
   with_december(() => {
     guess = each(`"percent":100`, `"unit_price":40000`)
-    reply = plan("{december},\"assume\":[\{\"ingredient_id\":1,{guess}}]", "2026-12-05")
+    reply = plan("{for_december},\"assume\":[\{\"ingredient_id\":1,{guess}}]", "2026-12-05")
     expect planned(reply, "cost") == "20000 2000 32000"
     expect planned(reply, "past_margin") == "20000 15000 28000"
     expect planned(reply, "target") == "20000 16240 28000"
@@ -119,8 +119,8 @@ test "a plan's assumptions don't reach the past, even on a night that had sales"
 test "a plan lists the prices that its rows use and that are over 30 days old" {
   with_december(() => {
     _ = buy(owner(), new_ingredient("Unused"), "2026-01-01", 1, 1)
-    expect plan(december, "2026-12-31").json_at("stale") == "[]"
-    expect plan(december, "2027-01-01").json_at("stale") == "[1,2]"
+    expect plan(for_december, "2026-12-31").json_at("stale") == "[]"
+    expect plan(for_december, "2027-01-01").json_at("stale") == "[1,2]"
     expect plan(`"assume":[{"ingredient_id":2,"percent":0}]`).json_at("stale") == "[2]"
 
     // Once Pollo is dropped, only December's platter has chicken.
@@ -132,7 +132,7 @@ test "a plan lists the prices that its rows use and that are over 30 days old" {
 
 test "a platter's price is its highest on the last night that it ever sold" {
   with_december(() => {
-    expect planned(plan(december, "2026-12-31"), "suggested_price") == "30000 18300 50000"
+    expect planned(plan(for_december, "2026-12-31"), "suggested_price") == "30000 18300 50000"
     sell("2027-01-02", [platter_line(1, 1, 60_000)])
     sell("2027-01-03", [platter_line(1, 1, 55_050)])
     sell("2027-01-03", [platter_line(1, 1, 52_000)])
@@ -141,7 +141,7 @@ test "a platter's price is its highest on the last night that it ever sold" {
     expect planned(reply, "sold") == "10 10 2" and planned(reply, "margin") == "17000 15000 28045"
     expect planned(reply, "price") == "30000 17000 55050"
     expect planned(reply, "suggested_price") == "33000 18300 55050"
-    expect planned(plan(december, "2026-12-31"), "price") == "30000 17000 55050"
+    expect planned(plan(for_december, "2026-12-31"), "price") == "30000 17000 55050"
   })
 }
 
@@ -159,6 +159,14 @@ test "a platter on the house doesn't cut its price, but a cheaper one does" {
 
     sell("2027-01-03", [platter_line(1, 1, 48_000)])
     expect platter_prices(plan(night: "2027-01-07")) == "48000 48000"
+  })
+}
+
+test "a platter that's discounted to nothing still sets its price" {
+  with_platter(() => {
+    sell("2026-12-05", [platter_line(1, 10, 50_000)])
+    sell("2027-01-02", [platter_line(1, 1, 55_000)], discount: 55_000)
+    expect platter_prices(plan(night: "2027-01-07")) == "55000 55000"
   })
 }
 
@@ -272,6 +280,38 @@ test "dishes that lost money, were given away or didn't sell" {
   })
 }
 
+test "a dish that's a plowhorse by selling out has its section's average as its target" {
+  with_grill(() => {
+    add_dish_of(1, "Mollejas", 30_000, quantity: 2)
+    sold_out = `{"dish_id":3,"first_night":"2026-12-02","last_night":"2026-12-02"}`
+    expect owner().post("/absences", sold_out).status() == 201
+    dine(2, [10, 10, 19])
+    dine(3, [10, 10, 1])
+    expect reported("name class popularity services_available")
+      .ends_with("Mollejas plowhorse 100.0 2")
+    expect december_report().json_at("sections.0.average_margin") == "14000.00"
+
+    reply = plan(night: "2027-01-07")
+    expect reply.json_at("dishes.2.target") == "14000.00"
+    expect reply.json_at("dishes.2.suggested_price") == "34000.00"
+  })
+}
+
+test "an endless absence for each shift doesn't drop a dish, but one with no shift does" {
+  with_grill(() => {
+    dine(5, [10, 10])
+    endless = `"dish_id":2,"first_night":"2027-01-01","last_night":null`
+    for shift in ["lunch", "dinner"] {
+      expect owner().post("/absences", "\{{endless},\"shift\":\"{shift}\"}").status() == 201
+    }
+
+    expect planned(plan(night: "2027-01-07"), "suggested_price") == "30000 21000"
+
+    expect owner().post("/absences", "\{{endless}}").status() == 201
+    expect planned(plan(night: "2027-01-07"), "name") == "Bife"
+  })
+}
+
 test "a plan's prices can be set as a new menu, which changes no check or report" {
   with_december(() => {
     platter_check = "/checks/platters"
@@ -286,7 +326,7 @@ test "a plan's prices can be set as a new menu, which changes no check or report
 
     expect (owner().get(platter_check).json_at("parts"), december_report().body) == before
 
-    reply = plan(december, "2099-01-01")
+    reply = plan(for_december, "2099-01-01")
     expect planned(reply, "price") == "33000 18300 50000"
     expect planned(reply, "suggested_price") == "33000 18300 55000"
     expect totals(reply) == "406000 410000 419000 0"
@@ -302,7 +342,7 @@ test "a plan that overlaps a new menu and an upload sees all of the menu or none
       }
       1 => sell("2027-03-01", [dish_line(1, 1, 30_000)])
       else => for _ in 0..3 {
-        expect planned(plan(december, "2099-01-01"), "price") is "30000 17000 50000"
+        expect planned(plan(for_december, "2099-01-01"), "price") is "30000 17000 50000"
           | "33000 18300 50000"
       }
     })
@@ -332,7 +372,7 @@ test "a plan's bad input is named" {
     }
 
     for month in ["2026-13", "0000-12"] { expect_refused(plan("\"month\":\"{month}\""), "month") }
-    for night in ["2027-02-30", "0000-01-01"] { expect_refused(plan(december, night), "night") }
+    for night in ["2027-02-30", "0000-01-01"] { expect_refused(plan(for_december, night), "night") }
     expect_refused(plan(night: "0001-01-31"), "month")
 
     beef = `{"ingredient_id":1,"percent":1}`

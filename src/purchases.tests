@@ -1,6 +1,7 @@
 import keys
 import server/scenarios { wait }
-import ./scenes { new_ingredient, buy, hire, with_server }
+import ./replies { column }
+import ./scenes { buy, december, hire, new_ingredient, owner, with_grill, with_server }
 
 with scenarios, Keys, keys.KeyChecks = scenes.test_keys()
 
@@ -34,5 +35,22 @@ test "a day is in the future until it begins in Buenos Aires" {
     expect buy(buyer, beef, "2027-03-02", 1, 1).text_at("code") == "future_date"
     wait(20m)
     expect buy(buyer, beef, "2027-03-02", 1, 1).status() == 201
+  })
+}
+
+test "a purchase that's repeated with its key is saved once, and the list is read in pages" {
+  with_grill(() => {
+    buyer = hire("buyer").with_header("Idempotency-Key", "invoice-17")
+    first = buy(buyer, 1, december(2), 1, 12_000)
+    again = buy(buyer, 1, december(2), 1, 12_000)
+    expect first.status() == 201 and again.status() == 201 and again.body == first.body
+
+    different = buy(buyer, 1, december(2), 1, 13_000)
+    expect different.status() == 409 and different.text_at("code") == "key_reused"
+
+    page = owner().get("/purchases?limit=2")
+    expect column(page, "items", "id") == "3 2"
+    last = owner().get("/purchases?limit=2&after={page.text_at("next")}")
+    expect column(last, "items", "id") == "1" and not last.body.contains("next")
   })
 }

@@ -176,6 +176,42 @@ test "an uncosted dish's gap is on the first night that it sold, alone or in a p
   })
 }
 
+// ## Corrections
+
+test "a dish that's moved to another section is judged there, even in a month that's past" {
+  with_grill(() => {
+    dine(5, [10, 10])
+    expect reported("class") == "star plowhorse"
+    expect column(december_report(), "sections", "average_margin") == "16000.00"
+
+    _ = new_section("Aves")
+    expect owner().put("/dishes/2", `{"section_id":2,"name":"Pollo"}`).status() == 200
+    moved = december_report()
+    expect column(moved, "sections.0.dishes", "name class") == "Bife star"
+    expect column(moved, "sections.1.dishes", "name class") == "Pollo star"
+    expect column(moved, "sections", "average_margin") == "20000.00 12000.00"
+  })
+}
+
+test "marking a cut, and entering or deleting its yields, reaches the sales that are stored" {
+  with_grill(() => {
+    dine(5, [10, 10])
+    expect owner().put("/ingredients/1", `{"name":"Beef","is_cut":true}`).status() == 200
+    expect reported("unclassified") == "uncosted null"
+    expect december_report().json_at("sections.0.dishes.0.gap")
+      == `{"reason":"no_yield","night":"2026-12-05","ingredient_id":1}`
+
+    expect butcher(owner(), 1, december(1), 10, 8).status() == 201
+    expect reported("cost class") == "125000.00 star, 50000.00 plowhorse"
+
+    second = butcher(owner(), 1, december(4), 10, 5).int_at("id")
+    expect reported("cost class") == "200000.00 plowhorse, 50000.00 star"
+
+    expect owner().delete("/yields/{second}").status() == 204
+    expect reported("cost class") == "125000.00 star, 50000.00 plowhorse"
+  })
+}
+
 // ## Rising costs
 
 test "a dish isn't kept once its cost overtakes its share of a platter" {

@@ -8,9 +8,9 @@ import server/test_db
 import ../amounts { Pesos }
 import ../replies { column }
 import ../scenes {
-  december, december_report, hire, owner, reported, set_price, with_vacio_and_asado,
+  december, december_report, hire, owner, reported, set_price, with_grill, with_vacio_and_asado,
 }
-import ../till { check_json, each_sender, platter_line, post_checks, send }
+import ../till { check_json, dish_line, each_sender, platter_line, post_checks, send }
 import ./dinners { check_a, check_b, dinner, parts, platter_check, saved_sales, with_february_menu }
 
 with scenarios, Keys, keys.KeyChecks = scenes.test_keys()
@@ -83,6 +83,21 @@ test "only an owner restores a deleted check" {
     expect post_checks(cashier, [check_a()], restore: true).status() == 403
     expect send(restorer, [check_a()], restore: true) == "1 0 0"
     expect send(cashier, [check_a(), check_b()]) == "0 2 0"
+  })
+}
+
+test "a restored check has its lines in the order of the restore" {
+  with_grill(() => {
+    (bife, pollo) = (dish_line(1, 1, 30_000), dish_line(2, 1, 17_000))
+    expect send(owner(), [check_json("A/17", december(5), [bife, pollo])]) == "1 0 0"
+    expect owner().get("/checks/A/17").status() == 404
+    expect column(owner().get("/checks/A%2F17"), "check.lines", "dish_id") == "1 2"
+
+    expect owner().delete("/checks/A%2F17").status() == 204
+    expect send(owner(), [check_json("A/17", december(5), [pollo, bife])], restore: true) == "1 0 0"
+    restored = owner().get("/checks/A%2F17")
+    expect column(restored, "check.lines", "dish_id") == "2 1"
+    expect column(restored, "parts", "line dish_id revenue") == "0 2 17000.00, 1 1 30000.00"
   })
 }
 
