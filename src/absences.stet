@@ -12,6 +12,7 @@ import server/verbs { Verbs }
 import ./access { Cook, Employee }
 import ./dishes
 import ./popularity { Shift }
+import ./refusals { bad_field }
 
 pub fn add_routes(edit router: http.Router<access.Bearer>) {
   router.read("GET /absences", list_absences)
@@ -46,7 +47,7 @@ data NewAbsence is Json { dish_id: Int, first_night: Date, last_night: Date??, s
 fn validate(edit tx: Tx, new: NewAbsence) -> Date? {
   last_night = error.check_field("last_night", new.last_night, "is needed, and is null for no end")
   if last_night is some(last) and last < new.first_night {
-    fail error.with_field(error.bad_request("is before first_night"), "last_night")
+    fail bad_field("last_night", "is before first_night")
   }
 
   dishes.must_exist(edit tx, "dish_id", new.dish_id)

@@ -1,6 +1,6 @@
 // The date in the restaurant.
-import error
 import time { Date }
+import ./refusals { bad_field }
 
 // Buenos Aires is three hours behind UTC all year.
 pub fn today() -> Date { time.date(Clock.now() - 3h) }
@@ -9,6 +9,6 @@ pub fn today() -> Date { time.date(Clock.now() - 3h) }
 // otherwise lie unseen until its day came.
 pub fn refuse_future(field: Str, day: Date) {
   if day > today() {
-    fail error.with_field(error.bad_request("is in the future", code: "future_date"), field)
+    fail bad_field(field, "is in the future", code: "future_date")
   }
 }

@@ -17,6 +17,7 @@ import ./dishes
 import ./history { Dated }
 import ./platters
 import ./popularity { Service, Shift, Sold }
+import ./refusals { bad_field }
 import ./spread { Count, Sale, is_fair, revenue_of }
 
 pub fn add_routes(edit router: http.Router<access.Bearer>) {
@@ -313,10 +314,6 @@ fn load_menu(edit tx: Tx, first: Date, last: Date) -> Menu {
   Menu { prices: dishes.load_prices(edit tx, first, last), platters: platters.load_parts(edit tx) }
 }
 
-fn refusal(field: Str, take reason: error.Sentence, code: error.Sentence) -> error.Error {
-  error.with_field(error.bad_request(reason, code), field)
-}
-
 // The dishes in one order of a line. It's empty if the line names nothing that can be ordered.
 spec fn Menu.served(self, line: Line) -> [platters.Part] {
   match (line.dish_id, line.platter_id) {
@@ -396,8 +393,8 @@ fn Menu.sales_of(self, check: Check, path: Str) -> List<SaleRow> {
   settled = spread.settle(lines, check.discount, check.total) catch mismatch {
     fail match mismatch {
       :line_discount_too_large(at) =>
-        refusal("{path}.lines[{at}].discount", "is more than the line", "wrong_discount")
-      :wrong_total => refusal("{path}.total", "isn't the lines less the discounts", "wrong_total")
+        bad_field("{path}.lines[{at}].discount", "is more than the line", "wrong_discount")
+      :wrong_total => bad_field("{path}.total", "isn't the lines less the discounts", "wrong_total")
     }
   }
 
@@ -494,7 +491,7 @@ fn Menu.parts_of(self, line: Line, night: Date, path: Str) -> List<spread.Part> 
 
       priced
     }
-    else => fail refusal(path, "needs either a dish_id or a platter_id", "dish_or_platter")
+    else => fail bad_field(path, "needs either a dish_id or a platter_id", "dish_or_platter")
   }
 }
 
@@ -510,5 +507,5 @@ fn Menu.part(self, dish_id: Int, portions: PartPortions, night: Date, field: Str
     return spread.Part { dish_id, portions, menu_price: price.value }
   }
 
-  fail refusal(field, "dish {dish_id} has no menu price that night", "not_on_menu")
+  fail bad_field(field, "dish {dish_id} has no menu price that night", "not_on_menu")
 }

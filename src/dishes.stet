@@ -14,6 +14,7 @@ import ./amounts { Price }
 import ./calendar
 import ./history { Dated }
 import ./names { Name }
+import ./refusals { ListedIds, bad_field }
 import ./sections
 
 pub fn add_routes(edit router: http.Router<access.Bearer>) {
@@ -88,22 +89,15 @@ fn set_menu(owner: Owner, edit tx: Tx, new: NewMenu) {
   // The date alone isn't enough, since that night may begin before this commits.
   reached = access.all_checks(owner).read_only().where("night >= {new.since}")
   if new.since <= calendar.today() or tx.one<Int>("select 1 from {reached} limit 1") is not none {
-    fail error.with_field(error.bad_request("isn't after today", code: "not_future"), "since")
+    fail bad_field("since", "isn't after today", code: "not_future")
   }
 
   known = Set.of(tx.all<Int>("select id from {access.dishes()}"))
-  var listed = Set<Int>()
+  var listed = ListedIds()
   for at, entry in new.prices {
     field = "prices[{at}].dish_id"
-    if not known.has(entry.dish_id) {
-      fail error.with_field(error.bad_request("isn't a dish"), field)
-    }
-
-    if listed.has(entry.dish_id) {
-      fail error.with_field(error.bad_request("is listed twice"), field)
-    }
-
-    listed.add(entry.dish_id)
+    if not known.has(entry.dish_id) { fail bad_field(field, "isn't a dish") }
+    listed.add(field, entry.dish_id)
   }
 
   // In order, so that two menus that overlap can't deadlock.

@@ -1,6 +1,5 @@
 // Shared platters, which are made of portions of dishes. A platter never changes, so a check that's
 // uploaded late is still spread over what was served. A new mix is a new platter.
-import error
 import json { Json }
 import sql { Row }
 import server/db { Tx }
@@ -12,6 +11,7 @@ import ./access { Employee, Owner, Platters }
 import ./amounts { PartPortions }
 import ./dishes
 import ./names { Name }
+import ./refusals { ListedIds }
 
 pub fn add_routes(edit router: http.Router<access.Bearer>) {
   router.query("GET /platters", list_platters)
@@ -54,12 +54,11 @@ type Parts = List<Part> where 1 <= it.size <= 30
 data NewPlatter is Json { name: Name, parts: Parts }
 
 fn add_platter(owner: Owner, edit tx: Tx, new: NewPlatter) -> Created<Platter> {
+  var listed = ListedIds()
   for at, part in new.parts {
     field = "parts[{at}].dish_id"
     dishes.must_exist(edit tx, field, part.dish_id)
-    if new.parts[..at].any(earlier => earlier.dish_id == part.dish_id) {
-      fail error.with_field(error.bad_request("is listed twice"), field)
-    }
+    listed.add(field, part.dish_id)
   }
 
   added = row.required(

@@ -20,6 +20,7 @@ import ./plans { Item, Lines, Row, Terms }
 import ./plate_costs { PlateCosts }
 import ./platters { Part, PlatterRow }
 import ./pricing { Inflation, Step }
+import ./refusals { ListedIds, bad_field }
 import ./report
 
 pub fn add_routes(edit router: http.Router<access.Bearer>) {
@@ -69,21 +70,15 @@ fn show_plan(
 
 // Returns them by ingredient.
 fn read_assumptions(guesses: [Guess], book: Book) -> Map<Int, Assumption> {
-  var assumed = Map<Int, Assumption>()
+  var assumed = Map<Int, Assumption>(), listed = ListedIds()
   for at, guess in guesses {
     field = "assume[{at}].ingredient_id"
     _ = error.check_field(field, book.ingredients.get(guess.ingredient_id), "isn't an ingredient")
-    if assumed.has(guess.ingredient_id) {
-      fail error.with_field(error.bad_request("is listed twice"), field)
-    }
-
+    listed.add(field, guess.ingredient_id)
     assumed[guess.ingredient_id] = match (guess.percent, guess.unit_price) {
       (some(percent), none) => :rise(percent)
       (none, some(price)) => :unit_price(price)
-      else => fail error.with_field(
-        error.bad_request("needs either a percent or a unit_price"),
-        "assume[{at}]",
-      )
+      else => fail bad_field("assume[{at}]", "needs either a percent or a unit_price")
     }
   }
 
@@ -92,9 +87,7 @@ fn read_assumptions(guesses: [Guess], book: Book) -> Map<Int, Assumption> {
 
 // The database's calendar has no such year.
 fn refuse_year_zero(field: Str, month: YearMonth) {
-  if month.year == 0 {
-    fail error.with_field(error.bad_request("is before the year 1"), field)
-  }
+  if month.year == 0 { fail bad_field(field, "is before the year 1") }
 }
 
 type Facts {

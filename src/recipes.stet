@@ -10,6 +10,7 @@ import ./access { Cook }
 import ./amounts { PlateQuantity }
 import ./dishes
 import ./ingredients
+import ./refusals { ListedIds }
 
 pub fn add_routes(edit router: http.Router<access.Bearer>) {
   router.query("GET /dishes/:id/recipes", list_recipes)
@@ -49,14 +50,11 @@ data NewRecipe is Json { ingredients: Uses }
 
 fn set_recipe(cook: Cook, edit tx: Tx, id: Int, since: Date, new: NewRecipe) {
   _ = error.found(dishes.find(edit tx, id))
-  var lines = List<RecipeLine>()
+  var lines = List<RecipeLine>(), listed = ListedIds()
   for at, use in new.ingredients {
     field = "ingredients[{at}].ingredient_id"
     ingredients.must_exist(edit tx, field, use.ingredient_id)
-    if lines.any(line => line.ingredient_id == use.ingredient_id) {
-      fail error.with_field(error.bad_request("is listed twice"), field)
-    }
-
+    listed.add(field, use.ingredient_id)
     lines.push(RecipeLine {
       dish_id: id,
       since,

@@ -1,6 +1,5 @@
 // How much usable product the cook got from what was bought. To correct a yield, delete it and
 // enter it again.
-import error
 import json { Json }
 import sql { Row }
 import time { Date }
@@ -13,6 +12,7 @@ import ./access { Cook }
 import ./amounts { LotQuantity }
 import ./calendar
 import ./ingredients
+import ./refusals { bad_field }
 
 pub fn add_routes(edit router: http.Router<access.Bearer>) {
   router.read("GET /yields", list_yields)
@@ -39,9 +39,7 @@ fn list_yields(cook: Cook, filter: Filter, paging: owned.Wanted<500>) -> Page<Yi
 data NewYield is Json { ingredient_id: Int, day: Date, raw: LotQuantity, usable: LotQuantity }
 
 fn add_yield(cook: Cook, edit tx: Tx, new: NewYield) -> Created<Yield> {
-  if new.usable > new.raw {
-    fail error.with_field(error.bad_request("is more than raw"), "usable")
-  }
+  if new.usable > new.raw { fail bad_field("usable", "is more than raw") }
 
   calendar.refuse_future("day", new.day)
   ingredients.must_exist(edit tx, "ingredient_id", new.ingredient_id)
