@@ -11,8 +11,8 @@ import server/row
 import server/verbs { Verbs }
 import ./access { Cook, Employee }
 import ./dishes
-import ./popularity { Shift }
 import ./refusals { bad_field }
+import ./services { Absence, Shift }
 
 pub fn add_routes(edit router: http.Router<access.Bearer>) {
   router.read("GET /absences", list_absences)
@@ -21,7 +21,7 @@ pub fn add_routes(edit router: http.Router<access.Bearer>) {
   router.change("DELETE /absences/:id", delete_absence)
 }
 
-pub data Absence is Row {
+data AbsenceRow is Row {
   id: Int,
   dish_id: Int,
   first_night: Date,
@@ -29,14 +29,14 @@ pub data Absence is Row {
   shift: Shift?,
 }
 
-Absence is Json { writes_null = true }
+AbsenceRow is Json { writes_null = true }
 
 data Filter is http.Query { dish_id: Int? = none }
 
-fn list_absences(_: Employee, filter: Filter, paging: owned.Wanted<500>) -> Page<Absence> {
+fn list_absences(_: Employee, filter: Filter, paging: owned.Wanted<500>) -> Page<AbsenceRow> {
   var rows = access.absences()
   if filter.dish_id is some(id) { rows = rows.where("dish_id = {id}") }
-  db.page<Absence>(rows, "id desc", paging.page())
+  db.page<AbsenceRow>(rows, "id desc", paging.page())
 }
 
 // `last_night` may be null but not left out, so that a cook who means "tonight" can't take a dish
@@ -54,18 +54,18 @@ fn validate(edit tx: Tx, new: NewAbsence) -> Date? {
   last_night
 }
 
-fn add_absence(cook: Cook, edit tx: Tx, new: NewAbsence) -> Created<Absence> {
+fn add_absence(cook: Cook, edit tx: Tx, new: NewAbsence) -> Created<AbsenceRow> {
   last_night = validate(edit tx, new)
-  Created(row.required(tx.execute_one<Absence>("""
+  Created(row.required(tx.execute_one<AbsenceRow>("""
     insert into {access.edit_absences(cook)} (dish_id, first_night, last_night, shift)
     values ({new.dish_id}, {new.first_night}, {last_night}, {new.shift}) returning *
     """)))
 }
 
 // This is also how an open absence is ended.
-fn correct_absence(cook: Cook, edit tx: Tx, id: Int, new: NewAbsence) -> Absence {
+fn correct_absence(cook: Cook, edit tx: Tx, id: Int, new: NewAbsence) -> AbsenceRow {
   last_night = validate(edit tx, new)
-  error.found(tx.execute_one<Absence>("""
+  error.found(tx.execute_one<AbsenceRow>("""
     update {access.edit_absences(cook)}
     set dish_id = {new.dish_id}, first_night = {new.first_night}, last_night = {last_night},
       shift = {new.shift}
@@ -75,4 +75,34 @@ fn correct_absence(cook: Cook, edit tx: Tx, id: Int, new: NewAbsence) -> Absence
 
 fn delete_absence(cook: Cook, edit tx: Tx, id: Int) {
   tx.must_change("delete from {access.edit_absences(cook)} where id = {id}")
+}
+
+// ## For the report and the plan
+
+// Returns the absences that have any night from `first` to `last`, by dish.
+pub fn load(edit tx: Tx, first: Date, last: Date) -> Map<Int, List<Absence>> {
+  rows = tx.all<AbsenceRow>("""
+    select * from {access.absences()}
+    where first_night <= {last} and (last_night is null or last_night >= {first})
+    """)
+
+  var found = Map<Int, List<Absence>>()
+  for each in rows {
+    found.get_or_insert(each.dish_id, []).push(Absence {
+      first_night: each.first_night,
+      last_night: each.last_night,
+      shift: each.shift,
+    })
+  }
+
+  found
+}
+
+// Returns the ids of the dishes that have been dropped by `night`. That takes one absence with no
+// end and no shift, so an endless one for each shift doesn't drop a dish.
+pub fn load_dropped(edit tx: Tx, night: Date) -> Set<Int> {
+  Set.of(tx.all<Int>("""
+    select dish_id from {access.absences()}
+    where first_night <= {night} and last_night is null and shift is null
+    """))
 }

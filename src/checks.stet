@@ -16,8 +16,8 @@ import ./calendar
 import ./dishes
 import ./history { Dated }
 import ./platters
-import ./popularity { Service, Shift, Sold }
 import ./refusals { bad_field }
+import ./services { Service, Shift, Sold }
 import ./spread { Count, Sale, is_fair, revenue_of }
 
 pub fn add_routes(edit router: http.Router<access.Bearer>) {

@@ -5,7 +5,8 @@ import ./amounts { Pesos }
 import ./costing { Book }
 import ./earnings { Earnings, Margin }
 import ./history
-import ./popularity { Demand, Dish, Service, Turnout }
+import ./popularity { Demand, Dish, Turnout }
+import ./services { Service }
 
 pub type Advice = keep | reprice | promote | drop
 pub Advice is Json

@@ -1,7 +1,7 @@
 import ./amounts { Portions, Price }
 import ./history { Dated }
-import ./popularity { Absence }
 import ./samples { book_of, dinner, january, sold }
+import ./services { Absence }
 
 // A dish that's listed at 100, with what it sold on the 1st.
 fn dish(id: Int, portions: Portions, revenue: Pesos) -> Dish {

@@ -1,7 +1,7 @@
 import ./costing { Use }
 import ./history { Dated }
-import ./popularity { Sold }
 import ./samples { book_of, january, sold }
+import ./services { Sold }
 
 fn steak(take sales: List<Sold>) -> Dish {
   Dish { id: 1, prices: [Dated { since: january(1), value: 100 }], sales }

@@ -8,7 +8,8 @@ import ./checks
 import ./classes { Standings }
 import ./costing { Book }
 import ./dishes
-import ./popularity { Absence, Dish, Service }
+import ./popularity { Dish }
+import ./services { Service }
 
 // It has every dish, by its id.
 pub data Month { book: Book, services: List<Service>, dishes: Map<Int, Dish> }
@@ -17,23 +18,11 @@ pub fn load(owner: Owner, edit tx: Tx, month: YearMonth) -> Month {
   (first, last) = (month.first_day(), month.last_day())
   in_month = access.all_checks(owner).read_only().where("night between {first} and {last}")
   prices = dishes.load_prices(edit tx, first, last)
+  absent = absences.load(edit tx, first, last)
   var found = Map.of(
     tx.all<Int>("select id from {access.dishes()}"),
-    id => (id, Dish { id, prices: prices.get(id) else [] }),
+    id => (id, Dish { id, prices: prices.get(id) else [], absences: absent.get(id) else [] }),
   )
-
-  absent = tx.all<absences.Absence>("""
-    select * from {access.absences()}
-    where first_night <= {last} and (last_night is null or last_night >= {first})
-    """)
-  for row in absent {
-    edit dish = found.get(row.dish_id) else panic("it's from the same snapshot")
-    dish.absences.push(Absence {
-      first_night: row.first_night,
-      last_night: row.last_night,
-      shift: row.shift,
-    })
-  }
 
   for (dish_id, _), sold in checks.load_sold(owner, edit tx, first, last) {
     edit dish = found.get(dish_id) else panic("it's from the same snapshot")

@@ -1,24 +1,7 @@
 // How popular a dish was, judged by the services when it could be ordered.
-import json { Json }
-import sql { Row }
-import time { Date }
-import ./amounts { Pesos, Portions, Price }
+import ./amounts { Price }
 import ./history { Dated }
-
-pub type Shift = lunch | dinner
-pub Shift is Json
-pub Shift is Row
-
-// A dinner that runs past midnight still has the date on which it began.
-pub data Service is Row { night: Date, shift: Shift }
-
-// A time when a dish couldn't be ordered. With no last night it hasn't ended, and with no shift
-// it's for both.
-pub data Absence { first_night: Date, last_night: Date? = none, shift: Shift? = none }
-
-// All that a dish sold in one service.
-pub data Sold { service: Service, portions: Portions, revenue: Pesos }
-  where portions > 0 and revenue >= 0
+import ./services { Absence, Service, Sold }
 
 // A dish is on the menu from its first price. Its sales are those of the month being judged.
 pub data Dish {
@@ -26,12 +9,6 @@ pub data Dish {
   prices: List<Dated<Price>>,
   absences: List<Absence> = [],
   sales: List<Sold> = [],
-}
-
-fn Absence.covers(self, service: Service) -> Bool {
-  if @shift is some(shift) and shift != service.shift { return false }
-  if @last_night is some(last) and last < service.night { return false }
-  @first_night <= service.night
 }
 
 pub fn Dish.was_available(self, service: Service) -> Bool {

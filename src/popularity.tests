@@ -1,3 +1,4 @@
+import ./amounts { Portions }
 import ./samples { dinner, january }
 
 // The dish is on the menu from the 1st, and sells `nightly[0]` that night, and so on.

@@ -6,6 +6,7 @@ import time { Date, YearMonth }
 import server/db { Tx }
 import server/http
 import server/verbs { Verbs }
+import ./absences
 import ./access { Owner }
 import ./amounts { Amount, Price }
 import ./assumptions { Assumption }
@@ -122,10 +123,7 @@ fn load(owner: Owner, edit tx: Tx, night: Date, month: YearMonth) -> Facts {
     book: books.load(owner, edit tx, night, night),
     menu_prices: dishes.load_prices(edit tx, night, night),
     platter_prices: checks.load_platter_prices(owner, edit tx, platters_sold, month.first_day()),
-    dropped: Set.of(tx.all<Int>("""
-      select dish_id from {access.absences()}
-      where first_night <= {night} and last_night is null and shift is null
-      """)),
+    dropped: absences.load_dropped(edit tx, night),
   }
 }
 

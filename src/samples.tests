@@ -3,7 +3,7 @@ import time { Date }
 import ./amounts { Pesos, Portions, Price }
 import ./costing { Book, Bought, Ingredient, Use }
 import ./history { Dated }
-import ./popularity { Service, Sold }
+import ./services { Service, Sold }
 
 pub fn january(day: Int) -> Date { Date.of(2027, 1, day) else panic("January has that day") }
 pub fn dinner(day: Int) -> Service { Service { night: january(day), shift: :dinner } }
