@@ -6,14 +6,6 @@
 // for one that can't be spread because an older build let its dish lose its price.
 part of checks
 
-// It's none if one of the check's dishes has no price that night.
-fn Menu.spread_again(self, check: Check) -> List<SaleRow>? {
-  claim (result is not none) == @accepts(check)
-  claim if result is some(rows) { @are_sales_of(check, rows) }
-
-  @sales_of(check, "check") catch _ { return none }
-}
-
 fn current_sales(cashier: Cashier, edit tx: Tx, check: Check) -> List<SaleRow> {
   if check.lines.value.any(line => line.platter_id is not none)
       and load_menu(edit tx, check.night, check.night).spread_again(check) is some(rows) {

@@ -17,9 +17,6 @@ fn renumber_check(owner: Owner, edit tx: Tx, number: http.WithSlashes, new: NewN
   tx.must_change("update {stored} set number = {new.number} where number = {check.number}")
 }
 
-// A renumbered check under one of its numbers, past or present. All of those share a `check_id`.
-data Alias is Row { check_id: Int, check: Check }
-
 fn add_alias(owner: Owner, edit tx: Tx, check: Check, renumbered: Check) {
   aliases = access.edit_check_aliases(owner)
   known =
@@ -39,31 +36,4 @@ fn add_alias(owner: Owner, edit tx: Tx, check: Check, renumbered: Check) {
   }
 
   tx.insert(aliases, Alias { check_id, check: renumbered })
-}
-
-// Returns all the aliases of each renumbered check that has had one of `numbers`.
-fn load_aliases(cashier: Cashier, edit tx: Tx, numbers: [Number]) -> List<Alias> {
-  aliases = access.check_aliases(cashier)
-  tx.all<Alias>("""
-    select a.* from {aliases} a
-    where a.check_id in (select b.check_id from {aliases} b where b.number = any({numbers}))
-    """)
-}
-
-spec fn are_aliases(one: Check, other: Check, aliases: [Alias]) -> Bool {
-  aliases.any(
-    a => aliases.any(
-      b => a.check_id == b.check_id and are_same(one, a.check) and are_same(other, b.check)
-    )
-  )
-}
-
-// Whether `check` has been renumbered, and is in `checks` under one of its numbers.
-fn has_alias_in(checks: [Check], check: Check, aliases: [Alias]) -> Bool {
-  claim result == checks.any(other => are_aliases(check, other, aliases))
-
-  aliases.any(
-    own => check.is_same_as(own.check)
-      and aliases.any(other => other.check_id == own.check_id and other.check.is_in(checks))
-  )
 }
