@@ -68,3 +68,41 @@ fn has_alias_in(checks: [Check], check: Check, aliases: [Alias]) -> Bool {
       and aliases.any(other => other.check_id == own.check_id and other.check.is_in(checks))
   )
 }
+
+// ## Deleted
+
+// Returns the checks that were deleted under one of `numbers`, and those of `aliases` that have
+// been deleted. The first are kept for good, so some of those may since have been restored.
+fn load_deleted(
+  cashier: Cashier,
+  edit tx: Tx,
+  numbers: [Number],
+  aliases: [Alias],
+  stored: [Check],
+) -> List<Check> {
+  tx.all<Check>("select * from {access.deleted_checks(cashier)} where number = any({numbers})")
+    + deleted_aliases(aliases, stored).map(alias => alias.check)
+}
+
+// A renumbered check that isn't stored under any of its numbers has been deleted.
+fn deleted_aliases(aliases: [Alias], stored: [Check]) -> List<Alias> {
+  claim every alias: Alias {
+    result.has(alias)
+      == (aliases.has(alias)
+        and not aliases.any(own => own.check_id == alias.check_id and is_among(own.check, stored)))
+  }
+
+  by_number = stored.group_by(check => check.number)
+  var kept = Set<Int>()
+  for at, alias in aliases {
+    invariant every id: Int {
+      kept.has(id) == aliases[..at].any(own => own.check_id == id and is_among(own.check, stored))
+    }
+
+    if by_number.get(alias.check.number) is some(holders) and alias.check.is_in(holders) {
+      kept.add(alias.check_id)
+    }
+  }
+
+  aliases.filter(alias => not kept.has(alias.check_id))
+}

@@ -17,13 +17,10 @@ fn upload(cashier: Cashier, edit tx: Tx, sent: Upload) -> Receipt {
   aliases = load_aliases(cashier, edit tx, numbers)
   wanted = numbers + aliases.map(alias => alias.check.number)
   stored = tx.all<Check>("select * from {access.checks(cashier)} where number = any({wanted})")
-
-  // A renumbered check that isn't stored under any of its numbers has been deleted.
   deleted = if sent.restore {
     List<Check>()
   } else {
-    tx.all<Check>("select * from {access.deleted_checks(cashier)} where number = any({numbers})")
-      + aliases.map(alias => alias.check)
+    load_deleted(cashier, edit tx, numbers, aliases, stored)
   }
 
   nights = sent.checks.map(check => check.night).sorted()
@@ -125,9 +122,8 @@ fn Menu.batch_of(
       @accepts(kept) and @are_sales_of(kept, numbered_rows(sales, kept.number))
     }
 
+    // One that was deleted but is stored, under any of its numbers, has been restored.
     if has_alias_in(stored, check, aliases) { continue }
-
-    // One that's both deleted and stored has been restored.
     if check.is_in(deleted) and not check.is_in(stored) {
       skipped += 1
       continue
