@@ -106,6 +106,19 @@ fn show_check(cashier: Cashier, edit tx: Tx, number: http.WithSlashes) -> Spread
   SpreadCheck { check, parts }
 }
 
+// Few enough that even the largest are spread before the database ends an idle snapshot.
+const checks_per_read = 250
+
+// Calls `visit` with each of the `wanted` checks, which may be too many to read at once.
+fn for_each(owner: Owner, edit tx: Tx, wanted: sql.Rows<access.Checks>, visit: fn(Check)) {
+  stored = access.all_checks(owner).read_only()
+  for numbers in tx.all<Text>("select number from {wanted}").chunks(checks_per_read) {
+    for check in tx.all<Check>("select * from {stored} where number = any({numbers})") {
+      visit(check)
+    }
+  }
+}
+
 // Its parts go with it, and its number is then free for a corrected check. A copy is kept for good,
 // so that an upload can recognize it.
 fn delete_check(owner: Owner, edit tx: Tx, number: http.WithSlashes) {

@@ -16,8 +16,10 @@ pub data Sale { dish_id: Int, portions: Portions, revenue: Pesos }
 
 pub type Mismatch = line_discount_too_large(Int) | wrong_total
 
-// In centavos.
-fn Line.charged(self) -> Int { @quantity * @unit_price.units - @discount.units }
+// What a line comes to before the check's own discount, in centavos.
+pub fn charged(quantity: Count, unit_price: Amount, discount: Amount) -> Int {
+  quantity * unit_price.units - discount.units
+}
 
 // Only the ratio of two parts' worth matters.
 fn Part.worth(self) -> Int { @portions.units * @menu_price.units }
@@ -71,7 +73,7 @@ pub fn settle(lines: [Line], discount: Amount, total: Amount) -> List<List<Sale>
     every at, line in lines { is_spread_over(line, result[at]) }
   }
 
-  charges = lines.map(line => line.charged())
+  charges = lines.map(line => charged(line.quantity, line.unit_price, line.discount))
   if charges.find_where(charge => charge < 0) is some(at) {
     fail Mismatch.line_discount_too_large(at)
   }

@@ -51,34 +51,23 @@ fn Tally.add(edit self, dish_id: Int, more: Sold) {
   }
 }
 
-// Few enough that even the largest are spread before the database ends an idle snapshot.
-const checks_per_read = 250
-
 data SoldRow is Row { dish_id: Int, night: Date, shift: Shift, portions: Portions, revenue: Pesos }
 
 // Returns what was sold on the nights from `first` to `last`, by dish and service.
 pub fn load_sold(owner: Owner, edit tx: Tx, first: Date, last: Date) -> Map<(Int, Service), Sold> {
   stored = access.all_checks(owner).read_only()
-  with_platters = tx.all<Text>("""
-    select number from {stored}
-    where night between {first} and {last} and jsonb_path_exists(lines, '$[*].platter_id')
-    """)
+  with_platters =
+    stored.where("night between {first} and {last} and jsonb_path_exists(lines, '$[*].platter_id')")
 
   menu = load_menu(edit tx, first, last)
   var tally = Tally {}, unpriced = List<Text>()
-  for numbers in with_platters.chunks(checks_per_read) {
-    for check in tx.all<Check>("select * from {stored} where number = any({numbers})") {
-      rows = menu.spread_again(check) else {
-        unpriced.push(check.number)
-        continue
-      }
-
-      service = Service { night: check.night, shift: check.shift }
-      for row in rows {
-        tally.add(row.dish_id, Sold { service, portions: row.portions, revenue: row.revenue })
-      }
+  for_each(owner, edit tx, with_platters, check => {
+    rows = menu.spread_again(check) else return unpriced.push(check.number)
+    service = Service { night: check.night, shift: check.shift }
+    for row in rows {
+      tally.add(row.dish_id, Sold { service, portions: row.portions, revenue: row.revenue })
     }
-  }
+  })
 
   as_saved = tx.all<SoldRow>("""
     select s.dish_id, c.night, c.shift, sum(s.portions) as portions, sum(s.revenue) as revenue
@@ -112,7 +101,7 @@ pub data LineTotals {
 fn Check.line_shares(self) -> List<Int> {
   claim result.size == @lines.value.size and result.sum() == @total.units
 
-  charges = @lines.value.map(line => line.quantity * line.unit_price.units - line.discount.units)
+  charges = @lines.value.map(line => spread.charged(line.quantity, line.unit_price, line.discount))
   if charges.any(charge => charge < 0) or charges.sum() < @total.units {
     panic("a stored check's arithmetic is right")
   }
@@ -122,26 +111,22 @@ fn Check.line_shares(self) -> List<Int> {
 
 // Returns those of the nights from `first` to `last`, earliest first.
 pub fn load_lines(owner: Owner, edit tx: Tx, first: Date, last: Date) -> List<LineTotals> {
-  stored = access.all_checks(owner).read_only()
-  in_range = tx.all<Text>("select number from {stored} where night between {first} and {last}")
-
+  in_range = access.all_checks(owner).read_only().where("night between {first} and {last}")
   var found = Map<(Int?, Int?, Date), LineTotals>()
-  for numbers in in_range.chunks(checks_per_read) {
-    for check in tx.all<Check>("select * from {stored} where number = any({numbers})") {
-      shares = check.line_shares()
-      for at, line in check.lines.value {
-        edit totals = found.get_or_insert((line.dish_id, line.platter_id, check.night), LineTotals {
-          dish_id: line.dish_id,
-          platter_id: line.platter_id,
-          night: check.night,
-        })
+  for_each(owner, edit tx, in_range, check => {
+    shares = check.line_shares()
+    for at, line in check.lines.value {
+      edit totals = found.get_or_insert((line.dish_id, line.platter_id, check.night), LineTotals {
+        dish_id: line.dish_id,
+        platter_id: line.platter_id,
+        night: check.night,
+      })
 
-        totals.quantity += line.quantity
-        totals.charged += line.unit_price * line.quantity
-        totals.revenue += Pesos.units(shares[at])
-      }
+      totals.quantity += line.quantity
+      totals.charged += line.unit_price * line.quantity
+      totals.revenue += Pesos.units(shares[at])
     }
-  }
+  })
 
   found.values().sorted_by(totals => totals.night)
 }
