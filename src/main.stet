@@ -13,11 +13,11 @@ import ./absences
 import ./access { Role }
 import ./accounts
 import ./checks
+import ./cost_breakdown
 import ./costing
 import ./database
 import ./dishes
 import ./ingredients
-import ./plates
 import ./platters
 import ./price_plan
 import ./purchases
@@ -29,7 +29,7 @@ import ./yields
 // Only these three handlers work out a cost, and so a margin or a class.
 claim never uses costing.Book.use_cost except [
   report.show_report,
-  plates.show_cost,
+  cost_breakdown.show_cost,
   price_plan.show_plan,
 ]
 
@@ -52,7 +52,7 @@ fn add_routes(edit router: http.Router<access.Bearer>) {
   yields.add_routes(edit router)
   dishes.add_routes(edit router)
   recipes.add_routes(edit router)
-  plates.add_routes(edit router)
+  cost_breakdown.add_routes(edit router)
   absences.add_routes(edit router)
   platters.add_routes(edit router)
   checks.add_routes(edit router)

@@ -1,4 +1,5 @@
 // The owner's price plan. It saves nothing, and is only a POST because its request can be long.
+// This file reads the request and the database, and price_plan/ has the modules that only it uses.
 import decimal
 import error
 import json { Json, RawJson }
@@ -9,7 +10,6 @@ import server/verbs { Verbs }
 import ./absences
 import ./access { Owner }
 import ./amounts { Amount, Price }
-import ./assumptions { Assumption }
 import ./books
 import ./calendar
 import ./checks { LineTotals }
@@ -17,10 +17,11 @@ import ./costing { Book, Rise }
 import ./dishes { Dish }
 import ./history { Dated, in_force }
 import ./months { Month }
-import ./plans { Item, Lines, Row, Terms }
-import ./plate_costs { PlateCosts }
 import ./platters { Part, PlatterRow }
-import ./pricing { Inflation, Step }
+import ./price_plan/assumptions { Assumption }
+import ./price_plan/cost_cache { PlateCosts }
+import ./price_plan/rows { Item, Lines, Row, Terms }
+import ./price_plan/suggestions { Inflation, Step }
 import ./refusals { ListedIds, bad_field }
 import ./report
 
@@ -139,7 +140,7 @@ fn Facts.plan(self, wanted: Wanted, assumed: Map<Int, Assumption>) -> Plan {
   (dish_items, platter_items) = (@dish_items(), @platter_items())
   dish_rows = dish_items.map(item => terms.row(item))
   platter_rows = platter_items.map(item => terms.row(item))
-  totals = plans.totals(dish_rows + platter_rows)
+  totals = rows.totals(dish_rows + platter_rows)
   Plan {
     night: @night,
     month: @month,

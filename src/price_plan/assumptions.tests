@@ -1,6 +1,6 @@
-import ./amounts { Pesos, Quantity }
-import ./costing { Use }
-import ./samples { january }
+import ../amounts { Pesos, Quantity }
+import ../costing { Use }
+import ../samples { january }
 
 // Returns the cost of `used`, if `quantity` was bought for `paid`.
 fn cost(used: Quantity, quantity: Quantity, paid: Pesos, rise: Rise) -> Pesos? {

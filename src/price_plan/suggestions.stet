@@ -1,5 +1,5 @@
 // The price at which something earns a given margin, once its usual discounts have come off.
-import ./amounts { Amount, Pesos, Price }
+import ../amounts { Amount, Pesos, Price }
 
 pub type Step = Pesos where 0 < it <= 10_000
 pub type Inflation = Decimal(2) where 0 <= it <= 1_000

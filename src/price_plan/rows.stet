@@ -1,11 +1,12 @@
-// What to charge for each dish and platter, given one month's sales and one night's costs.
+// A plan's rows and totals: what to charge for each dish and platter, given one month's sales and
+// one night's costs.
 import json { Json }
 import time { Date }
-import ./amounts { Amount, Pesos }
-import ./costing { Cost, Gap, centavos }
-import ./plate_costs { PlateCosts }
-import ./platters { Part }
-import ./pricing { Inflation, Share, Step }
+import ../amounts { Amount, Pesos }
+import ../costing { Cost, Gap, centavos }
+import ../platters { Part }
+import ./cost_cache { PlateCosts }
+import ./suggestions { Inflation, Share, Step }
 
 // All of an item's own check lines on one night. The list value is in centavos, and is none if an
 // older build let a dish lose that night's menu price.
@@ -111,7 +112,7 @@ fn Item.paid_share(self) -> Share {
   }
 
   listed = @sales.filter(lines => lines.list_value is not none)
-  pricing.paid_share(
+  suggestions.paid_share(
     listed.sum(lines => i128(lines.revenue.units)),
     listed.sum(lines => lines.list_value else panic("the others were left out")),
   )
@@ -158,7 +159,7 @@ pub fn Terms.row(self, item: Item) -> Row {
   spec share = item.paid_share()
   claim if result.cost is some(cost) {
     result.margin is some(margin)
-      and margin.units == pricing.left_of(item.price.units, share, cost.units)
+      and margin.units == suggestions.left_of(item.price.units, share, cost.units)
   } else {
     result.margin is none
   }
@@ -175,8 +176,8 @@ pub fn Terms.row(self, item: Item) -> Row {
     result.past_margin is some(past)
       and result.cost is some(cost)
       and result.target is some(target)
-      and target == pricing.target(past, item.average, @inflation)
-      and result.suggested_price == pricing.suggest(item.price, share, cost, target, @step)
+      and target == suggestions.target(past, item.average, @inflation)
+      and result.suggested_price == suggestions.suggest(item.price, share, cost, target, @step)
   }
 
   // A suggested price exceeds its cost, reaches its target, and isn't below the current price.
@@ -184,7 +185,7 @@ pub fn Terms.row(self, item: Item) -> Row {
     result.cost is some(cost)
       and result.target is some(target)
       and result.suggested_margin is some(margin)
-      and margin.units == pricing.left_of(price.units, share, cost.units)
+      and margin.units == suggestions.left_of(price.units, share, cost.units)
       and price > cost
       and margin >= target
       and price >= item.price
@@ -198,17 +199,17 @@ pub fn Terms.row(self, item: Item) -> Row {
     past_margin: if past is :earned(margin) { margin } else { none },
     price: item.price,
     cost: now.pesos(),
-    margin: now.pesos().map(cost => pricing.margin(item.price, paid, cost)),
+    margin: now.pesos().map(cost => suggestions.margin(item.price, paid, cost)),
   }
 
   match (now, past) {
     (:unknown(gap), _) | (_, :uncosted(gap)) => Row { ..known, reason: :uncosted, gap }
     (:known(_), :not_sold) => Row { ..known, reason: :not_sold }
     (:known(cost), :earned(margin)) => {
-      target = pricing.target(margin, item.average, @inflation)
-      price = pricing.suggest(item.price, paid, cost, target, @step)
+      target = suggestions.target(margin, item.average, @inflation)
+      price = suggestions.suggest(item.price, paid, cost, target, @step)
         else return Row { ..known, target, reason: :out_of_reach }
-      suggested_margin = pricing.margin(price, paid, cost)
+      suggested_margin = suggestions.margin(price, paid, cost)
       Row { ..known, target, suggested_price: price, suggested_margin }
     }
   }

@@ -1,5 +1,5 @@
-import ./amounts { Price }
-import ./samples { book_of, january }
+import ../amounts { Price }
+import ../samples { book_of, january }
 
 // The plan is for the 31st, in steps of a peso.
 fn terms(costs: [(Int, Int, Price)]) -> Terms {

@@ -1,6 +1,6 @@
 // A book whose plates have been costed in advance, since many platters may share a dish.
 import time { Date }
-import ./costing { Book, Cost }
+import ../costing { Book, Cost }
 
 pub type PlateCosts { pub readonly book: Book, known: Map<(Int, Date), Cost> }
   claim every key, cost in @known { cost == @book.plate_cost(key.0, key.1) }

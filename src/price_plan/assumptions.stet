@@ -1,8 +1,8 @@
 // What the owner supposes that ingredients will cost on a plan's night.
 import time { Date }
-import ./amounts { Price }
-import ./costing { Book, Bought, Ingredient, Rise }
-import ./history { Dated, in_force }
+import ../amounts { Price }
+import ../costing { Book, Bought, Ingredient, Rise }
+import ../history { Dated, in_force }
 
 pub type Assumption = rise(Rise) | unit_price(Price)
 
