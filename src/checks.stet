@@ -33,7 +33,7 @@ pub fn add_routes(edit router: http.Router<access.Bearer>) {
 }
 
 // The till's own number, which no other check may have.
-type Number = Text
+pub type Number = Text
   where 1 <= it.size <= 64 and it.bytes.all(byte => byte is '!'..='~') and fits_in_path(it),
     "must be 1 to 64 ASCII characters, with no spaces, and no part that's only . or .."
 
@@ -49,7 +49,7 @@ fn number_taken(field: Str) -> error.Error {
 }
 
 // A line has a dish or a platter. Its discount is off the whole line.
-data Line {
+pub data Line {
   dish_id: Int? = none,
   platter_id: Int? = none,
   quantity: Count,
@@ -59,9 +59,9 @@ data Line {
 
 Line is Json { is_saved = true }
 
-type Lines = List<Line> where 1 <= it.size <= 200
+pub type Lines = List<Line> where 1 <= it.size <= 200
 
-data Check is Json, Row {
+pub data Check is Json, Row {
   number: Number,
   night: Date,
   shift: Shift,
@@ -110,7 +110,7 @@ fn show_check(cashier: Cashier, edit tx: Tx, number: http.WithSlashes) -> Spread
 const checks_per_read = 250
 
 // Calls `visit` with each of the `wanted` checks, which may be too many to read at once.
-fn for_each(owner: Owner, edit tx: Tx, wanted: sql.Rows<access.Checks>, visit: fn(Check)) {
+pub fn for_each(owner: Owner, edit tx: Tx, wanted: sql.Rows<access.Checks>, visit: fn(Check)) {
   stored = access.all_checks(owner).read_only()
   for numbers in tx.all<Text>("select number from {wanted}").chunks(checks_per_read) {
     for check in tx.all<Check>("select * from {stored} where number = any({numbers})") {

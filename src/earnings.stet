@@ -86,3 +86,15 @@ pub fn earnings(book: Book, dish: Dish, last_night: Date) -> Earnings {
       :costed(Margin { pesos: revenue(dish) - cost, portions: portions(dish) })
   }
 }
+
+// Returns a margin for one portion, as it's shown, given that of so many hundredths of a portion.
+pub fn per_portion(centavos: i128, hundredths: i128) -> Pesos? {
+  claim (result is none) == (hundredths == 0)
+
+  // It's to the nearest centavo.
+  claim if result is some(pesos) and hundredths > 0 {
+    -hundredths <= 2 * (pesos.units * hundredths - centavos * 100) <= hundredths
+  }
+
+  Pesos.units(Int(try (centavos * 100).div_round(hundredths, :half_up)))
+}

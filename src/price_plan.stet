@@ -1,5 +1,5 @@
 // The owner's price plan. It saves nothing, and is only a POST because its request can be long.
-// This file reads the request and the database, and price_plan/ has the modules that only it uses.
+// This file has the route and gathers the facts. price_plan/ has the modules that only it uses.
 import decimal
 import error
 import json { Json, RawJson }
@@ -9,21 +9,21 @@ import server/http
 import server/verbs { Verbs }
 import ./absences
 import ./access { Owner }
-import ./amounts { Amount, Price }
+import ./amounts { Amount, Pesos, Price }
 import ./books
 import ./calendar
-import ./checks { LineTotals }
 import ./costing { Book, Rise }
 import ./dishes { Dish }
+import ./earnings { per_portion }
 import ./history { Dated, in_force }
 import ./months { Month }
 import ./platters { Part, PlatterRow }
 import ./price_plan/assumptions { Assumption }
 import ./price_plan/cost_cache { PlateCosts }
+import ./price_plan/past_sales { LineTotals }
 import ./price_plan/rows { Item, Lines, Row, Terms }
 import ./price_plan/suggestions { Inflation, Step }
 import ./refusals { ListedIds, bad_field }
-import ./report
 
 pub fn add_routes(edit router: http.Router<access.Bearer>) {
   router.with(http.Options { max_body: 1 << 20, cpu: 5s }, group => {
@@ -111,7 +111,7 @@ type Facts {
 }
 
 fn load(owner: Owner, edit tx: Tx, night: Date, month: YearMonth) -> Facts {
-  lines = checks.load_lines(owner, edit tx, month.first_day(), month.last_day())
+  lines = past_sales.load_lines(owner, edit tx, month.first_day(), month.last_day())
   platters_sold = Set.of(lines.filter_map(each => each.platter_id)).keys()
   Facts {
     night,
@@ -123,7 +123,12 @@ fn load(owner: Owner, edit tx: Tx, night: Date, month: YearMonth) -> Facts {
     lines,
     book: books.load(owner, edit tx, night, night),
     menu_prices: dishes.load_prices(edit tx, night, night),
-    platter_prices: checks.load_platter_prices(owner, edit tx, platters_sold, month.first_day()),
+    platter_prices: past_sales.load_platter_prices(
+      owner,
+      edit tx,
+      platters_sold,
+      month.first_day(),
+    ),
     dropped: absences.load_dropped(edit tx, night),
   }
 }
@@ -169,7 +174,7 @@ fn Facts.dish_items(self) -> List<Item> {
     sales.get_or_insert(id, []).push(lines_of(each, listed))
   }
 
-  averages = report.averages_to_reach(@past, @dishes)
+  averages = averages_to_reach(@past, @dishes)
   @dishes.filter(dish => not @dropped.has(dish.id.value)).filter_map(dish => {
     id = dish.id.value
     price = try in_force(try @menu_prices.get(id), @night)
@@ -182,6 +187,23 @@ fn Facts.dish_items(self) -> List<Item> {
       average: averages.get(id),
     }
   })
+}
+
+// Returns its section's average margin as it's shown, for each dish that the month's report says to
+// reprice.
+fn averages_to_reach(month: Month, dishes: [Dish]) -> Map<Int, Pesos> {
+  var averages = Map<Int, Pesos>()
+  for _, section in dishes.group_by(dish => dish.section_id) {
+    standings = month.rank(section.map(dish => dish.id.value))
+    for judged in standings.dishes {
+      if judged.verdict.class()?.advice is not some(:reprice) { continue }
+      averages[judged.figures.dish.id] = per_portion(
+        standings.average.margin, standings.average.portions,
+      ) else panic("a section with a class has an average")
+    }
+  }
+
+  averages
 }
 
 fn Facts.platter_items(self) -> List<Item> {

@@ -12,7 +12,7 @@ import ./calendar
 import ./classes { Advice, Class, Judged, Latest, Obstacle }
 import ./costing { Gap }
 import ./dishes { Dish }
-import ./earnings
+import ./earnings { per_portion }
 import ./months { Month }
 import ./popularity { Demand }
 import ./sections { Section }
@@ -162,23 +162,6 @@ fn Facts.section_view(self, month: Month, section: Section) -> SectionView {
   }
 }
 
-// Returns its section's average margin as it's shown, for each dish that the month's report says to
-// reprice.
-pub fn averages_to_reach(month: Month, dishes: [Dish]) -> Map<Int, Pesos> {
-  var averages = Map<Int, Pesos>()
-  for _, section in dishes.group_by(dish => dish.section_id) {
-    standings = month.rank(section.map(dish => dish.id.value))
-    for judged in standings.dishes {
-      if judged.verdict.class()?.advice is not some(:reprice) { continue }
-      averages[judged.figures.dish.id] = per_portion(
-        standings.average.margin, standings.average.portions,
-      ) else panic("a section with a class has an average")
-    }
-  }
-
-  averages
-}
-
 // A dish that's in only one of the two months has come or gone, and hasn't changed.
 fn changes(before: [DishView], now: [DishView]) -> List<Change> {
   // Each change really happened, and in that direction.
@@ -262,17 +245,6 @@ fn view(judged: Judged, name: Str) -> DishView {
     },
     latest,
   }
-}
-
-fn per_portion(centavos: i128, hundredths: i128) -> Pesos? {
-  claim (result is none) == (hundredths == 0)
-
-  // It's to the nearest centavo.
-  claim if result is some(pesos) and hundredths > 0 {
-    -hundredths <= 2 * (pesos.units * hundredths - centavos * 100) <= hundredths
-  }
-
-  Pesos.units(Int(try (centavos * 100).div_round(hundredths, :half_up)))
 }
 
 fn percent_of_even_share(demand: Demand) -> Percent? {

@@ -212,3 +212,16 @@ fn Menu.part(self, dish_id: Int, portions: PartPortions, night: Date, field: Str
 
   fail bad_field(field, "dish {dish_id} has no menu price that night", "not_on_menu")
 }
+
+// Returns each line's share of the total in centavos, as `spread.settle` has it. No menu price
+// moves those.
+pub fn Check.line_shares(self) -> List<Int> {
+  claim result.size == @lines.value.size and result.sum() == @total.units
+
+  charges = @lines.value.map(line => spread.charged(line.quantity, line.unit_price, line.discount))
+  if charges.any(charge => charge < 0) or charges.sum() < @total.units {
+    panic("a stored check's arithmetic is right")
+  }
+
+  spread.split(@total.units, charges)
+}
