@@ -6,6 +6,10 @@ pub type Pesos = Decimal(2)
 pub type Amount = Pesos where 0 <= it <= 1_000_000_000
 pub type Price = Pesos where 0 < it <= 1_000_000_000
 
+// The largest Amount, in centavos. Only claims use this, so that the limit which they state doesn't
+// come from the code that they check.
+pub const max_centavos = 100_000_000_000
+
 // In Argentina 500.000 is half a million, and in JSON it's 500, so no field of pesos accepts it.
 pub Pesos is Json {
   fn put_to(self, edit out: json.Out, _: format.Levels) { out.put_units(@units, 2) }
@@ -35,6 +39,14 @@ fn has_thousands_point(written: Str) -> Bool {
     and whole.bytes.all(byte => byte.is_digit())
     and fraction.bytes.all(byte => byte.is_digit())
 }
+
+// A change in a price or a target. Its `units` are hundredths of a percent, so to raise something
+// by it, multiply by `hundred_percent + units` and divide by `hundred_percent`.
+pub type Percentage = Decimal(2)
+pub const hundred_percent = 10_000
+
+// The code and its claims both use that constant, so they'd agree even if it were wrong.
+claim every percentage: Percentage { (percentage == 100) == (percentage.units == hundred_percent) }
 
 // Servings of a dish. A platter may hold a fraction of one.
 pub type Portions = Decimal(2)

@@ -1,11 +1,13 @@
 // What a plate cost on a given night.
 import json { Json }
 import time { Date }
-import ./amounts { Amount, Pesos, PlateQuantity, Quantity }
+import ./amounts {
+  Amount, Percentage, Pesos, PlateQuantity, Quantity, hundred_percent, max_centavos,
+}
 import ./history { Dated, in_force }
 
 // A rise or a fall in a price, in percent.
-pub type Rise = Decimal(2) where -99 <= it <= 1_000
+pub type Rise = Percentage where -99 <= it <= 1_000
 
 // All of one day's purchases of an ingredient. Only a price plan assumes a rise since then.
 pub data Bought { quantity: Quantity, paid: Pesos, rise: Rise = 0 } where quantity > 0 and paid > 0
@@ -58,31 +60,31 @@ pub fn Ingredient.yield_on(self, night: Date) -> Butchered? {
 spec fn exact_centavos(quantity: PlateQuantity, bought: Bought, butchered: Butchered) -> Int {
   claim result >= 0
 
-  price = bought.paid.units * (10_000 + bought.rise.units)
-  got = bought.quantity.units * butchered.usable.units * 10_000
+  price = bought.paid.units * (hundred_percent + bought.rise.units)
+  got = bought.quantity.units * butchered.usable.units * hundred_percent
   (quantity.units * price * butchered.raw.units + got - 1) / got
 }
 
 // Returns the cost of `quantity` of usable product, rounded up to a centavo, or none if that's
 // more than any Amount.
 fn usable_cost(quantity: PlateQuantity, bought: Bought, butchered: Butchered) -> Amount? {
-  spec price = bought.paid.units * (10_000 + bought.rise.units)
+  spec price = bought.paid.units * (hundred_percent + bought.rise.units)
   spec paid = quantity.units * price * butchered.raw.units
-  spec got = bought.quantity.units * butchered.usable.units * 10_000
-  claim (result is none) == (paid > 100_000_000_000 * got)
+  spec got = bought.quantity.units * butchered.usable.units * hundred_percent
+  claim (result is none) == (paid > max_centavos * got)
   claim if result is some(cost) { (cost.units - 1) * got < paid <= cost.units * got }
 
   spec exact = exact_centavos(quantity, bought, butchered)
-  claim if result is some(cost) { cost.units == exact } else { exact > 100_000_000_000 }
+  claim if result is some(cost) { cost.units == exact } else { exact > max_centavos }
 
   // Waste never makes meat cheaper than it was bought for, and nothing is free.
   claim if result is some(cost) {
-    cost > 0 and cost.units * bought.quantity.units * 10_000 >= quantity.units * price
+    cost > 0 and cost.units * bought.quantity.units * hundred_percent >= quantity.units * price
   }
 
-  risen = i128(bought.paid.units) * (10_000 + bought.rise.units)
+  risen = i128(bought.paid.units) * (hundred_percent + bought.rise.units)
   numerator = risen * quantity.units * butchered.raw.units
-  denominator = i128(bought.quantity.units) * butchered.usable.units * 10_000
+  denominator = i128(bought.quantity.units) * butchered.usable.units * hundred_percent
   Amount.of(Pesos.units(try Int.of((numerator + denominator - 1) / denominator)))
 }
 
@@ -99,7 +101,7 @@ spec fn Book.exact_cost(self, use: Use, night: Date) -> Cost {
   bought = in_force(ingredient.purchases, night)?.value else return :unknown(gap)
   butchered = ingredient.yield_on(night) else return :unknown(Gap { ..gap, reason: :no_yield })
   cost = exact_centavos(use.quantity, bought, butchered)
-  if cost > 100_000_000_000 {
+  if cost > max_centavos {
     :unknown(Gap { ..gap, reason: :too_large })
   } else {
     :known(Pesos.units(cost))

@@ -1,8 +1,11 @@
 // The price at which something earns a given margin, once its usual discounts have come off.
-import ../amounts { Amount, Pesos, Price }
+import ../amounts { Amount, Percentage, Pesos, Price, hundred_percent, max_centavos }
 
+// A new price is a multiple of this, so that it looks right on a menu. A request may ask for up to
+// 10,000 pesos.
 pub type Step = Pesos where 0 < it <= 10_000
-pub type Inflation = Decimal(2) where 0 <= it <= 1_000
+
+pub type Inflation = Percentage where 0 <= it <= 1_000
 
 // The part of a price that's really paid, as an exact fraction.
 pub data Share { paid: i128, listed: i128 } where 0 <= paid <= listed and listed > 0
@@ -42,14 +45,16 @@ pub proof fn lower_prices_leave_no_more(lower: Amount, higher: Amount, share: Sh
 // `average` is its section's average margin, if the report says to reprice it.
 pub fn target(past_margin: Pesos, average: Pesos?, inflation: Inflation) -> Pesos {
   spec greatest = max(max(past_margin.units, 1), average?.units else 1)
-  claim (result.units - 1) * 10_000 < greatest * (10_000 + inflation.units) <= result.units * 10_000
+  spec raised = greatest * (hundred_percent + inflation.units)
+  claim (result.units - 1) * hundred_percent < raised <= result.units * hundred_percent
 
   // It never asks for a loss, or for less than before.
   claim result > 0 and result >= past_margin
 
   var base: Pesos = max(past_margin, 0.01)
   if average is some(section) { base = max(base, section) }
-  Pesos.units(Int((i128(base.units) * (10_000 + inflation.units) + 9_999) / 10_000))
+  scaled = i128(base.units) * (hundred_percent + inflation.units)
+  Pesos.units(Int((scaled + hundred_percent - 1) / hundred_percent))
 }
 
 // `suggested` is `price` if that reaches the target, or else the lowest multiple of `step` that
@@ -74,7 +79,7 @@ pub spec fn is_lowest(
 // Neither `price` nor the highest multiple of `step` that a menu may have reaches the target.
 pub spec fn is_out_of_reach(price: Int, share: Share, cost: Int, target: Int, step: Step) -> Bool {
   left_of(price, share, cost) < target
-    and left_of(100_000_000_000 / step.units * step.units, share, cost) < target
+    and left_of(max_centavos / step.units * step.units, share, cost) < target
 }
 
 const highest_price: Price = 1_000_000_000
