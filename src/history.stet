@@ -1,4 +1,4 @@
-// Things that change from one day to another: prices, yields and recipes.
+// Things that change from one day to another: menu prices, purchases, yields and recipes.
 import time { Date }
 
 pub data Dated<T> { since: Date, value: T }
@@ -16,6 +16,8 @@ pub fn in_force<T: Copy + Equal>(history: [Dated<T>], night: Date) -> Dated<T>? 
 }
 
 // Entries from after `night` make no difference to that night, whatever and wherever they are.
+// Nothing calls this, since it's a rule in its own right. `costing.later_records_change_no_plate`
+// only covers a plate's cost, and this also covers menu prices, and the day that an entry is from.
 pub proof fn hindsight_is_ignored<T: Copy + Equal>(a: [Dated<T>], b: [Dated<T>], night: Date) {
   require a.filter(entry => entry.since <= night) == b.filter(entry => entry.since <= night)
 

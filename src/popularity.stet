@@ -1,4 +1,5 @@
-// How popular a dish was, judged by the services when it could be ordered.
+// How popular a dish was, judged by the services when it could be ordered. Those in which it sold
+// out are added if, and only if, it takes them to make it popular.
 import ./amounts { Price }
 import ./history { Dated }
 import ./services { Absence, Service, Sold }

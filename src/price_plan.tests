@@ -130,7 +130,7 @@ test "a plan lists the prices that its rows use and that are over 30 days old" {
   })
 }
 
-test "a platter's price is its highest on the last night that it ever sold" {
+test "a platter's price is its highest on the last night it was charged for, even after the plan's" {
   with_december(() => {
     expect planned(plan(for_december, "2026-12-31"), "suggested_price") == "30000 18300 50000"
     sell("2027-01-02", [platter_line(1, 1, 60_000)])

@@ -27,8 +27,9 @@ data Purchase is Json, Row {
   paid: Price,
 }
 
-// Pesos have a reader of their own, so the library would take them for text that a repeat mustn't
-// show.
+// A request that's sent again with its Idempotency-Key gets the first reply. So that this can't
+// show text from a row that has since been deleted, the library wants an `Id` beside any text in a
+// reply. It takes `paid` for text only because Pesos have a reader of their own.
 Purchase is row_ids.Searchable { skip paid }
 
 data Filter is http.Query { ingredient_id: Int? = none }
