@@ -1,25 +1,27 @@
 # Steakhouse Menu Earnings
 
-An HTTP service on Postgres that tells a restaurant's owner which dishes to keep, reprice, promote
-or drop, and what to charge. The buyer enters purchases, the cook records yields and recipes, and
-cashiers upload checks. Each plate is costed at the prices of the night it was sold, and each dish is
-compared with the others in its menu section. SPEC.md is the brief, and NOTES.md has the rules.
+This is an HTTP service that tells a restaurant's owner which dishes to keep, reprice, promote or
+drop, and what to charge for them. The buyer enters purchases, the cook records recipes and how much
+usable meat each cut yields, and cashiers upload the tables' checks. The service costs each plate at
+the prices of the night when it was sold, and compares each dish with the others in its menu section.
+It keeps its data in Postgres.
+
+SPEC.md is the owner's brief. NOTES.md has the rules that must always hold, and the smaller ones that
+this page leaves out. AGENTS.md shows a programmer around the code.
 
 ## Running it
 
-`stet build` writes the program to tmp/main. It makes its tables in the Postgres (14 or later) that
-`DATABASE_URL` names, and listens on 127.0.0.1:8080 unless `HOST` and `PORT` say otherwise. With no
-`DATABASE_URL`, this starts a development database for it:
+Run these commands from the top of the project. They build the server, which takes a few minutes,
+start it with a development database in data/, and wait until it answers.
 
+    stet build
     export OWNER_TOKEN=$(openssl rand -hex 16)
     sh kit/bin/with-database tmp/main &
+    curl -s --retry 60 --retry-delay 1 --retry-connrefused -o /dev/null 127.0.0.1:8080/healthz
 
-Stop any older copy before you upgrade, since it would count a renumbered check again under its old
-number, and may not skip deleted ones. A build from before renumbering won't start on the upgraded
-database. Checks that were deleted before there was `restore` aren't remembered. If an older build
-added a check again because its lines came in another order, that copy stays until you delete it.
-
-The owner may do everything, so one token is enough to try it:
+The owner may do everything, so that one token is enough to try it. These requests enter a menu, the
+cost of one dish and one check, and then ask for the month's report and a price plan. They expect an
+empty database.
 
     api() { curl -s -X "$1" "127.0.0.1:8080$2" -H "Authorization: Bearer $OWNER_TOKEN" ${3:+--json} ${3:+"$3"}; echo; }
 
@@ -42,18 +44,18 @@ The owner may do everything, so one token is enough to try it:
     api POST /price-plan '{"night": "2027-01-05", "assume": [{"ingredient_id": 1, "percent": 20}]}'
 
 Vacío costs 7,000 pesos a plate and is a star. Chorizo has no recipe yet, so it's unclassified. If
-its meat rose 20%, Vacío would have to go up to 25,600 to earn what it did.
+its meat rose 20%, Vacío would have to go up to 25,600 to earn what it did. Stop the server with
+`kill $!`.
+
+In a restaurant, set `DATABASE_URL` to a Postgres of version 14 or later, where the server makes its
+own tables. It listens on 127.0.0.1:8080 unless `HOST` and `PORT` say otherwise. If an older build
+wrote that database, read "Upgrading from an older build" first.
 
 ## Routes
 
-Send JSON, and a bearer token. Any of the staff may call the GET routes that are marked †. Most
-lists are paged by `after` and `limit`. An error has an `error`, and often a `field` and a `code`.
-
-Write pesos with no thousands point. An amount that has one to three digits, the first not 0, then a
-point and exactly three digits, such as `500.000` or `"12.500"`, gets 400 with its field. So twelve
-and a half pesos has to be `12.50`. That only catches this one spelling, in pesos: `1500.000` is 1,500
-pesos, a `quantity` of `1.000` is 1, and a till that turns `500.000` into `500` before it sends it
-can't be caught.
+Send JSON, and a bearer token. The owner adds an account for each of the staff, and gets its token
+from `POST /accounts/:id/token`. An error's reply has an `error`, and often a `field` and a `code`.
+Any of the staff may call the GET routes that are marked †.
 
 | Who, besides the owner | Routes | Body |
 |-|-|-|
@@ -70,31 +72,67 @@ can't be caught.
 | Cook | `GET POST /absences`, `PUT DELETE /absences/:id` † | `dish_id`, `first_night`, `last_night` (null for no end), `shift` (optional) |
 | Cashier | `GET POST /checks`, `GET /checks/:number` | `checks`, and from an owner `restore`. A check and each line may have a `discount` |
 | | `PATCH DELETE /checks/:number` | `number`, to renumber it |
-| | `GET /dishes/:id/cost?night=` | Shows the purchases and yields behind a plate's cost, today by default |
-| | `GET /report?month=` | This month by default |
+| | `GET /dishes/:id/cost?night=` | |
+| | `GET /report?month=` | |
 | | `POST /price-plan` | `night`, `month`, `step`, `inflation`, `assume`, all optional |
 
 Purchases and yields can be filtered by `ingredient_id`, absences by `dish_id`, and checks by `night`.
+`GET /checks/:number` shows a check and its parts, which are what each dish on each line earned.
+`GET /dishes/:id/cost` shows the purchases and yields behind a plate's cost, which is today's by
+default. The report is this month's by default.
+
+Write a slash in a check's number as `%2F` in a path. Check A/17 is at `/checks/A%2F17`, and
+`/checks/A/17` gets 404.
+
+### Paging a list
+
+A list's reply has up to 500 `items`, or fewer if you ask, as in `GET /purchases?limit=2`. If there
+are more, it also has a `next`. Send the same request with that value as `after`, as in
+`GET /purchases?limit=2&after=…`, until a reply has no `next`. Platters and a dish's recipes aren't
+paged, and come all at once.
+
+### Repeating a request safely
+
+If a reply is lost, you can't tell whether your change was saved. So give each change an
+`Idempotency-Key` header with a value of its own, such as a UUID, and send the very same request with
+the same key to try again. For a day, a change that was saved isn't made again, and you get its first
+reply. A different request with that key gets 409 `key_reused`. Without a key, a purchase that's sent
+twice is saved twice.
+
+An upload of checks is safe to repeat even without a key. `POST /accounts/:id/token` ignores the key,
+and makes a new token each time.
+
+### Writing pesos
+
+Write pesos with no thousands point. An amount that has one to three digits, the first not 0, then a
+point and exactly three digits, such as `500.000` or `"12.500"`, gets 400 with its field. So twelve
+and a half pesos has to be `12.50`. That only catches this one spelling, in pesos: `1500.000` is 1,500
+pesos, a `quantity` of `1.000` is 1, and a till that turns `500.000` into `500` before it sends it
+can't be caught.
 
 ## Making corrections
 
 - Adding, replacing or deleting a menu price reaches every stored platter and report at once.
-  Deleting the only price that a stored check's dish has that night gets 409 `price_in_use`.
+  Deleting the only price that a stored check's dish has that night, alone or in a platter, gets 409
+  `price_in_use`.
 - A check that you delete stays deleted when a till sends it again. An upload's reply counts its
   checks as `added`, `already_stored` or `deleted`. To bring one back, upload it yourself with
   `"restore": true`. If you had renumbered it, it comes back under whichever number you send.
 - To correct a check's number, send `PATCH /checks/A-17` with `{"number": "A-71"}`. Nothing else of
   it changes, and a different check may then take A-17. A number that another stored check has gets
-  409 `number_taken`.
+  409 `number_taken`, but a deleted check's number is free.
 - A till that sends a renumbered check under an old number doesn't add it again. It's counted as
   `already_stored`, or as `deleted` if you've since deleted it. If the real A-17 has the very same
   night, shift, lines and amounts, upload it under a spare number and renumber that.
 - A check is the same check whatever the order of its lines, and a stored one keeps its own order and
   parts. Any other difference makes a different check, even splitting a line in two. So that gets 409
   `number_taken` while its number is in use, and is added if you've renumbered or deleted the first.
-- Only an owner can change an ingredient's `is_cut` from true to false.
+- Only an owner can change an ingredient's `is_cut` from true to false. The buyer or the cook gets
+  403.
 
 ## Reading the report
+
+`GET /report` puts each dish in one of four classes, and gives the advice that goes with it.
 
 | | High margin | Low margin |
 |-|-|-|
@@ -152,14 +190,15 @@ check lines, so a dish's leaves out its portions in platters. What isn't known i
 
 - `sold` is its quantity in the month, and `past_margin` is what one earned after all discounts and
   its cost on its own night, rounded down.
-- `price` is a dish's menu price that night. A platter's is its highest `unit_price` on the last night
-  when it had one above 0, or 0 if it never had. Gifts still count in `sold` and `past_margin`. A
-  cheaper price above 0 can't be told from a real cut, so enter a one-off as a discount.
+- `price` is a dish's menu price that night. A platter's is its highest `unit_price` on the last
+  night when it had one above 0, or 0 if it never had. That night may be before the month or after
+  the plan's night, and counts even if a discount left nothing to pay. Gifts still count in `sold`
+  and `past_margin`. A cheaper price above 0 can't be told from a real cut, so enter a one-off as a
+  discount.
 - `cost` is that night's. A platter's is the sum of its parts', rounded up.
 - `margin` is `price` times the paid share, rounded down, less `cost`. The paid share is the lines'
   revenue over their list value, which is each night's menu price for a dish and `unit_price` for a
-  platter. A line with no list value, as when an older build let its dish lose that night's price, is
-  left out of both sides. The share is at most 1, and is 1 if there's no list value at all.
+  platter. The share is at most 1, and is 1 if there's no list value at all.
 - `target` is the greatest of `past_margin`, 0.01 and, for a dish that the month's report says to
   reprice, its section's `average_margin`. That's raised by `inflation`, and rounded up.
 - `suggested_price` is `price` if `margin` reaches `target`, or else the lowest multiple of `step`
@@ -176,7 +215,37 @@ is over 30 days old that night, unless you assumed a `unit_price`.
 and leaves all others, and is saved whole or not at all. A `since` that isn't after today gets 400
 `not_future`. A platter has no menu price, so change that at the till.
 
+## Other limits
+
+- `/healthz` doesn't check the database. It answers 200 even while that's down and the tills can't
+  upload.
+- A `unit_price` is never compared with the menu, nor a purchase with the last one. One small or
+  mistyped purchase sets its ingredient's price until the next.
+- A dish with an endless absence that names no shift has no row in a plan, even if it sells. A plan
+  still prices a platter with a dropped part, and a dish with a separate endless absence for each
+  shift.
+- Reports and plans slow down as years of purchases build up.
+
+## Upgrading from an older build
+
+The server upgrades its database when it starts. Stop any older copy first, since it would count a
+renumbered check again under its old number, and may not skip deleted ones. A build from before
+renumbering won't start on the upgraded database.
+
+An upgrade doesn't undo what an older build allowed:
+
+- Checks that were deleted before there was `restore` aren't remembered.
+- If a check was added again because its lines came in another order, that copy stays until you delete
+  it.
+- If a dish lost its only price for a night when it sold, those checks keep the parts that they were
+  saved with until all of their dishes have prices for that night. That night's services never count
+  in the dish's popularity, even if it had an absence. In a plan, its lines of that night have no list
+  value, so they're left out of both sides of the paid share, but count in `sold` and `past_margin`.
+
 ## What's proved, and what isn't
+
+`stet prove --thorough` checks the proofs, which cover every input. `stet test --thorough --scripts`
+runs the tests, which cover only the inputs that they try.
 
 These are proved of the calculations, for any figures that they're given. They don't rule out a
 panic, such as an overflow, which fails the request and gives no answer.
@@ -197,6 +266,7 @@ panic, such as an overflow, which fails the request and gives no answer.
 - A plate's cost is its recipe at the latest price and yield from that night or before, with each
   ingredient rounded up by less than a centavo. A missing recipe, price or cut's yield gives no cost.
   No purchase, yield or recipe that's dated later changes the cost, or the reason that there's none.
+- No menu price that's dated later changes which one is in force on a night.
 - A section's report has each of its dishes that was available or sold, once, and no other.
 - A dish with an uncosted sale has no class, and is left out of its section's average margin.
 - A dish's popularity is worked out as "Reading the report" says. It's never lower than over just the
@@ -225,12 +295,12 @@ These are proved of the routes, including any that's added. All but `/healthz` n
 handlers of `GET /report`, `GET /dishes/:id/cost` and `POST /price-plan` cost a plate, and those
 routes need the highest role. Checking a token, and that only an owner has that role, are only tested.
 
-Checked at run time: the database refuses a check whose saved parts don't equal its total, a
-second check with the same number, the deletion of a check that it has no copy of, a change to a
-check's night, shift, lines, discount or total, a renumbering with no record of both numbers, and a
-stored token for account 1.
+Some rules are checked at run time. The database refuses a check whose saved parts don't equal its
+total, a second check with the same number, the deletion of a check that it has no copy of, a change
+to a check's night, shift, lines, discount or total, a renumbering with no record of both numbers,
+and a stored token for account 1.
 
-The proofs stop at SQL and at JSON, so these are only tested:
+The proofs stop at SQL and at JSON, so the following things are only tested:
 
 - Reading the right rows for a night, a month and the month before, pooling a day's purchases and
   yields, and saving the rows that an upload adds. test/model.py compares three months of reports
@@ -250,6 +320,7 @@ The proofs stop at SQL and at JSON, so these are only tested:
   includes sharing a check's discount among its lines for a plan. Reading the assumptions and keeping
   them from the past, the list of `stale` prices, and writing out the totals. test/model.py compares
   27 plans with its model.
+- Paging a list, and repeating a request with its key, both of which are tried on purchases.
 - That a new menu is saved whole or not at all, and changes no stored check's parts or report.
 - Who may do what. These tests take their routes from the server, so they cover new ones. Each route
   has to refuse any role that it wasn't granted to, and none may let one of the staff change
